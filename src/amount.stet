@@ -1,0 +1,72 @@
+// Exact decimal numbers. They're kept as their digits, so scaling only moves the decimal point, and
+// can't round or overflow.
+
+// A power of ten. ESPI gives it as a 16-bit integer.
+pub type Power = Int where -32_768 <= it <= 32_767
+
+// The digits have no zeros at either end, so equal numbers are equal Amounts. Zero has no digits.
+pub type Amount {
+  is_negative: Bool,
+  digits: Text,
+  point: Int,  // How many digits come before the point. It may be negative, or past their end.
+}
+  claim every digit in @digits.bytes { '0' <= digit <= '9' }
+
+// The digit that counts tens to the power of `place`, so 0 is the units and -1 is the tenths.
+spec fn Amount.digit_at(self, place: Int) -> u8 { @digits.bytes.get(@point - 1 - place) else '0' }
+
+// The same, for a number that's written out.
+spec fn written_digit_at(text: [u8], place: Int) -> u8 {
+  point = text.find('.') else text.size
+  at = if place >= 0 { point - 1 - place } else { point - place }
+  if 0 <= at < text.size and '0' <= text[at] <= '9' { text[at] } else { '0' }
+}
+
+// Reads a number such as 12, -7 or +0.250.
+pub fn Amount.parse(text: Str) -> Amount? {
+  // Every digit is read in its place.
+  claim if result is some(amount) {
+    every place: Int { amount.digit_at(place) == written_digit_at(text, place) }
+  }
+
+  claim if result is some(amount) {
+    amount.is_negative == (text.starts_with("-") and not amount.digits.is_empty())
+  }
+
+  is_negative = text.starts_with("-")
+  unsigned = if is_negative { text.trim_prefix("-") } else { text.trim_prefix("+") }
+  (whole, fraction) = unsigned.cut('.')
+  written = "{whole}{fraction else ""}"
+  if written.is_empty() or not written.bytes.all(byte => byte.is_digit()) { return none }
+
+  first = written.bytes.find_where(byte => byte != '0')
+    else return Amount { is_negative: false, digits: "", point: 0 }
+  Amount { is_negative, digits: written.trim_chars("0"), point: whole.size - first }
+}
+
+// Multiplies by ten to the given power.
+pub fn Amount.scaled(self, power: Power) -> Amount {
+  // Every digit moves by exactly `power` places, and the sign stays.
+  claim every place: Int { result.digit_at(place + power) == @digit_at(place) }
+  claim result.is_negative == @is_negative
+
+  if @digits.is_empty() { self } else { Amount { ..self, point: @point + power } }
+}
+
+// Writes the number in full, with no exponent and no needless zeros.
+pub fn Amount.written(self) -> Text {
+  // Every digit is written in its place, so nothing is rounded.
+  claim every place: Int { written_digit_at(result, place) == @digit_at(place) }
+  claim result.starts_with("-") == (@is_negative and not @digits.is_empty())
+
+  sign = if @is_negative { "-" } else { "" }
+  if @digits.is_empty() {
+    "0"
+  } else if @point <= 0 {
+    "{sign}0.{"0".repeat(-@point)}{@digits}"
+  } else if @point < @digits.size {
+    "{sign}{@digits[..@point]}.{@digits[@point..]}"
+  } else {
+    "{sign}{@digits}{"0".repeat(@point - @digits.size)}"
+  }
+}
