@@ -1,0 +1,265 @@
+// Reads XML 1.0 with namespaces. The root's children are read one at a time, so a long feed is
+// never held as one tree. A DOCTYPE is refused, so no entity can expand or name another file.
+import scan
+
+pub data Malformed { line: Int, message: Text }
+pub data Attribute { name: Str, value: Text }
+
+pub data Element {
+  namespace: Frozen<Text>,
+  name: Str,  // It has no prefix.
+  line: Int,
+  attributes: List<Attribute>,
+  text: Text = "",  // All the text that's directly inside, without the white space at its ends.
+  children: List<Element> = [],
+}
+
+// Looks an attribute up by its name as it's written, such as "href" or "xml:base".
+pub fn Element.attribute(self, name: Str) -> Str? {
+  found = try @attributes.first_where(attribute => attribute.name == name)
+  found.value
+}
+
+type Binding { prefix: Str, namespace: Frozen<Text> }
+
+// An element whose end tag hasn't been read yet.
+type OpenTag { written_name: Str, outer_bindings: Size }
+
+pub type Reader {
+  input: scan.Scanner,
+  bindings: List<Binding>,
+  open: List<OpenTag> = [],
+  line: Int = 1,  // The line that the offset `counted_to` is on.
+  counted_to: Size = 0,
+}
+
+const spaces = ascii_set(" \t\r\n")
+const name_ends = ascii_set(" \t\r\n<>/=\"'&!?;")
+const markup_starts = ascii_set("<&")
+
+// Converts a file's bytes to text. It reads UTF-8, and ISO-8859-1 if the file declares that.
+pub fn decode(take bytes: List<u8>) -> Text {
+  if bytes.starts_with([0xff, 0xfe]) or bytes.starts_with([0xfe, 0xff]) {
+    fail Malformed { line: 1, message: "UTF-16 isn't supported, so save the file as UTF-8" }
+  }
+
+  if bytes.find_where(byte => byte < ' ' and not spaces.has(byte)) is some(at) {
+    line = bytes[..at].count(byte => byte == '\n') + 1
+    fail Malformed { line, message: "it has a control character (is it still zipped?)" }
+  }
+
+  (first_tag, _) = bytes.cut('>')
+  if first_tag.starts_with("<?xml") and first_tag.lower_ascii().contains("iso-8859-1") {
+    return Text.from_latin1(bytes)
+  }
+
+  bytes.into_text() else fail Malformed { line: 1, message: "it isn't UTF-8" }
+}
+
+pub fn Reader.new(text: Str) -> Reader {
+  Reader {
+    input: scan.new(text.trim_prefix("\u{feff}")),
+    bindings: [
+      Binding { prefix: "", namespace: Frozen.of("") },
+      Binding { prefix: "xml", namespace: Frozen.of("http://www.w3.org/XML/1998/namespace") },
+    ],
+  }
+}
+
+// Returns the root element without its contents. Call it first, and then `next_child`.
+pub fn Reader.root(edit self) -> Element {
+  @skip_outside_root()
+  if @input.rest.starts_with("<!DOCTYPE") { fail @error("a DOCTYPE isn't supported") }
+  if not @input.rest.starts_with("<") { fail @error("expected an element") }
+  @start_tag()
+}
+
+// Returns the root's next child, or none once the whole document has been read.
+pub fn Reader.next_child(edit self) -> Element? {
+  var ignored = ""
+  if not @open.is_empty() and @advance_to_child(edit ignored) {
+    return @element() catch TooDeep(_) { fail @error("elements are nested too deeply") }
+  }
+
+  @skip_outside_root()
+  if not @input.is_at_end() { fail @error("there's more after the root element") }
+  none
+}
+
+fn Reader.element(edit self) -> Element {
+  max_depth 1000  // ESPI needs fewer than ten levels. This only keeps the stack from overflowing.
+
+  depth = @open.size
+  var element = @start_tag(), text = ""
+  if @open.size > depth {
+    while @advance_to_child(edit text) { element.children.push(@element()) }
+  }
+
+  element.text = text.trim()
+  element
+}
+
+// Collects text up to the next start tag and returns true, or through the open element's end tag
+// and returns false.
+fn Reader.advance_to_child(edit self, edit text: Text) -> Bool {
+  loop {
+    text.add(@input.eat_until_one_of(markup_starts))
+    if @input.is_at_end() {
+      fail @error("the file ends inside an element (is it cut short?)")
+    }
+
+    if @input.eat("&") {
+      text.push_char(@reference())
+    } else if @input.eat("</") {
+      @end_tag()
+      return false
+    } else if @input.eat("<![CDATA[") {
+      text.add(@read_through("]]>"))
+    } else if not @skip_comment() {
+      return true
+    }
+  }
+}
+
+fn Reader.start_tag(edit self) -> Element {
+  line = @current_line()
+  @require_text("<")
+  written_name = @name()
+  outer_bindings = @bindings.size
+  attributes = @attributes()
+  (namespace, name) = @resolve(written_name)
+
+  if @input.eat("/>") {
+    @bindings.truncate(outer_bindings)
+  } else {
+    @require_text(">")
+    @open.push(OpenTag { written_name, outer_bindings })
+  }
+
+  Element { namespace, name, line, attributes }
+}
+
+fn Reader.end_tag(edit self) {
+  tag = @open.pop() else panic("end tags are only read inside an element")
+  if @name() != tag.written_name { fail @error("expected </{tag.written_name}>") }
+  @input.skip_while(spaces)
+  @require_text(">")
+  @bindings.truncate(tag.outer_bindings)
+}
+
+// Reads a tag's attributes, and binds the namespaces that they declare.
+fn Reader.attributes(edit self) -> List<Attribute> {
+  var attributes = List<Attribute>(), seen = Set<Text>()
+  loop {
+    @input.skip_while(spaces)
+    if @input.peek_byte() is none | some('>' | '/') { return attributes }
+
+    name = @name()
+    if seen.has(name) { fail @error("the attribute {name} is given twice") }
+    seen.add(name)
+    @input.skip_while(spaces)
+    @require_text("=")
+    @input.skip_while(spaces)
+    value = @quoted()
+
+    if name == "xmlns" {
+      @bindings.push(Binding { prefix: "", namespace: Frozen.of(value) })
+    } else if name.strip_prefix("xmlns:") is some(prefix) {
+      @bindings.push(Binding { prefix, namespace: Frozen.of(value) })
+    } else {
+      attributes.push(Attribute { name, value })
+    }
+  }
+}
+
+fn Reader.quoted(edit self) -> Text {
+  quote = @input.next() else ' '
+  if quote is not '"' | '\'' { fail @error("expected a value in quotes") }
+
+  var value = ""
+  loop {
+    match @input.next() {
+      none | some('<') => fail @error("a quote isn't closed")
+      some('&') => value.push_char(@reference())
+      some(next) if next == quote => return value
+      some(next) => value.push_char(next)
+    }
+  }
+}
+
+// Reads what follows an ampersand.
+fn Reader.reference(edit self) -> Char {
+  name = @input.eat_until_one_of(name_ends)
+  if not @input.eat(";") { fail @error("an & has to be written as &amp;") }
+
+  match name {
+    "amp" => '&'
+    "lt" => '<'
+    "gt" => '>'
+    "quot" => '"'
+    "apos" => '\''
+    else => numbered_character(name) else fail @error("&{name}; isn't a character that XML allows")
+  }
+}
+
+fn numbered_character(name: Str) -> Char? {
+  number = try name.strip_prefix("#")
+  code = try if number.strip_prefix("x") is some(hex) {
+    hex.parse_digits(16)
+  } else {
+    number.parse_digits(10)
+  }
+
+  if code < 0x20 and code is not 0x9 | 0xa | 0xd { return none }
+  Char.of(try u32.of(code))
+}
+
+// Splits a name such as espi:value into its namespace and the rest.
+fn Reader.resolve(edit self, written_name: Str) -> (Frozen<Text>, Str) {
+  (prefix, name) = match written_name.cut(':') {
+    (before, some(after)) => (before, after)
+    (_, none) => ("", written_name)
+  }
+
+  at = @bindings.find_last_where(binding => binding.prefix == prefix)
+    else fail @error("the prefix {prefix} isn't declared")
+  (@bindings[at].namespace, name)
+}
+
+fn Reader.name(edit self) -> Str {
+  name = @input.eat_until_one_of(name_ends)
+  if name.is_empty() { fail @error("expected a name") }
+  name
+}
+
+fn Reader.skip_outside_root(edit self) {
+  @input.skip_while(spaces)
+  while @skip_comment() { @input.skip_while(spaces) }
+}
+
+// Skips a comment or a processing instruction, if one comes next.
+fn Reader.skip_comment(edit self) -> Bool {
+  end = if @input.eat("<!--") { "-->" } else if @input.eat("<?") { "?>" } else { return false }
+  _ = @read_through(end)
+  true
+}
+
+fn Reader.read_through(edit self, end: Str) -> Str {
+  text = @input.eat_until_text(end)
+  @require_text(end)
+  text
+}
+
+fn Reader.require_text(edit self, text: Str) {
+  if not @input.eat(text) { fail @error("expected {text}") }
+}
+
+fn Reader.current_line(edit self) -> Int {
+  @line += @input.text_since(@counted_to).bytes.count(byte => byte == '\n')
+  @counted_to = @input.offset()
+  @line
+}
+
+fn Reader.error(edit self, take message: Text) -> Malformed {
+  Malformed { line: @current_line(), message }
+}
