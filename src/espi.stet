@@ -1,0 +1,93 @@
+// Reads the ESPI resources that a feed's entries hold.
+import ./amount { Amount, Power }
+import ./codes
+import ./xml_reader { Element }
+
+pub const atom_namespace = "http://www.w3.org/2005/Atom"
+const espi_namespace = "http://naesb.org/espi"
+
+// Why a resource or a reading can't be used.
+pub data Invalid { reason: Text }
+
+// Seconds since 1970 in UTC. It covers the years 1 to 9998, so a local year has four digits too.
+pub type Instant = Int where -62_135_596_800 <= it < 253_370_764_800
+pub data Period { start: Instant, duration: u32 }
+
+// What a value measures. The last two are empty if the feed doesn't say.
+pub data Measure { unit: Text, flow: Text, accumulation: Text }
+
+pub data UsagePoint { title: Text, service: Text }
+pub data ReadingType { measure: Measure, power: Power }
+pub data IntervalReading { line: Int, period: Period, value: Amount }
+
+// Some utilities forget to declare ESPI's namespace, which leaves its elements in Atom's or in
+// none. Any other namespace is somebody's extension.
+pub fn is_espi(element: Element) -> Bool {
+  element.namespace[..] is espi.espi_namespace | espi.atom_namespace | ""
+}
+
+pub fn read_usage_point(element: Element, title: Str) -> UsagePoint {
+  category = child(element, "ServiceCategory") else return UsagePoint { title, service: "" }
+  UsagePoint { title, service: label(category, "kind", codes.service_name) }
+}
+
+pub fn read_reading_type(element: Element) -> ReadingType {
+  measure = Measure {
+    unit: label(element, "uom", codes.unit_name),
+    flow: label(element, "flowDirection", codes.flow_name),
+    accumulation: label(element, "accumulationBehaviour", codes.accumulation_name),
+  }
+
+  if measure.unit.is_empty() { fail Invalid { reason: "uom is missing" } }
+  multiplier = number(element, "powerOfTenMultiplier") else 0
+  power = Power.of(multiplier) else fail out_of_range("powerOfTenMultiplier", multiplier)
+  ReadingType { measure, power }
+}
+
+pub fn read_interval_reading(element: Element) -> IntervalReading {
+  written = required_child(element, "value").text
+  value = Amount.parse(written) else fail Invalid { reason: "value \"{written}\" isn't a number" }
+  period = read_period(required_child(element, "timePeriod"))
+  IntervalReading { line: element.line, period, value }
+}
+
+fn read_period(element: Element) -> Period {
+  start = whole_number(required_child(element, "start"))
+  duration = whole_number(required_child(element, "duration"))
+  Period {
+    start: Instant.of(start) else fail out_of_range("start", start),
+    duration: u32.of(duration) else fail out_of_range("duration", duration),
+  }
+}
+
+// Finds a field that may appear once. If it's there twice, picking either would be a guess.
+fn child(parent: Element, name: Str) -> read Element? {
+  if parent.children.count(each => each.name == name and is_espi(each)) > 1 {
+    fail Invalid { reason: "{name} is given more than once" }
+  }
+
+  parent.children.first_where(each => each.name == name and is_espi(each))
+}
+
+fn required_child(parent: Element, name: Str) -> read Element {
+  child(parent, name) else fail Invalid { reason: "{name} is missing" }
+}
+
+fn whole_number(field: Element) -> Int {
+  field.text.to_int()
+    else fail Invalid { reason: "{field.name} \"{field.text}\" isn't a whole number" }
+}
+
+fn number(parent: Element, name: Str) -> Int? { whole_number(try child(parent, name)) }
+
+// Names the code in a field, or returns "" if the field is missing or empty.
+fn label(parent: Element, name: Str, name_of: fn(Int) -> Str?) -> Text {
+  field = child(parent, name) else return ""
+  if field.text.is_empty() { return "" }
+  code = whole_number(field)
+  name_of(code) else "{name}:{code}"
+}
+
+fn out_of_range(name: Str, value: Int) -> Invalid {
+  Invalid { reason: "{name} {value} is out of range" }
+}
