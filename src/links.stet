@@ -1,0 +1,150 @@
+// Follows Atom links between entries. Addresses are compared exactly, and nothing is inferred from
+// their shape or from the order of the entries.
+
+// An entry's addresses, by their `rel`. Atom calls the first kind "self".
+pub data Links { own: List<Text> = [], up: List<Text> = [], related: List<Text> = [] }
+
+// Either the parent names the child or its collection, or the child names the parent.
+pub spec fn belongs_to(child: Links, parent: Links) -> Bool {
+  (any href in parent.related { child.own.has(href) or child.up.has(href) })
+    or (any href in parent.own { child.up.has(href) or child.related.has(href) })
+}
+
+// Where a link leads, as positions in an Index.
+pub type Target = missing | one(Size) | several(Size, Size)
+
+// The entries that have each address, for one `rel`.
+type Holders = Map<Text, List<Size>>
+
+// The links of all the entries of one kind, such as every ReadingType in a feed.
+pub type Index {
+  pub readonly entries: List<Links> = [],
+  own: Holders = Map(),
+  up: Holders = Map(),
+  related: Holders = Map(),
+}
+  claim every href: Text {
+    every at: Size {
+      holds(@own, href, at) == (at < @entries.size and @entries[at].own.has(href))
+    }
+  }
+  claim every href: Text {
+    every at: Size {
+      holds(@up, href, at) == (at < @entries.size and @entries[at].up.has(href))
+    }
+  }
+  claim every href: Text {
+    every at: Size {
+      holds(@related, href, at) == (at < @entries.size and @entries[at].related.has(href))
+    }
+  }
+
+spec fn holds(holders: Holders, href: Str, at: Size) -> Bool {
+  holders.get(href) is some(positions) and positions.has(at)
+}
+
+pub fn Index.new() -> Index {
+  claim result.entries.is_empty()
+
+  Index {}
+}
+
+pub fn Index.add(edit self, take links: Links) {
+  claim @entries == old @entries + [old links]
+
+  at = @entries.size
+  record(edit @own, links.own, at)
+  record(edit @up, links.up, at)
+  record(edit @related, links.related, at)
+  @entries.push(links)
+}
+
+// Finds the entry that `child` belongs to.
+pub fn Index.parent_of(self, child: Links) -> Target {
+  claim match result {
+    :missing => every parent in @entries { not belongs_to(child, parent) }
+    :one(found) => found < @entries.size
+      and every at, parent in @entries { belongs_to(child, parent) == (at == found) }
+    :several(first, second) => first != second
+      and first < @entries.size
+      and second < @entries.size
+      and belongs_to(child, @entries[first])
+      and belongs_to(child, @entries[second])
+  }
+
+  var found = List<Size>()
+  collect(edit found, @related, child.own)
+  collect(edit found, @related, child.up)
+  collect(edit found, @own, child.up)
+  collect(edit found, @own, child.related)
+  prove every at: Size {
+    found.has(at) == (at < @entries.size and belongs_to(child, @entries[at]))
+  }
+
+  target_among(found)
+}
+
+// Finds the entry that belongs to `parent`.
+pub fn Index.child_of(self, parent: Links) -> Target {
+  claim match result {
+    :missing => every child in @entries { not belongs_to(child, parent) }
+    :one(found) => found < @entries.size
+      and every at, child in @entries { belongs_to(child, parent) == (at == found) }
+    :several(first, second) => first != second
+      and first < @entries.size
+      and second < @entries.size
+      and belongs_to(@entries[first], parent)
+      and belongs_to(@entries[second], parent)
+  }
+
+  var found = List<Size>()
+  collect(edit found, @own, parent.related)
+  collect(edit found, @up, parent.related)
+  collect(edit found, @up, parent.own)
+  collect(edit found, @related, parent.own)
+  prove every at: Size {
+    found.has(at) == (at < @entries.size and belongs_to(@entries[at], parent))
+  }
+
+  target_among(found)
+}
+
+// Finds a link of `parent` that has the form …/KIND/ID, but leads to no entry. It may be the one
+// that was meant, even if another link does lead somewhere. The form is only a reason to refuse.
+pub fn Index.dangling_link(self, parent: Links, kind: Str) -> Text? {
+  parent.related.first_where(href => {
+    (folder, id) = href.cut_last('/')
+    id is some(name)
+      and not name.is_empty()
+      and (folder == kind or folder.ends_with("/{kind}"))
+      and not @own.has(href)
+      and not @up.has(href)
+  })
+}
+
+fn record(edit holders: Holders, hrefs: [Text], position: Size) {
+  claim every href: Text {
+    every at: Size {
+      holds(holders, href, at)
+        == (holds(old holders, href, at) or (at == position and hrefs.has(href)))
+    }
+  }
+
+  for href in hrefs { holders.get_or_insert(href, []).push(position) }
+}
+
+fn collect(edit found: List<Size>, holders: Holders, hrefs: [Text]) {
+  claim every at: Size {
+    found.has(at) == ((old found).has(at) or any href in hrefs { holds(holders, href, at) })
+  }
+
+  for href in hrefs {
+    if holders.get(href) is some(positions) { found.extend(positions) }
+  }
+}
+
+fn target_among(found: [Size]) -> Target {
+  first = found.first() else return :missing
+  other = found.first_where(at => at != first) else return :one(first)
+  :several(first, other)
+}

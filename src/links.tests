@@ -1,0 +1,35 @@
+fn index_of(entries: [Links]) -> Index {
+  var index = Index.new()
+  for links in entries { index.add(links) }
+  index
+}
+
+test "a child is found by its own address, by its collection, or by its link back" {
+  parent = Links { own: ["Meter/1"], related: ["Type/1", "Meter/1/Block"] }
+  child = each(
+    Links { own: ["Type/1"] },
+    Links { up: ["Meter/1/Block"] },
+    Links { up: ["Meter/1"] },
+    Links { own: ["Type/1"], related: ["Meter/1"] },
+  )
+  expect index_of([Links {}, child]).child_of(parent) == :one(1)
+  expect index_of([parent, Links {}]).parent_of(child) == :one(0)
+}
+
+test "an address that's only similar leads nowhere" {
+  parent = Links { own: ["Meter/1"], related: ["Meter/1/Block", "Type/1"] }
+  child = Links { own: [each("Meter/1/Block/7", "Type/10", "Type/01", "type/1", "/Type/1")] }
+  expect index_of([child]).child_of(parent) == :missing
+}
+
+test "two entries at one address are ambiguous" {
+  index = index_of([Links { own: ["Type/1"] }, Links { own: ["Type/1"] }])
+  expect index.child_of(Links { related: ["Type/1"] }) == :several(0, 1)
+}
+
+test "a link to a missing entry is noticed beside one that works" {
+  index = index_of([Links { own: ["a/Type/1"] }])
+  expect index.dangling_link(Links { related: ["a/Type/1", "a/Type/2"] }, "Type") == "a/Type/2"
+  expect index.dangling_link(Links { related: ["a/Type/1", "b/Type", "Type/2/Other"] }, "Type")
+    is none
+}
