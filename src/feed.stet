@@ -1,0 +1,182 @@
+// Sorts the entries of an Atom feed by what they hold. No link is followed until all have been
+// read.
+import url
+import ./espi { IntervalReading, Invalid, ReadingType, UsagePoint }
+import ./links { Index, Links }
+import ./report { Report }
+import ./xml_reader { Element, Malformed }
+
+pub type Content<T> = valid(T) | invalid(Invalid)
+
+// An entry, apart from what it holds. Its name is its own address, or else its id or its place.
+pub data Header { line: Int, name: Text, links: Links }
+
+pub data Entry<T> { header: Header, content: Content<T> }
+
+// All the entries of one kind. An invalid one is kept, so a link to it can't slip to another.
+pub type Catalog<T: Key> {
+  pub readonly kind: Text,
+  pub readonly entries: List<Entry<T>> = [],
+  pub readonly index: Index = Index.new(),
+  seen: Set<(Text, Links, Content<T>)> = Set(),
+}
+
+// A MeterReading holds nothing. It only ties blocks to a ReadingType and a UsagePoint.
+pub data MeterReading {}
+
+pub data Block { header: Header, readings: List<IntervalReading> }
+
+pub data Feed {
+  file: Text,
+  usage_points: Catalog<UsagePoint>,
+  meter_readings: Catalog<MeterReading>,
+  reading_types: Catalog<ReadingType>,
+  blocks: List<Block> = [],
+}
+
+// Fails if the file as a whole can't be read. A damaged reading is reported and left out.
+pub fn read(file: Str, text: Str, edit report: Report) -> Feed {
+  var reader = xml_reader.Reader.new(text)
+  root = reader.root()
+  if not is_atom(root, "feed") {
+    fail Malformed { line: root.line, message: "the root element isn't an Atom feed" }
+  }
+
+  base = base_of(root, "")
+  var feed = Feed {
+    file,
+    usage_points: Catalog { kind: "UsagePoint" },
+    meter_readings: Catalog { kind: "MeterReading" },
+    reading_types: Catalog { kind: "ReadingType" },
+  }
+
+  while reader.next_child() is some(child) {
+    if is_atom(child, "entry") {
+      feed.add_entry(child, base_of(child, base), edit report)
+    } else {
+      feed.report_strays(child, edit report)
+    }
+  }
+
+  feed
+}
+
+fn Feed.add_entry(edit self, entry: Element, base: Str, edit report: Report) {
+  links = read_links(entry, base)
+  name = links.own.first() else atom_text(entry, "id") else "{@file}:{entry.line}"
+  header = Header { line: entry.line, name, links }
+  title = atom_text(entry, "title") else ""
+
+  for child in entry.children {
+    if is_atom(child, "content") {
+      for resource in child.children { @add_resource(header, title, resource, edit report) }
+    } else {
+      @report_strays(child, edit report)
+    }
+  }
+}
+
+fn Feed.add_resource(
+  edit self,
+  header: Header,
+  title: Str,
+  resource: Element,
+  edit report: Report,
+) {
+  if not espi.is_espi(resource) { return @report_strays(resource, edit report) }
+  if resource.name == "IntervalBlock" { return @add_block(header, resource, edit report) }
+
+  @report_strays(resource, edit report)
+  match resource.name {
+    "UsagePoint" => @usage_points.add(header, () => espi.read_usage_point(resource, title))
+    "MeterReading" => @meter_readings.add(header, () => MeterReading {})
+    "ReadingType" => @reading_types.add(header, () => espi.read_reading_type(resource))
+    else => {}
+  }
+}
+
+fn Feed.add_block(edit self, header: Header, block: Element, edit report: Report) {
+  var readings = List<IntervalReading>()
+  for child in block.children {
+    if child.name == "IntervalReading" and espi.is_espi(child) {
+      readings.push(espi.read_interval_reading(child) catch invalid {
+        report.leave_out(1, @file, child.line, invalid.reason)
+        continue
+      })
+    } else {
+      @report_strays(child, edit report)
+    }
+  }
+
+  @blocks.push(Block { header, readings })
+}
+
+// An element that isn't understood is skipped, but never silently if there's usage in it.
+fn Feed.report_strays(self, skipped: Element, edit report: Report) {
+  count = count_readings(skipped)
+  if count > 0 {
+    message = "this {skipped.name} is out of place, or isn't in ESPI's namespace"
+    report.leave_out(count, @file, skipped.line, message)
+  }
+}
+
+fn count_readings(element: Element) -> Size {
+  if element.name == "IntervalReading" { 1 } else { element.children.sum(count_readings) }
+}
+
+// Feeds often repeat an entry word for word. That leaves nothing in doubt, so it's kept once.
+fn Catalog.add<T: Key + Copy>(edit self, header: Header, read_content: fn() -> T fails Invalid) {
+  content: Content<T> = Content.valid(read_content()) catch invalid { :invalid(invalid) }
+  identity = (header.name, header.links, content)
+  if @seen.has(identity) { return }
+
+  @seen.add(identity)
+  @index.add(header.links)
+  @entries.push(Entry { header, content })
+}
+
+fn read_links(entry: Element, base: Str) -> Links {
+  Links {
+    own: addresses(entry, "self", base),
+    up: addresses(entry, "up", base),
+    related: addresses(entry, "related", base),
+  }
+}
+
+// Returns the addresses of an entry's links with one `rel`, sorted, since their order means
+// nothing.
+fn addresses(entry: Element, rel: Str, base: Str) -> List<Text> {
+  var found = Set<Text>()
+  for link in entry.children {
+    if not is_atom(link, "link") or link.attribute("rel") != rel { continue }
+    href = (link.attribute("href") else "").trim()
+    if href.is_empty() { continue }
+
+    link_base = base_of(link, base)
+    found.add(if link_base.is_empty() { href } else { resolve(link_base, href, link.line) })
+  }
+
+  found.keys().sorted()
+}
+
+// Returns the xml:base that applies inside an element, or "" if there's none.
+fn base_of(element: Element, outer: Str) -> Text {
+  base = (element.attribute("xml:base") else "").trim()
+  if base.is_empty() { outer } else { resolve(outer, base, element.line) }
+}
+
+fn resolve(base: Str, reference: Str, line: Int) -> Text {
+  url.resolve_as_written(base, reference)
+    else fail Malformed { line, message: "xml:base doesn't make {reference} a full address" }
+}
+
+fn is_atom(element: Element, name: Str) -> Bool {
+  element.name == name
+    and (element.namespace[..] == espi.atom_namespace or element.namespace.is_empty())
+}
+
+fn atom_text(entry: Element, name: Str) -> Text? {
+  found =
+    try entry.children.first_where(child => is_atom(child, name) and not child.text.is_empty())
+  found.text
+}
