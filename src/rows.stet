@@ -1,0 +1,127 @@
+// Follows each block's links to its meter, place and unit, and makes a row for each reading.
+import ./amount { Amount }
+import ./espi { Measure, Period, UsagePoint }
+import ./feed { Block, Catalog, Entry, Feed, Header }
+import ./links { Index, Target }
+import ./report { Report }
+
+// What all the rows of one block share.
+pub data Source {
+  file: Text,
+  usage_point: Text,
+  place: UsagePoint,
+  meter_reading: Text,
+  measure: Measure,
+}
+
+pub data Row { source: Frozen<Source>, line: Int, period: Period, value: Amount }
+
+// Why a link can't be followed to something usable, and the line that needs mending.
+data DeadEnd { line: Int, message: Text }
+
+pub fn of_feed(feed: Feed, edit report: Report) -> List<Row> {
+  var rows = List<Row>()
+  for block in feed.blocks {
+    rows.append(of_block(feed, block) catch dead_end {
+      report.leave_out(block.readings.size, feed.file, dead_end.line, dead_end.message)
+      continue
+    })
+  }
+
+  warn_of_missing_data(feed, edit report)
+  rows
+}
+
+fn of_block(feed: Feed, block: Block) -> List<Row> {
+  meter = parent_in(feed.meter_readings, block.header, "IntervalBlock")
+  point = parent_in(feed.usage_points, meter.header, "MeterReading")
+  reading_type = content_of(child_in(feed.reading_types, meter.header, "MeterReading"))
+  source = Frozen.of(Source {
+    file: feed.file,
+    usage_point: point.header.name,
+    place: content_of(point),
+    meter_reading: meter.header.name,
+    measure: reading_type.measure,
+  })
+
+  block.readings.map(reading => Row {
+    source,
+    line: reading.line,
+    period: reading.period,
+    value: reading.value.scaled(reading_type.power),
+  })
+}
+
+fn parent_in<T: Key>(catalog: Catalog<T>, child: Header, kind: Str) -> read Entry<T> {
+  entry_at(catalog, catalog.index.parent_of(child.links), child, kind)
+}
+
+fn child_in<T: Key>(catalog: Catalog<T>, parent: Header, kind: Str) -> read Entry<T> {
+  if catalog.index.dangling_link(parent.links, catalog.kind) is some(href) {
+    fail DeadEnd { line: parent.line, message: dangling_message(kind, href) }
+  }
+
+  entry_at(catalog, catalog.index.child_of(parent.links), parent, kind)
+}
+
+// `from` is the entry whose link is being followed, and `kind` is what it holds.
+fn entry_at<T: Key>(catalog: Catalog<T>, target: Target, from: Header, kind: Str) -> read Entry<T> {
+  message = match target {
+    :one(at) => return catalog.entries[at]
+    :missing => unlinked_message(kind, catalog.kind)
+    :several(first, second) => {
+      lines = [first, second].map(at => catalog.entries[at].header.line).sorted()
+      "this {kind} is linked to more than one {catalog.kind}, on lines {lines[0]} and {lines[1]}"
+    }
+  }
+
+  fail DeadEnd { line: from.line, message }
+}
+
+fn content_of<T: Copy>(entry: Entry<T>) -> T {
+  match entry.content {
+    :valid(content) => content
+    :invalid(invalid) => fail DeadEnd { line: entry.header.line, message: invalid.reason }
+  }
+}
+
+// A link down to readings that aren't there costs no row, but may mean that a download is partial.
+fn warn_of_missing_data(feed: Feed, edit report: Report) {
+  var blocks = Index.new()
+  for block in feed.blocks { blocks.add(block.header.links) }
+
+  for point in feed.usage_points.entries {
+    message = missing_child(feed.meter_readings.index, "MeterReading", point.header, "UsagePoint")
+      else continue
+    report.add(feed.file, point.header.line, :warning, message)
+  }
+
+  for meter in feed.meter_readings.entries {
+    message = missing_child(blocks, "IntervalBlock", meter.header, "MeterReading") else continue
+    report.add(feed.file, meter.header.line, :warning, message)
+  }
+
+  if feed.blocks.all(block => block.readings.is_empty()) {
+    report.add(feed.file, 1, :warning, "this feed has no interval readings that can be used")
+  }
+}
+
+fn missing_child(children: Index, child_kind: Str, parent: Header, kind: Str) -> Text? {
+  if children.dangling_link(parent.links, child_kind) is some(href) {
+    return dangling_message(kind, href)
+  }
+
+  if children.child_of(parent.links) is :missing {
+    unlinked_message(kind, child_kind)
+  } else {
+    none
+  }
+}
+
+fn dangling_message(kind: Str, href: Str) -> Text {
+  "this {kind} links to {href}, which isn't in the feed"
+}
+
+fn unlinked_message(kind: Str, other_kind: Str) -> Text {
+  "this {kind} isn't linked to any {other_kind}"
+}

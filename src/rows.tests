@@ -1,0 +1,103 @@
+import random
+import ./feed as feeds
+import ./samples { block, entry, feed_of, field, meter_reading, reading, reading_type, usage_point }
+
+// Returns a line for each row, sorted, and then the notes.
+fn convert(entries: [Text]) -> List<Text> {
+  var report = Report.new()
+  rows = of_feed(feeds.read("f", feed_of(entries), edit report), edit report)
+  lines = rows.map(row => {
+    source = row.source
+    "{source.usage_point} {source.meter_reading} {row.value.written()} {source.measure.unit}"
+  })
+
+  lines.sorted() + report.lines()
+}
+
+// A usage point on line 2, its meter reading on line 3, and a block of two readings on line 4.
+fn one_meter(types: [Text]) -> List<Text> {
+  [usage_point("P"), meter_reading("M", "P", types), block("M", [reading(0, 1), reading(3600, 2)])]
+}
+
+test "each reading gets its own unit and multiplier, whatever the order" (seed: u32) {
+  var entries: List<Text> = [
+    usage_point("Home"),
+    usage_point("Shop"),
+    meter_reading("Power", "Home", ["ReadingType/1"]),
+    meter_reading("Gas", "Home", ["ReadingType/10"]),
+    meter_reading("Till", "Shop", ["ReadingType/2"]),
+    reading_type("ReadingType/1", 72, 3),
+    reading_type("ReadingType/10", 169, -3),
+    reading_type("ReadingType/2", 72, 0),
+    block("Power", [reading(0, 11)]),
+    block("Power", [reading(3600, 12)]),
+    block("Gas", [reading(0, 13)]),
+    block("Till", [reading(0, 14)]),
+  ]
+  var rng = random.new(seed)
+  rng.shuffle(edit entries)
+  expect convert(entries)
+    == ["Home Gas 0.013 therm", "Home Power 11000 Wh", "Home Power 12000 Wh", "Shop Till 14 Wh"]
+}
+
+test "the only ReadingType isn't used unless a link leads to it" {
+  only = reading_type("ReadingType/1", 72, 0)
+  expect convert(one_meter([]) + [only])
+    == ["f:3: error: this MeterReading isn't linked to any ReadingType (2 readings left out)"]
+  expect convert(one_meter(["ReadingType/2", each("other", "ReadingType/1")]) + [only]) == [
+    "f:3: error: this MeterReading links to ReadingType/2, which isn't in the feed (2 readings left out)",
+  ]
+}
+
+test "two ReadingTypes are ambiguous, at two addresses or at one" {
+  second = each("A", "B")
+  expect convert(one_meter(["A", "B"]) + [reading_type("A", 72, 0), reading_type(second, 72, 3)])
+    == [
+      "f:3: error: this MeterReading is linked to more than one ReadingType, on lines 5 and 6 (2 readings left out)",
+    ]
+}
+
+test "an invalid ReadingType costs its own readings and no others" {
+  other: List<Text> = [
+    meter_reading("N", "P", ["B"]),
+    reading_type("B", 72, 0),
+    block("N", [reading(0, 7)]),
+  ]
+  expect convert(one_meter(["A"]) + [entry(["self A"], field("ReadingType", ""))] + other)
+    == ["P N 7 Wh", "f:5: error: uom is missing (2 readings left out)"]
+}
+
+test "a block needs exactly one meter reading" {
+  entries = one_meter(["A"]) + [reading_type("A", 72, 0)]
+  expect convert(entries + [block("Other", [reading(0, 3)])]) == [
+    "P M 1 Wh",
+    "P M 2 Wh",
+    "f:6: error: this IntervalBlock isn't linked to any MeterReading (1 reading left out)",
+  ]
+  expect convert(entries + [meter_reading("N", "P", ["A", "M/IntervalBlock"])]) == [
+    "f:4: error: this IntervalBlock is linked to more than one MeterReading, on lines 3 and 6 (2 readings left out)",
+  ]
+}
+
+test "a meter reading needs exactly one usage point" {
+  entries = one_meter(["A"]) + [reading_type("A", 72, 0)]
+  expect convert(entries[1..])
+    == ["f:2: error: this MeterReading isn't linked to any UsagePoint (2 readings left out)"]
+  expect convert(entries + [usage_point("Q", ["M"])]) == [
+    "f:3: error: this MeterReading is linked to more than one UsagePoint, on lines 2 and 6 (2 readings left out)",
+  ]
+}
+
+test "links down to data that isn't there get a warning" {
+  expect convert([
+    usage_point("P", ["MeterReading/9"]),
+    usage_point("Q"),
+    meter_reading("M", "P", []),
+  ])
+    == [
+      "f:1: warning: this feed has no interval readings that can be used",
+      "f:2: warning: this UsagePoint links to MeterReading/9, which isn't in the feed",
+      "f:3: warning: this UsagePoint isn't linked to any MeterReading",
+      "f:4: warning: this MeterReading isn't linked to any IntervalBlock",
+    ]
+}
