@@ -1,6 +1,7 @@
 // Reads the ESPI resources that a feed's entries hold.
 import ./amount { Amount, Power }
 import ./codes
+import ./daylight { Instant, Offset, Rule, Summer }
 import ./xml_reader { Element }
 
 pub const atom_namespace = "http://www.w3.org/2005/Atom"
@@ -9,8 +10,6 @@ const espi_namespace = "http://naesb.org/espi"
 // Why a resource or a reading can't be used.
 pub data Invalid { reason: Text }
 
-// Seconds since 1970 in UTC. It covers the years 1 to 9998, so a local year has four digits too.
-pub type Instant = Int where -62_135_596_800 <= it < 253_370_764_800
 pub data Period { start: Instant, duration: u32 }
 
 // What a value measures. The last two are empty if the feed doesn't say.
@@ -19,6 +18,9 @@ pub data Measure { unit: Text, flow: Text, accumulation: Text }
 pub data UsagePoint { title: Text, service: Text }
 pub data ReadingType { measure: Measure, power: Power }
 pub data IntervalReading { line: Int, period: Period, value: Amount }
+pub data LocalTimeParameters { standard: Offset, daylight: Daylight }
+
+pub type Daylight = unused | yearly(Summer) | unknown(Invalid)
 
 // Some utilities forget to declare ESPI's namespace, which leaves its elements in Atom's or in
 // none. Any other namespace is somebody's extension.
@@ -49,6 +51,40 @@ pub fn read_interval_reading(element: Element) -> IntervalReading {
   value = Amount.parse(written) else fail Invalid { reason: "value \"{written}\" isn't a number" }
   period = read_period(required_child(element, "timePeriod"))
   IntervalReading { line: element.line, period, value }
+}
+
+pub fn read_local_time_parameters(element: Element) -> LocalTimeParameters {
+  seconds = whole_number(required_child(element, "tzOffset"))
+  standard = Offset.of(seconds) else fail out_of_range("tzOffset", seconds)
+  daylight = read_daylight(element, standard) catch invalid { :unknown(invalid) }
+  LocalTimeParameters { standard, daylight }
+}
+
+fn read_daylight(element: Element, standard: Offset) -> Daylight {
+  if number(element, "dstOffset") == 0 { return :unused }
+
+  start = required_child(element, "dstStartRule")
+  end = required_child(element, "dstEndRule")
+  if is_disabled(start) and is_disabled(end) { return :unused }
+
+  shift = whole_number(required_child(element, "dstOffset"))
+  if not -86_400 - standard < shift < 86_400 - standard { fail out_of_range("dstOffset", shift) }
+  summer = Summer { offset: standard + shift, start: read_rule(start), end: read_rule(end) }
+  if summer.start == summer.end {
+    fail Invalid { reason: "dstStartRule and dstEndRule are the same" }
+  }
+
+  :yearly(summer)
+}
+
+fn is_disabled(rule: Element) -> Bool { rule.text.equals_no_case_ascii("FFFFFFFF") }
+
+fn read_rule(field: Element) -> Rule {
+  if field.text.size == 8 and field.text.parse_digits(16) is some(bits) {
+    if Rule.unpack(u32(bits)) is some(rule) { return rule }
+  }
+
+  fail Invalid { reason: "{field.name} \"{field.text}\" isn't supported" }
 }
 
 fn read_period(element: Element) -> Period {

@@ -64,3 +64,22 @@ test "a damaged reading is invalid" {
     reason: "start 1700000000000 is out of range",
   }
 }
+
+fn daylight_of(shift: Str?, start: Str?, end: Str?) -> Daylight {
+  var fields = "<tzOffset>-18000</tzOffset>"
+  if shift is some(text) { fields.add("<dstOffset>{text}</dstOffset>") }
+  if start is some(text) { fields.add("<dstStartRule>{text}</dstStartRule>") }
+  if end is some(text) { fields.add("<dstEndRule>{text}</dstEndRule>") }
+  with_resource(fields, read_local_time_parameters).daylight
+}
+
+test "daylight saving is unused only if the feed says so" {
+  expect daylight_of("3600", "360e2000", "B40E2000") is :yearly(Summer { offset: -14_400, .. })
+  expect daylight_of("0", "00000000", none) == :unused
+  expect daylight_of(none, "FFFFFFFF", "ffffffff") == :unused
+  expect daylight_of(none, none, none) is :unknown(_)
+  expect daylight_of(none, "360E2000", "B40E2000") is :unknown(_)
+  expect daylight_of("9223372036854775807", "360E2000", "B40E2000") is :unknown(_)
+  expect daylight_of("3600", each("FFFFFFFF", "00000000", "B40E2000", "1360E2000", ""), "B40E2000")
+    is :unknown(_)
+}

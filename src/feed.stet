@@ -1,7 +1,7 @@
 // Sorts the entries of an Atom feed by what they hold. No link is followed until all have been
 // read.
 import url
-import ./espi { IntervalReading, Invalid, ReadingType, UsagePoint }
+import ./espi { IntervalReading, Invalid, LocalTimeParameters, ReadingType, UsagePoint }
 import ./links { Index, Links }
 import ./report { Report }
 import ./xml_reader { Element, Malformed }
@@ -31,6 +31,7 @@ pub data Feed {
   usage_points: Catalog<UsagePoint>,
   meter_readings: Catalog<MeterReading>,
   reading_types: Catalog<ReadingType>,
+  time_parameters: Catalog<LocalTimeParameters>,
   blocks: List<Block> = [],
 }
 
@@ -48,6 +49,7 @@ pub fn read(file: Str, text: Str, edit report: Report) -> Feed {
     usage_points: Catalog { kind: "UsagePoint" },
     meter_readings: Catalog { kind: "MeterReading" },
     reading_types: Catalog { kind: "ReadingType" },
+    time_parameters: Catalog { kind: "LocalTimeParameters" },
   }
 
   while reader.next_child() is some(child) {
@@ -91,6 +93,9 @@ fn Feed.add_resource(
     "UsagePoint" => @usage_points.add(header, () => espi.read_usage_point(resource, title))
     "MeterReading" => @meter_readings.add(header, () => MeterReading {})
     "ReadingType" => @reading_types.add(header, () => espi.read_reading_type(resource))
+    "LocalTimeParameters" => {
+      @time_parameters.add(header, () => espi.read_local_time_parameters(resource))
+    }
     else => {}
   }
 }

@@ -2,15 +2,16 @@
 import csv
 import tasks
 import server/scenarios { CommandResult, run_command, start_command, write_file }
+import ./samples
 
 const home: [u8] = embed "../examples/home.xml"
 
 const home_table = """
-  file,line,usage_point,title,service,meter_reading,start_utc,duration_seconds,value,unit,flow,accumulation
-  home.xml,40,UsagePoint/1,12 Elm St,electricity,MeterReading/1,2024-11-03T04:00:00Z,3600,512.25,Wh,forward,deltaData
-  home.xml,44,UsagePoint/1,12 Elm St,electricity,MeterReading/1,2024-11-03T05:00:00Z,3600,430,Wh,forward,deltaData
-  home.xml,48,UsagePoint/1,12 Elm St,electricity,MeterReading/1,2024-11-03T06:00:00Z,3600,398.001,Wh,forward,deltaData
-  home.xml,52,UsagePoint/1,12 Elm St,electricity,MeterReading/1,2024-11-03T07:00:00Z,3600,401.5,Wh,forward,deltaData
+  file,line,usage_point,title,service,meter_reading,start_utc,start_local,duration_seconds,value,unit,flow,accumulation
+  home.xml,40,UsagePoint/1,12 Elm St,electricity,MeterReading/1,2024-11-03T04:00:00Z,2024-11-03T00:00:00-04:00,3600,512.25,Wh,forward,deltaData
+  home.xml,44,UsagePoint/1,12 Elm St,electricity,MeterReading/1,2024-11-03T05:00:00Z,2024-11-03T01:00:00-04:00,3600,430,Wh,forward,deltaData
+  home.xml,48,UsagePoint/1,12 Elm St,electricity,MeterReading/1,2024-11-03T06:00:00Z,2024-11-03T01:00:00-05:00,3600,398.001,Wh,forward,deltaData
+  home.xml,52,UsagePoint/1,12 Elm St,electricity,MeterReading/1,2024-11-03T07:00:00Z,2024-11-03T02:00:00-05:00,3600,401.5,Wh,forward,deltaData
 
   """
 
@@ -31,6 +32,40 @@ test "a feed becomes a table" with scenarios {
     expect run_command("-", input: home)
       == CommandResult { stdout: home_table.replace("home.xml", "stdin") }
     expect run_command("--help").stdout.contains("usage")
+  })
+}
+
+// Hourly readings of 1 Wh, in New York.
+fn hourly_feed(start: Int, hours: Size) -> Text {
+  samples.feed_of([
+    samples.usage_point("P"),
+    samples.meter_reading("M", "P", ["T"]),
+    samples.reading_type("T", 72, 0),
+    samples.block("M", List.filled_by(hours, hour => samples.reading(start + 3600 * hour, 1))),
+  ])
+}
+
+test "a year has one day of 23 hours and one of 25, and no local time twice" with scenarios {
+  with_tool(() => {
+    starts = column(run_command("-", input: hourly_feed(1_704_085_200, 366 * 24)), "start_local")
+    expect starts.size == 366 * 24 and Set.of(starts).size == starts.size
+
+    var hours = Map<Text, Int>()
+    for start in starts { hours.increment(start[..10]) }
+    expect hours.size == 366
+    hours.retain((_, count) => count != 24)
+    expect hours == Map.of_pairs([("2024-03-10", 23), ("2024-11-03", 25)])
+  })
+}
+
+test "without usable rules, the rows stay but their local times are empty" with scenarios {
+  with_tool(() => {
+    result = run_command("-", input: home.replace("360E2000", "3C0E2000"))
+    expect column(result, "start_local") == ["", "", "", ""]
+    expect column(result, "value") == ["512.25", "430", "398.001", "401.5"]
+    expect result.exit_code == 1
+    expect result.stderr
+      == "stdin:16: error: dstStartRule \"3C0E2000\" isn't supported, so local times are left empty\n"
   })
 }
 

@@ -11,6 +11,7 @@ type Column =
   | service
   | meter_reading
   | start_utc
+  | start_local
   | duration_seconds
   | value
   | unit
@@ -42,6 +43,11 @@ fn cell(row: Row, column: Column) -> Text {
     :service => source.place.service
     :meter_reading => source.meter_reading
     :start_utc => "{date_and_time(row.period.start)}Z"
+    :start_local => if row.offset is some(offset) {
+      local_time(row.period.start, offset)
+    } else {
+      ""
+    }
     :duration_seconds => "{row.period.duration}"
     :value => row.value.written()
     :unit => source.measure.unit
@@ -50,8 +56,23 @@ fn cell(row: Row, column: Column) -> Text {
   }
 }
 
+// The offset is what tells the two autumn hours apart.
+fn local_time(instant: Int, offset: Int) -> Text {
+  size = offset.abs()
+  sign = if offset < 0 { "-" } else { "+" }
+  hours_and_minutes = "{(size / 3600).zero_pad(2)}:{(size / 60 % 60).zero_pad(2)}"
+  seconds = if size % 60 == 0 { "" } else { ":{(size % 60).zero_pad(2)}" }
+  "{date_and_time(instant + offset)}{sign}{hours_and_minutes}{seconds}"
+}
+
 fn date_and_time(seconds: Int) -> Text {
   moment = Moment.from_seconds(seconds)
   clock = time.time_of_day(moment)
   "{time.date(moment)}T{clock.hour.zero_pad(2)}:{clock.minute.zero_pad(2)}:{clock.second.zero_pad(2)}"
+}
+
+test "a local time has its offset, to the second if need be" {
+  expect local_time(0, 0) == "1970-01-01T00:00:00+00:00"
+  expect local_time(0, 20_700) == "1970-01-01T05:45:00+05:45"
+  expect local_time(0, -1830) == "1969-12-31T23:29:30-00:30:30"
 }

@@ -1,5 +1,6 @@
 // Follows each block's links to its meter, place and unit, and makes a row for each reading.
 import ./amount { Amount }
+import ./daylight { Instant, Offset, Summer }
 import ./espi { Measure, Period, UsagePoint }
 import ./feed { Block, Catalog, Entry, Feed, Header }
 import ./links { Index, Target }
@@ -14,7 +15,16 @@ pub data Source {
   measure: Measure,
 }
 
-pub data Row { source: Frozen<Source>, line: Int, period: Period, value: Amount }
+pub data Row {
+  source: Frozen<Source>,
+  line: Int,
+  period: Period,
+  offset: Int?,  // How far local time is ahead of UTC at the start, if that's known.
+  value: Amount,
+}
+
+// What sets the clocks at a usage point.
+type Clocks = unknown | steady(Offset) | seasonal(Offset, Summer)
 
 // Why a link can't be followed to something usable, and the line that needs mending.
 data DeadEnd { line: Int, message: Text }
@@ -22,7 +32,7 @@ data DeadEnd { line: Int, message: Text }
 pub fn of_feed(feed: Feed, edit report: Report) -> List<Row> {
   var rows = List<Row>()
   for block in feed.blocks {
-    rows.append(of_block(feed, block) catch dead_end {
+    rows.append(of_block(feed, block, edit report) catch dead_end {
       report.leave_out(block.readings.size, feed.file, dead_end.line, dead_end.message)
       continue
     })
@@ -32,7 +42,7 @@ pub fn of_feed(feed: Feed, edit report: Report) -> List<Row> {
   rows
 }
 
-fn of_block(feed: Feed, block: Block) -> List<Row> {
+fn of_block(feed: Feed, block: Block, edit report: Report) -> List<Row> {
   meter = parent_in(feed.meter_readings, block.header, "IntervalBlock")
   point = parent_in(feed.usage_points, meter.header, "MeterReading")
   reading_type = content_of(child_in(feed.reading_types, meter.header, "MeterReading"))
@@ -44,12 +54,41 @@ fn of_block(feed: Feed, block: Block) -> List<Row> {
     measure: reading_type.measure,
   })
 
+  clocks = clocks_at(feed, point.header) catch dead_end {
+    report.add(
+      feed.file,
+      dead_end.line,
+      :error,
+      "{dead_end.message}, so local times are left empty",
+    )
+    :unknown
+  }
+
   block.readings.map(reading => Row {
     source,
     line: reading.line,
     period: reading.period,
+    offset: clocks.offset_at(reading.period.start),
     value: reading.value.scaled(reading_type.power),
   })
+}
+
+fn clocks_at(feed: Feed, point: Header) -> Clocks {
+  entry = child_in(feed.time_parameters, point, "UsagePoint")
+  parameters = content_of(entry)
+  match parameters.daylight {
+    :unused => :steady(parameters.standard)
+    :yearly(summer) => :seasonal(parameters.standard, summer)
+    :unknown(invalid) => fail DeadEnd { line: entry.header.line, message: invalid.reason }
+  }
+}
+
+fn Clocks.offset_at(self, instant: Instant) -> Int? {
+  match self {
+    :unknown => none
+    :steady(offset) => offset
+    :seasonal(standard, summer) => summer.offset_at(standard, instant)
+  }
 }
 
 fn parent_in<T: Key>(catalog: Catalog<T>, child: Header, kind: Str) -> read Entry<T> {

@@ -1,6 +1,8 @@
 import random
 import ./feed as feeds
-import ./samples { block, entry, feed_of, field, meter_reading, reading, reading_type, usage_point }
+import ./samples {
+  block, entry, feed_of, field, meter_reading, reading, reading_type, time_parameters, usage_point,
+}
 
 // Returns a line for each row, sorted, and then the notes.
 fn convert(entries: [Text]) -> List<Text> {
@@ -100,4 +102,39 @@ test "links down to data that isn't there get a warning" {
       "f:3: warning: this UsagePoint isn't linked to any MeterReading",
       "f:4: warning: this MeterReading isn't linked to any IntervalBlock",
     ]
+}
+
+// Returns the offset of a reading in July for each usage point, and the notes.
+fn july_offsets(entries: [Text], points: [Text]) -> (List<Int?>, List<Text>) {
+  var report = Report.new()
+  meters = points.map(point => {
+    meter_reading("{point}/M", point, ["T"]) + block("{point}/M", [reading(1_720_000_000, 1)])
+  })
+
+  text = feed_of(entries + meters + [reading_type("T", 72, 0)])
+  (of_feed(feeds.read("f", text, edit report), edit report).map(row => row.offset), report.lines())
+}
+
+fn bare_point(name: Str, related: [Text]) -> Text {
+  links = ["self {name}", "related {name}/MeterReading"] + related.map(href => "related {href}")
+  entry(links, field("UsagePoint", ""))
+}
+
+test "each usage point has the clocks that its own link leads to" {
+  phoenix = time_parameters("Phoenix", -25_200, "FFFFFFFF", "FFFFFFFF")
+  (offsets, notes) = july_offsets(
+    [
+      usage_point("A"),
+      bare_point("B", ["Phoenix"]),
+      bare_point("C", []),
+      usage_point("D", ["Phoenix"]),
+      phoenix,
+    ],
+    ["A", "B", "C", "D"],
+  )
+  expect offsets == [some(-14_400), some(-25_200), none, none]
+  expect notes == [
+    "f:4: error: this UsagePoint isn't linked to any LocalTimeParameters, so local times are left empty",
+    "f:5: error: this UsagePoint is linked to more than one LocalTimeParameters, on lines 2 and 6, so local times are left empty",
+  ]
 }

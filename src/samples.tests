@@ -16,9 +16,17 @@ pub fn entry(links: [Text], content: Str) -> Text {
 
 pub fn field(name: Str, value: Str) -> Text { "<e:{name}>{value}</e:{name}>" }
 
+// It's in New York, whose settings are repeated beside it on the same line.
 pub fn usage_point(name: Str, related: [Text] = []) -> Text {
   links = ["self {name}", "related {name}/MeterReading"] + related.map(href => "related {href}")
-  entry(links, field("UsagePoint", ""))
+  entry(links + ["related NewYork"], field("UsagePoint", ""))
+    + time_parameters("NewYork", -18_000, "360E2000", "B40E2000")
+}
+
+pub fn time_parameters(name: Str, standard: Int, start: Str, end: Str) -> Text {
+  offsets = field("tzOffset", "{standard}") + field("dstOffset", "3600")
+  rules = field("dstStartRule", start) + field("dstEndRule", end)
+  entry(["self {name}"], field("LocalTimeParameters", offsets + rules))
 }
 
 pub fn meter_reading(name: Str, point: Str, related: [Text]) -> Text {
