@@ -65,7 +65,39 @@ test "without usable rules, the rows stay but their local times are empty" with 
     expect column(result, "value") == ["512.25", "430", "398.001", "401.5"]
     expect result.exit_code == 1
     expect result.stderr
-      == "stdin:16: error: dstStartRule \"3C0E2000\" isn't supported, so local times are left empty\n"
+      == "stdin:16: error: dstStartRule \"3C0E2000\" isn't supported, so local times need --zone\n"
+  })
+}
+
+test "--zone stands in for rules that are missing or unsupported" with scenarios {
+  (from, to, cause) = each(
+    ("360E2000", "3C0E2000", `16: warning: dstStartRule "3C0E2000" isn't supported`),
+    ("<tzOffset>-18000</tzOffset>", "", "16: warning: tzOffset is missing"),
+    (
+      `"self" href="LocalTimeParameters/1"`,
+      `"self" href="LocalTimeParameters/2"`,
+      "5: warning: this UsagePoint links to LocalTimeParameters/1, which isn't in the feed",
+    ),
+  )
+  rules = each("America/New_York", "EST5EDT,M3.2.0,M11.1.0")
+  with_tool(() => {
+    write_file("home.xml", home.replace(from, to))
+    expect run_command("home.xml --zone {rules}")
+      == CommandResult { stdout: home_table, stderr: "home.xml:{cause}, so --zone is used\n" }
+  })
+}
+
+test "--zone doesn't override a feed's rules, and a disagreement is reported" with scenarios {
+  with_tool(() => {
+    expect run_command("home.xml --zone America/New_York") == CommandResult { stdout: home_table }
+    expect run_command("home.xml --zone Europe/Paris") == CommandResult {
+      stdout: home_table,
+      stderr: "home.xml:16: warning: these settings are used, though --zone disagrees\n",
+    }
+
+    expect run_command("- --zone Europe/Paris", input: home.replace("360E2000", "")).stderr
+      .contains("stdin:16: warning: tzOffset -18000 doesn't fit --zone\n")
+    expect run_command("home.xml --zone Mars/Olympus").exit_code == 2
   })
 }
 
@@ -114,7 +146,7 @@ test "damaged input doesn't hang or crash the program" (position: u16, new_byte:
   _ = tasks.isolated(limits: tasks.Limits { cpu: :total(1s), memory: 1 << 28 }, () => {
     var report = Report.new()
     parsed = feed.read("f", xml_reader.decode(input), edit report) catch _ { return 0 }
-    rows.of_feed(parsed, edit report).size
+    rows.of_feed(parsed, :unknown, edit report).size
   })
 }
 

@@ -1,6 +1,6 @@
 // Follows each block's links to its meter, place and unit, and makes a row for each reading.
 import ./amount { Amount }
-import ./daylight { Instant, Offset, Summer }
+import ./clocks { Clocks }
 import ./espi { Measure, Period, UsagePoint }
 import ./feed { Block, Catalog, Entry, Feed, Header }
 import ./links { Index, Target }
@@ -23,16 +23,14 @@ pub data Row {
   value: Amount,
 }
 
-// What sets the clocks at a usage point.
-type Clocks = unknown | steady(Offset) | seasonal(Offset, Summer)
-
 // Why a link can't be followed to something usable, and the line that needs mending.
 data DeadEnd { line: Int, message: Text }
 
-pub fn of_feed(feed: Feed, edit report: Report) -> List<Row> {
+// `fallback` sets the clocks wherever the feed doesn't.
+pub fn of_feed(feed: Feed, fallback: Clocks, edit report: Report) -> List<Row> {
   var rows = List<Row>()
   for block in feed.blocks {
-    rows.append(of_block(feed, block, edit report) catch dead_end {
+    rows.append(of_block(feed, block, fallback, edit report) catch dead_end {
       report.leave_out(block.readings.size, feed.file, dead_end.line, dead_end.message)
       continue
     })
@@ -42,7 +40,7 @@ pub fn of_feed(feed: Feed, edit report: Report) -> List<Row> {
   rows
 }
 
-fn of_block(feed: Feed, block: Block, edit report: Report) -> List<Row> {
+fn of_block(feed: Feed, block: Block, fallback: Clocks, edit report: Report) -> List<Row> {
   meter = parent_in(feed.meter_readings, block.header, "IntervalBlock")
   point = parent_in(feed.usage_points, meter.header, "MeterReading")
   reading_type = content_of(child_in(feed.reading_types, meter.header, "MeterReading"))
@@ -54,41 +52,62 @@ fn of_block(feed: Feed, block: Block, edit report: Report) -> List<Row> {
     measure: reading_type.measure,
   })
 
-  clocks = clocks_at(feed, point.header) catch dead_end {
-    report.add(
-      feed.file,
-      dead_end.line,
-      :error,
-      "{dead_end.message}, so local times are left empty",
-    )
-    :unknown
-  }
-
+  local = choose_clocks(feed, point.header, block, fallback, edit report)
   block.readings.map(reading => Row {
     source,
     line: reading.line,
     period: reading.period,
-    offset: clocks.offset_at(reading.period.start),
+    offset: local.offset_at(reading.period.start),
     value: reading.value.scaled(reading_type.power),
   })
 }
 
-fn clocks_at(feed: Feed, point: Header) -> Clocks {
-  entry = child_in(feed.time_parameters, point, "UsagePoint")
-  parameters = content_of(entry)
-  match parameters.daylight {
+// The feed's own settings come first. The analyst hears of any doubt, whichever is used.
+fn choose_clocks(
+  feed: Feed,
+  point: Header,
+  block: Block,
+  fallback: Clocks,
+  edit report: Report,
+) -> Clocks {
+  starts = block.readings.map(reading => reading.period.start)
+  entry = child_in(feed.time_parameters, point, "UsagePoint") catch dead_end {
+    return fall_back(feed.file, dead_end, fallback, edit report)
+  }
+
+  parameters = content_of(entry) catch dead_end {
+    return fall_back(feed.file, dead_end, fallback, edit report)
+  }
+
+  line = entry.header.line
+  is_supplied = fallback is not :unknown
+  own: Clocks = match parameters.daylight {
     :unused => :steady(parameters.standard)
     :yearly(summer) => :seasonal(parameters.standard, summer)
-    :unknown(invalid) => fail DeadEnd { line: entry.header.line, message: invalid.reason }
+    :unknown(invalid) => {
+      if is_supplied and starts.any(start => not fallback.is_ever_at(parameters.standard, start)) {
+        report.add(feed.file, line, :warning, "tzOffset {parameters.standard} doesn't fit --zone")
+      }
+
+      return fall_back(feed.file, DeadEnd { line, message: invalid.reason }, fallback, edit report)
+    }
   }
+
+  if is_supplied and starts.any(start => own.offset_at(start) != fallback.offset_at(start)) {
+    report.add(feed.file, line, :warning, "these settings are used, though --zone disagrees")
+  }
+
+  own
 }
 
-fn Clocks.offset_at(self, instant: Instant) -> Int? {
-  match self {
-    :unknown => none
-    :steady(offset) => offset
-    :seasonal(standard, summer) => summer.offset_at(standard, instant)
+fn fall_back(file: Str, cause: DeadEnd, fallback: Clocks, edit report: Report) -> Clocks {
+  if fallback is :unknown {
+    report.add(file, cause.line, :error, "{cause.message}, so local times need --zone")
+  } else {
+    report.add(file, cause.line, :warning, "{cause.message}, so --zone is used")
   }
+
+  fallback
 }
 
 fn parent_in<T: Key>(catalog: Catalog<T>, child: Header, kind: Str) -> read Entry<T> {

@@ -7,7 +7,7 @@ import ./samples {
 // Returns a line for each row, sorted, and then the notes.
 fn convert(entries: [Text]) -> List<Text> {
   var report = Report.new()
-  rows = of_feed(feeds.read("f", feed_of(entries), edit report), edit report)
+  rows = of_feed(feeds.read("f", feed_of(entries), edit report), :unknown, edit report)
   lines = rows.map(row => {
     source = row.source
     "{source.usage_point} {source.meter_reading} {row.value.written()} {source.measure.unit}"
@@ -112,7 +112,10 @@ fn july_offsets(entries: [Text], points: [Text]) -> (List<Int?>, List<Text>) {
   })
 
   text = feed_of(entries + meters + [reading_type("T", 72, 0)])
-  (of_feed(feeds.read("f", text, edit report), edit report).map(row => row.offset), report.lines())
+  (
+    of_feed(feeds.read("f", text, edit report), :unknown, edit report).map(row => row.offset),
+    report.lines(),
+  )
 }
 
 fn bare_point(name: Str, related: [Text]) -> Text {
@@ -134,7 +137,7 @@ test "each usage point has the clocks that its own link leads to" {
   )
   expect offsets == [some(-14_400), some(-25_200), none, none]
   expect notes == [
-    "f:4: error: this UsagePoint isn't linked to any LocalTimeParameters, so local times are left empty",
-    "f:5: error: this UsagePoint is linked to more than one LocalTimeParameters, on lines 2 and 6, so local times are left empty",
+    "f:4: error: this UsagePoint isn't linked to any LocalTimeParameters, so local times need --zone",
+    "f:5: error: this UsagePoint is linked to more than one LocalTimeParameters, on lines 2 and 6, so local times need --zone",
   ]
 }

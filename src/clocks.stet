@@ -1,0 +1,49 @@
+// What sets the clocks at a usage point: the feed's own settings, or a zone that the analyst names.
+import tzdata
+import zone { Zone }
+import ./daylight { Instant, Offset, Summer }
+
+pub type Clocks = unknown | steady(Offset) | seasonal(Offset, Summer) | supplied(Frozen<Zone>)
+
+// Reads an IANA name such as America/Chicago, or a POSIX rule such as CST6CDT,M3.2.0,M11.1.0.
+pub fn parse_zone(text: Str) -> Clocks? {
+  if tzdata.load(text) is some(named) { return :supplied(Frozen.of(named)) }
+
+  // POSIX would take UTC-6 to be six hours ahead of UTC, which nobody who types it means.
+  if text.upper_ascii().first_bytes(3) is "UTC" | "GMT" and not text.has(',') { return none }
+
+  // Given summer time but no dates, it would assume those of the United States.
+  parsed = try zone.parse_posix(text)
+  if not text.has(',') and parsed.next_change(Moment.epoch()) is not none { return none }
+
+  :supplied(Frozen.of(parsed))
+}
+
+// Returns how many seconds local time is ahead of UTC.
+pub fn Clocks.offset_at(self, instant: Instant) -> Int? {
+  match self {
+    :unknown => none
+    :steady(offset) => offset
+    :seasonal(standard, summer) => summer.offset_at(standard, instant)
+    :supplied(rules) => rules.offset_at(Moment.from_seconds(instant)).seconds
+  }
+}
+
+// Whether the clocks are at `offset` in some month of the year up to an instant.
+pub fn Clocks.is_ever_at(self, offset: Offset, instant: Instant) -> Bool {
+  for month in 0..12 {
+    earlier = Instant.of(instant - month * 30 * 86_400) else break
+    if @offset_at(earlier) == offset { return true }
+  }
+
+  false
+}
+
+test "a zone is an IANA name or a POSIX rule" {
+  july = 1_720_000_000
+  expect parse_zone("America/Chicago")?.offset_at(july) == -18_000
+  expect parse_zone("CST6CDT,M3.2.0,M11.1.0")?.offset_at(july) == -18_000
+  expect parse_zone("CST6")?.offset_at(july) == -21_600
+  expect parse_zone("UTC")?.offset_at(july) == 0
+  expect parse_zone(each("", "Mars/Olympus", "UTC-6", "gmt+1", "CET-1CEST")) is none
+}
