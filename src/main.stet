@@ -6,6 +6,7 @@ import io
 import system
 import ./clocks { Clocks }
 import ./feed
+import ./merge { merge }
 import ./output
 import ./report { Report }
 import ./rows { Row }
@@ -31,9 +32,14 @@ fn name_of(file: cli.FileOrDash) -> Text {
   if file.file() is none { "stdin" } else { file.text() }
 }
 
-fn read_rows(file: cli.FileOrDash, fallback: Clocks, edit report: Report) -> List<Row> {
+fn read_rows(
+  file: cli.FileOrDash,
+  download: Size,
+  fallback: Clocks,
+  edit report: Report,
+) -> List<Row> {
   text = xml_reader.decode(io.reader_or_stdin(file.path()).read_all())
-  rows.of_feed(feed.read(name_of(file), text, edit report), fallback, edit report)
+  rows.of_feed(feed.read(name_of(file), text, edit report), download, fallback, edit report)
 }
 
 // Messages quote the feed, so anything in them that could steer a terminal is escaped.
@@ -52,8 +58,8 @@ fn main() -> u8 {
   }
 
   var report = Report.new(), found = List<Row>(), has_bad_file = false
-  for file in options.files {
-    found.append(read_rows(file, fallback, edit report) catch failure {
+  for download, file in options.files {
+    found.append(read_rows(file, download, fallback, edit report) catch failure {
       tell(match failure {
         xml_reader.Malformed(e) => "{name_of(file)}:{e.line}: error: {e.message}"
         io.Error(e) => "greenbutton: {e.unquoted()}"
@@ -67,9 +73,9 @@ fn main() -> u8 {
   // A table without one of the downloads would be too easy to mistake for the whole.
   if has_bad_file { return exit_bad_input }
 
-  found.sort_by(row => (row.source.usage_point[..], row.source.meter_reading[..], row.period.start))
+  merged = merge(found, edit report)
   for line in report.lines() { tell(line) }
-  io.with_stdout(add => output.write(found, add)) catch e {
+  io.with_stdout(add => output.write(merged, add)) catch e {
     return io.report(exit_output_lost, "greenbutton: the table is incomplete: {e}")
   }
 

@@ -101,6 +101,42 @@ test "--zone doesn't override a feed's rules, and a disagreement is reported" wi
   })
 }
 
+test "overlapping downloads are merged in time order, and each hour is written once"
+    with scenarios {
+  with_tool(() => {
+    write_file("a.xml", hourly_feed(3600, 3))
+    write_file("b.xml", hourly_feed(0, 3))
+    result = run_command("a.xml b.xml")
+    expect column(result, "start_utc").map(start => "{start[11..13]}") == ["00", "01", "02", "03"]
+    expect column(result, "file") == ["b.xml", "b.xml", "b.xml", "a.xml"]
+    expect result.stderr == "a.xml: warning: 2 readings given again later, and written only once\n"
+    expect result.exit_code == 0
+  })
+}
+
+test "downloads that disagree lose just that hour, and both places are reported" with scenarios {
+  with_tool(() => {
+    write_file("new.xml", home.replace("430000", "431000"))
+    result = run_command("home.xml new.xml")
+    expect column(result, "value") == ["512.25", "398.001", "401.5"]
+    expect result.exit_code == 1
+    expect result.stderr == """
+      home.xml: warning: 3 readings given again later, and written only once
+      home.xml:44: error: this reading conflicts with the one at new.xml:44 (1 reading left out)
+      new.xml:44: error: this reading conflicts with the one at home.xml:44 (1 reading left out)
+
+      """
+  })
+}
+
+test "different meters and usage points are never merged" with scenarios {
+  with_tool(() => {
+    write_file("other.xml", home.replace(each("MeterReading/1", "UsagePoint/1"), "Other/2"))
+    result = run_command("home.xml other.xml")
+    expect column(result, "value").size == 8 and result.stderr == ""
+  })
+}
+
 test "a broken link exits with 1, and isn't mended from another file" with scenarios {
   with_tool(() => {
     write_file("broken.xml", home.replace(`"self" href="ReadingType/1"`, `"self" href="Other/1"`))
@@ -146,7 +182,7 @@ test "damaged input doesn't hang or crash the program" (position: u16, new_byte:
   _ = tasks.isolated(limits: tasks.Limits { cpu: :total(1s), memory: 1 << 28 }, () => {
     var report = Report.new()
     parsed = feed.read("f", xml_reader.decode(input), edit report) catch _ { return 0 }
-    rows.of_feed(parsed, :unknown, edit report).size
+    rows.of_feed(parsed, 0, :unknown, edit report).size
   })
 }
 

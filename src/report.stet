@@ -3,14 +3,15 @@
 // After an error, something is missing from the table. After a warning, nothing is.
 pub type Severity = error | warning
 
-pub data Note { file: Text, line: Int, severity: Severity, message: Text }
+// It has no line if it's about a whole file.
+pub data Note { file: Text, line: Int?, severity: Severity, message: Text }
 
 // A note that's given many times is kept once, with the number of readings that it has cost.
 pub type Report { left_out: Map<Note, Int> }
 
 pub fn Report.new() -> Report { Report { left_out: Map() } }
 
-pub fn Report.add(edit self, file: Str, line: Int, severity: Severity, message: Str) {
+pub fn Report.add(edit self, file: Str, line: Int?, severity: Severity, message: Str) {
   _ = @left_out.get_or_insert(Note { file, line, severity, message }, 0)
 }
 
@@ -22,16 +23,19 @@ pub fn Report.has_errors(self) -> Bool { @left_out.any((note, _) => note.severit
 
 // Words the notes, in order of file and line.
 pub fn Report.lines(self) -> List<Text> {
-  @left_out.entry_list().sorted_by(entry => (entry.key.file[..], entry.key.line)).map(entry => {
-    note = entry.key
-    cost = if entry.value > 0 {
-      " ({entry.value.with_noun("reading", "readings")} left out)"
-    } else {
-      ""
-    }
+  @left_out.entry_list()
+    .sorted_by(entry => (entry.key.file[..], entry.key.line else 0))
+    .map(entry => {
+      note = entry.key
+      cost = if entry.value > 0 {
+        " ({entry.value.with_noun("reading", "readings")} left out)"
+      } else {
+        ""
+      }
 
-    "{note.file}:{note.line}: {note.severity.name}: {note.message}{cost}"
-  })
+      place = if note.line is some(line) { "{note.file}:{line}" } else { note.file }
+      "{place}: {note.severity.name}: {note.message}{cost}"
+    })
 }
 
 test "notes are sorted, and a repeated one adds up its readings" {

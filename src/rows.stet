@@ -9,6 +9,8 @@ import ./report { Report }
 // What all the rows of one block share.
 pub data Source {
   file: Text,
+  download: Size,  // The file's position on the command line.
+  block: Size,     // The block's position in the file.
   usage_point: Text,
   place: UsagePoint,
   meter_reading: Text,
@@ -27,10 +29,10 @@ pub data Row {
 data DeadEnd { line: Int, message: Text }
 
 // `fallback` sets the clocks wherever the feed doesn't.
-pub fn of_feed(feed: Feed, fallback: Clocks, edit report: Report) -> List<Row> {
+pub fn of_feed(feed: Feed, download: Size, fallback: Clocks, edit report: Report) -> List<Row> {
   var rows = List<Row>()
-  for block in feed.blocks {
-    rows.append(of_block(feed, block, fallback, edit report) catch dead_end {
+  for at, block in feed.blocks {
+    rows.append(of_block(feed, download, at, fallback, edit report) catch dead_end {
       report.leave_out(block.readings.size, feed.file, dead_end.line, dead_end.message)
       continue
     })
@@ -40,12 +42,21 @@ pub fn of_feed(feed: Feed, fallback: Clocks, edit report: Report) -> List<Row> {
   rows
 }
 
-fn of_block(feed: Feed, block: Block, fallback: Clocks, edit report: Report) -> List<Row> {
+fn of_block(
+  feed: Feed,
+  download: Size,
+  at: Size,
+  fallback: Clocks,
+  edit report: Report,
+) -> List<Row> {
+  block = feed.blocks[at]
   meter = parent_in(feed.meter_readings, block.header, "IntervalBlock")
   point = parent_in(feed.usage_points, meter.header, "MeterReading")
   reading_type = content_of(child_in(feed.reading_types, meter.header, "MeterReading"))
   source = Frozen.of(Source {
     file: feed.file,
+    download,
+    block: at,
     usage_point: point.header.name,
     place: content_of(point),
     meter_reading: meter.header.name,
@@ -160,7 +171,7 @@ fn warn_of_missing_data(feed: Feed, edit report: Report) {
   }
 
   if feed.blocks.all(block => block.readings.is_empty()) {
-    report.add(feed.file, 1, :warning, "this feed has no interval readings that can be used")
+    report.add(feed.file, none, :warning, "this feed has no interval readings that can be used")
   }
 }
 

@@ -7,7 +7,7 @@ import ./samples {
 // Returns a line for each row, sorted, and then the notes.
 fn convert(entries: [Text]) -> List<Text> {
   var report = Report.new()
-  rows = of_feed(feeds.read("f", feed_of(entries), edit report), :unknown, edit report)
+  rows = of_feed(feeds.read("f", feed_of(entries), edit report), 0, :unknown, edit report)
   lines = rows.map(row => {
     source = row.source
     "{source.usage_point} {source.meter_reading} {row.value.written()} {source.measure.unit}"
@@ -97,7 +97,7 @@ test "links down to data that isn't there get a warning" {
     meter_reading("M", "P", []),
   ])
     == [
-      "f:1: warning: this feed has no interval readings that can be used",
+      "f: warning: this feed has no interval readings that can be used",
       "f:2: warning: this UsagePoint links to MeterReading/9, which isn't in the feed",
       "f:3: warning: this UsagePoint isn't linked to any MeterReading",
       "f:4: warning: this MeterReading isn't linked to any IntervalBlock",
@@ -113,7 +113,7 @@ fn july_offsets(entries: [Text], points: [Text]) -> (List<Int?>, List<Text>) {
 
   text = feed_of(entries + meters + [reading_type("T", 72, 0)])
   (
-    of_feed(feeds.read("f", text, edit report), :unknown, edit report).map(row => row.offset),
+    of_feed(feeds.read("f", text, edit report), 0, :unknown, edit report).map(row => row.offset),
     report.lines(),
   )
 }
