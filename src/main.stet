@@ -1,4 +1,4 @@
-// greenbutton [--zone ZONE] FILE...
+// greenbutton [--zone ZONE] [--prefer-later] FILE...
 //
 // Reads Green Button feeds, and prints their interval readings as one CSV table.
 import cli
@@ -22,6 +22,7 @@ data Options {
   // the time zone to use where a feed has no usable rules, such as America/Chicago or
   // CST6CDT,M3.2.0,M11.1.0
   zone: Text?,
+  prefer_later: Bool,  // where files give the same interval, use the one that's named last
 }
 
 type Files = List<cli.FileOrDash> where it.size > 0
@@ -73,7 +74,7 @@ fn main() -> u8 {
   // A table without one of the downloads would be too easy to mistake for the whole.
   if has_bad_file { return exit_bad_input }
 
-  merged = merge(found, edit report)
+  merged = merge(found, options.prefer_later, edit report)
   for line in report.lines() { tell(line) }
   io.with_stdout(add => output.write(merged, add)) catch e {
     return io.report(exit_output_lost, "greenbutton: the table is incomplete: {e}")

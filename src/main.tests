@@ -129,6 +129,26 @@ test "downloads that disagree lose just that hour, and both places are reported"
   })
 }
 
+test "--prefer-later takes a corrected value from the file that's named last" with scenarios {
+  with_tool(() => {
+    write_file("new.xml", home.replace("430000", "431000"))
+    result = run_command("--prefer-later home.xml new.xml")
+    expect column(result, "value") == ["512.25", "431", "398.001", "401.5"]
+    expect result.stderr == "home.xml: warning: 4 readings replaced from a later file\n"
+    expect result.exit_code == 0
+    expect column(run_command("--prefer-later new.xml home.xml"), "value")[1] == "430"
+  })
+}
+
+test "--prefer-later doesn't choose between different lengths or units" with scenarios {
+  (from, to) = each(("<duration>3600", "<duration>900"), ("<uom>72", "<uom>169"))
+  with_tool(() => {
+    write_file("new.xml", home.replace(from, to))
+    result = run_command("--prefer-later home.xml new.xml")
+    expect column(result, "value").is_empty() and result.exit_code == 1
+  })
+}
+
 test "different meters and usage points are never merged" with scenarios {
   with_tool(() => {
     write_file("other.xml", home.replace(each("MeterReading/1", "UsagePoint/1"), "Other/2"))
