@@ -16,8 +16,8 @@ pub data Period { start: Instant, duration: u32 }
 pub data Measure { unit: Text, flow: Text, accumulation: Text }
 
 pub data UsagePoint { title: Text, service: Text }
-pub data ReadingType { measure: Measure, power: Power }
-pub data IntervalReading { line: Int, period: Period, value: Amount }
+pub data ReadingType { measure: Measure, power: Power, interval_length: Int? }
+pub data IntervalReading { line: Int, period: Period?, value: Amount }
 pub data LocalTimeParameters { standard: Offset, daylight: Daylight }
 
 pub type Daylight = unused | yearly(Summer) | unknown(Invalid)
@@ -43,14 +43,21 @@ pub fn read_reading_type(element: Element) -> ReadingType {
   if measure.unit.is_empty() { fail Invalid { reason: "uom is missing" } }
   multiplier = number(element, "powerOfTenMultiplier") else 0
   power = Power.of(multiplier) else fail out_of_range("powerOfTenMultiplier", multiplier)
-  ReadingType { measure, power }
+
+  // Few readings need it, and those that do are reported if it's unusable.
+  interval_length = number(element, "intervalLength") catch _ { none }
+  ReadingType { measure, power, interval_length }
 }
 
 pub fn read_interval_reading(element: Element) -> IntervalReading {
   written = required_child(element, "value").text
   value = Amount.parse(written) else fail Invalid { reason: "value \"{written}\" isn't a number" }
-  period = read_period(required_child(element, "timePeriod"))
-  IntervalReading { line: element.line, period, value }
+  IntervalReading { line: element.line, period: optional_period(element, "timePeriod"), value }
+}
+
+// Returns the time that a whole block covers. Like intervalLength, it's seldom needed.
+pub fn read_block_interval(element: Element) -> Period? {
+  optional_period(element, "interval") catch _ { none }
 }
 
 pub fn read_local_time_parameters(element: Element) -> LocalTimeParameters {
@@ -87,7 +94,8 @@ fn read_rule(field: Element) -> Rule {
   fail Invalid { reason: "{field.name} \"{field.text}\" isn't supported" }
 }
 
-fn read_period(element: Element) -> Period {
+fn optional_period(parent: Element, name: Str) -> Period? {
+  element = try child(parent, name)
   start = whole_number(required_child(element, "start"))
   duration = whole_number(required_child(element, "duration"))
   Period {

@@ -1,7 +1,7 @@
 // Sorts the entries of an Atom feed by what they hold. No link is followed until all have been
 // read.
 import url
-import ./espi { IntervalReading, Invalid, LocalTimeParameters, ReadingType, UsagePoint }
+import ./espi { IntervalReading, Invalid, LocalTimeParameters, Period, ReadingType, UsagePoint }
 import ./links { Index, Links }
 import ./report { Report }
 import ./xml_reader { Element, Malformed }
@@ -24,7 +24,12 @@ pub type Catalog<T: Key> {
 // A MeterReading holds nothing. It only ties blocks to a ReadingType and a UsagePoint.
 pub data MeterReading {}
 
-pub data Block { header: Header, readings: List<IntervalReading> }
+pub data Block {
+  header: Header,
+  interval: Period?,
+  readings: List<IntervalReading>,
+  is_whole: Bool,  // It's false if a damaged reading has been left out.
+}
 
 pub data Feed {
   file: Text,
@@ -113,7 +118,8 @@ fn Feed.add_block(edit self, header: Header, block: Element, edit report: Report
     }
   }
 
-  @blocks.push(Block { header, readings })
+  is_whole = readings.size == count_readings(block)
+  @blocks.push(Block { header, interval: espi.read_block_interval(block), readings, is_whole })
 }
 
 // An element that isn't understood is skipped, but never silently if there's usage in it.

@@ -1,7 +1,8 @@
 // Follows each block's links to its meter, place and unit, and makes a row for each reading.
 import ./amount { Amount }
 import ./clocks { Clocks }
-import ./espi { Measure, Period, UsagePoint }
+import ./daylight { Instant }
+import ./espi { IntervalReading, Measure, Period, UsagePoint }
 import ./feed { Block, Catalog, Entry, Feed, Header }
 import ./links { Index, Target }
 import ./report { Report }
@@ -63,25 +64,62 @@ fn of_block(
     measure: reading_type.measure,
   })
 
-  local = choose_clocks(feed, point.header, block, fallback, edit report)
-  block.readings.map(reading => Row {
+  timed = with_periods(block, reading_type.interval_length)
+  if timed.size < block.readings.size {
+    message = "a timePeriod is missing, and the block's interval and intervalLength don't settle it"
+    report.leave_out(block.readings.size - timed.size, feed.file, block.header.line, message)
+  }
+
+  starts = timed.map(((_, period)) => period.start)
+  local = choose_clocks(feed, point.header, starts, fallback, edit report)
+  timed.map(((reading, period)) => Row {
     source,
     line: reading.line,
-    period: reading.period,
-    offset: local.offset_at(reading.period.start),
+    period,
+    offset: local.offset_at(period.start),
     value: reading.value.scaled(reading_type.power),
   })
+}
+
+// Returns the readings whose periods are known.
+fn with_periods(block: Block, interval_length: Int?) -> List<(IntervalReading, Period)> {
+  implied = implied_periods(block, interval_length)
+  var timed = List<(IntervalReading, Period)>()
+  for at, reading in block.readings {
+    period = reading.period else implied?.get(at) else continue
+    timed.push((reading, period))
+  }
+
+  timed
+}
+
+// Readings with no timePeriod follow one another from the block's start. That's only trusted if
+// they fill the block exactly, since a gap or a 25-hour day would shift all the rest.
+fn implied_periods(block: Block, interval_length: Int?) -> List<Period>? {
+  if not block.is_whole or block.readings.any(reading => reading.period is not none) { return none }
+
+  whole = try block.interval
+  duration = try u32.of(try interval_length)
+  if duration == 0 or block.readings.size.checked_mul(duration) != Int(whole.duration) {
+    return none
+  }
+
+  var periods = List<Period>()
+  for at in 0..block.readings.size {
+    periods.push(Period { start: try Instant.of(whole.start + at * duration), duration })
+  }
+
+  periods
 }
 
 // The feed's own settings come first. The analyst hears of any doubt, whichever is used.
 fn choose_clocks(
   feed: Feed,
   point: Header,
-  block: Block,
+  starts: [Instant],
   fallback: Clocks,
   edit report: Report,
 ) -> Clocks {
-  starts = block.readings.map(reading => reading.period.start)
   entry = child_in(feed.time_parameters, point, "UsagePoint") catch dead_end {
     return fall_back(feed.file, dead_end, fallback, edit report)
   }

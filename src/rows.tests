@@ -141,3 +141,31 @@ test "each usage point has the clocks that its own link leads to" {
     "f:5: error: this UsagePoint is linked to more than one LocalTimeParameters, on lines 2 and 6, so local times need --zone",
   ]
 }
+
+const untimed = "<e:IntervalReading><e:value>1</e:value></e:IntervalReading>"
+
+// Converts a block that starts at 1000 and whose readings should last 900 seconds.
+fn starts_in_block(duration: Int, readings: [Text]) -> (List<Int>, List<Text>) {
+  var report = Report.new()
+  text = feed_of([
+    usage_point("P"),
+    meter_reading("M", "P", ["T"]),
+    block("M", [samples.period("interval", 1000, duration)] + readings),
+    entry(["self T"], field("ReadingType", field("uom", "72") + field("intervalLength", "900"))),
+  ])
+  rows = of_feed(feeds.read("f", text, edit report), 0, :unknown, edit report)
+  (rows.map(row => Int(row.period.start)), report.lines())
+}
+
+test "readings with no timePeriod follow one another, if they fill their block" {
+  expect starts_in_block(2700, [untimed, untimed, untimed]) == ([1000, 1900, 2800], [])
+}
+
+test "a reading's time isn't guessed" {
+  note = "f:4: error: a timePeriod is missing, and the block's interval and intervalLength don't settle it"
+  expect starts_in_block(each(900, 2700), [untimed, untimed])
+    == ([], ["{note} (2 readings left out)"])
+  expect starts_in_block(1800, [reading(1900, 1, 900), untimed])
+    == ([1900], ["{note} (1 reading left out)"])
+  expect starts_in_block(900, [field("IntervalReading", ""), untimed]).0.is_empty()
+}
