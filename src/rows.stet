@@ -2,7 +2,7 @@
 import ./amount { Amount }
 import ./clocks { Clocks }
 import ./daylight { Instant }
-import ./espi { IntervalReading, Measure, Period, UsagePoint }
+import ./espi { IntervalReading, Measure, Period, ReadingType, UsagePoint }
 import ./feed { Block, Catalog, Entry, Feed, Header }
 import ./links { Index, Target }
 import ./report { Report }
@@ -29,55 +29,90 @@ pub data Row {
 // Why a link can't be followed to something usable, and the line that needs mending.
 data DeadEnd { line: Int, message: Text }
 
+// What a MeterReading's links lead to.
+data Meter { name: Text, point: Header, place: UsagePoint, reading_type: ReadingType }
+
 // `fallback` sets the clocks wherever the feed doesn't.
 pub fn of_feed(feed: Feed, download: Size, fallback: Clocks, edit report: Report) -> List<Row> {
   var rows = List<Row>()
-  for at, block in feed.blocks {
-    rows.append(of_block(feed, download, at, fallback, edit report) catch dead_end {
-      report.leave_out(block.readings.size, feed.file, dead_end.line, dead_end.message)
+  for meter_at, positions in blocks_by_meter(feed, edit report) {
+    meter = follow_meter(feed, feed.meter_readings.entries[meter_at].header) catch dead_end {
+      for at in positions { leave_out(feed, feed.blocks[at], dead_end, edit report) }
       continue
-    })
+    }
+
+    for at in positions {
+      rows.append(of_block(feed, download, at, meter, fallback, edit report))
+    }
   }
 
   warn_of_missing_data(feed, edit report)
   rows
 }
 
+// A meter reading may have a link for each of its blocks, so its links are followed once for all.
+fn blocks_by_meter(feed: Feed, edit report: Report) -> Map<Size, List<Size>> {
+  var positions = Map<Size, List<Size>>()
+  for at, block in feed.blocks {
+    meter_at = parent_in(feed.meter_readings, block.header, "IntervalBlock") catch dead_end {
+      leave_out(feed, block, dead_end, edit report)
+      continue
+    }
+
+    positions.get_or_insert(meter_at, []).push(at)
+  }
+
+  positions
+}
+
+fn leave_out(feed: Feed, block: Block, cause: DeadEnd, edit report: Report) {
+  report.leave_out(block.readings.size, feed.file, cause.line, cause.message)
+}
+
+fn follow_meter(feed: Feed, meter: Header) -> Meter {
+  point = feed.usage_points.entries[parent_in(feed.usage_points, meter, "MeterReading")]
+  type_at = child_in(feed.reading_types, meter, "MeterReading")
+  Meter {
+    name: meter.name,
+    point: point.header,
+    place: content_of(point),
+    reading_type: content_of(feed.reading_types.entries[type_at]),
+  }
+}
+
 fn of_block(
   feed: Feed,
   download: Size,
   at: Size,
+  meter: Meter,
   fallback: Clocks,
   edit report: Report,
 ) -> List<Row> {
   block = feed.blocks[at]
-  meter = parent_in(feed.meter_readings, block.header, "IntervalBlock")
-  point = parent_in(feed.usage_points, meter.header, "MeterReading")
-  reading_type = content_of(child_in(feed.reading_types, meter.header, "MeterReading"))
   source = Frozen.of(Source {
     file: feed.file,
     download,
     block: at,
-    usage_point: point.header.name,
-    place: content_of(point),
-    meter_reading: meter.header.name,
-    measure: reading_type.measure,
+    usage_point: meter.point.name,
+    place: meter.place,
+    meter_reading: meter.name,
+    measure: meter.reading_type.measure,
   })
 
-  timed = with_periods(block, reading_type.interval_length)
+  timed = with_periods(block, meter.reading_type.interval_length)
   if timed.size < block.readings.size {
     message = "a timePeriod is missing, and the block's interval and intervalLength don't settle it"
     report.leave_out(block.readings.size - timed.size, feed.file, block.header.line, message)
   }
 
   starts = timed.map(((_, period)) => period.start)
-  local = choose_clocks(feed, point.header, starts, fallback, edit report)
+  local = choose_clocks(feed, meter.point, starts, fallback, edit report)
   timed.map(((reading, period)) => Row {
     source,
     line: reading.line,
     period,
     offset: local.offset_at(period.start),
-    value: reading.value.scaled(reading_type.power),
+    value: reading.value.scaled(meter.reading_type.power),
   })
 }
 
@@ -120,10 +155,11 @@ fn choose_clocks(
   fallback: Clocks,
   edit report: Report,
 ) -> Clocks {
-  entry = child_in(feed.time_parameters, point, "UsagePoint") catch dead_end {
+  at = child_in(feed.time_parameters, point, "UsagePoint") catch dead_end {
     return fall_back(feed.file, dead_end, fallback, edit report)
   }
 
+  entry = feed.time_parameters.entries[at]
   parameters = content_of(entry) catch dead_end {
     return fall_back(feed.file, dead_end, fallback, edit report)
   }
@@ -159,22 +195,22 @@ fn fall_back(file: Str, cause: DeadEnd, fallback: Clocks, edit report: Report) -
   fallback
 }
 
-fn parent_in<T: Key>(catalog: Catalog<T>, child: Header, kind: Str) -> read Entry<T> {
-  entry_at(catalog, catalog.index.parent_of(child.links), child, kind)
+fn parent_in<T: Key>(catalog: Catalog<T>, child: Header, kind: Str) -> Size {
+  position_of(catalog, catalog.index.parent_of(child.links), child, kind)
 }
 
-fn child_in<T: Key>(catalog: Catalog<T>, parent: Header, kind: Str) -> read Entry<T> {
+fn child_in<T: Key>(catalog: Catalog<T>, parent: Header, kind: Str) -> Size {
   if catalog.index.dangling_link(parent.links, catalog.kind) is some(href) {
     fail DeadEnd { line: parent.line, message: dangling_message(kind, href) }
   }
 
-  entry_at(catalog, catalog.index.child_of(parent.links), parent, kind)
+  position_of(catalog, catalog.index.child_of(parent.links), parent, kind)
 }
 
 // `from` is the entry whose link is being followed, and `kind` is what it holds.
-fn entry_at<T: Key>(catalog: Catalog<T>, target: Target, from: Header, kind: Str) -> read Entry<T> {
+fn position_of<T: Key>(catalog: Catalog<T>, target: Target, from: Header, kind: Str) -> Size {
   message = match target {
-    :one(at) => return catalog.entries[at]
+    :one(at) => return at
     :missing => unlinked_message(kind, catalog.kind)
     :several(first, second) => {
       lines = [first, second].map(at => catalog.entries[at].header.line).sorted()
