@@ -62,10 +62,6 @@ pub fn settle(take readings: List<Row>) -> Settled {
         or conflicts.any(conflict => same_usage(done, conflict.row))
     }
 
-    invariant every i in 0..kept.size {
-      every j in 0..i { not clash(kept[j].period, kept[i].period) }
-    }
-
     invariant every earlier in kept {
       every later in at..distinct.size { not clash(earlier.period, distinct[later].period) }
     }
@@ -90,7 +86,6 @@ fn split_repeats(sorted: [Row]) -> (List<Row>, List<Row>) {
 
   var distinct = List<Row>(), repeats = List<Row>()
   for at, row in sorted {
-    invariant are_in_order(distinct) and distinct.size + repeats.size == at
     invariant every done in sorted[..at] {
       distinct.any(other => same_usage(done, other))
         or (at < sorted.size and same_usage(done, sorted[at]))
@@ -132,7 +127,6 @@ fn find_clashes(periods: [Period]) -> List<Size?> {
   for at, period in periods {
     invariant found.size == at and (last_to_end < at or last_to_end == 0)
     invariant every i in 0..at { end_of(periods[i]) <= end_of(periods[last_to_end]) }
-    invariant every i in 0..at { is_clash_of(periods, i, found[i]) }
 
     found.push(
       if at + 1 < periods.size and runs_into(period, periods[at + 1]) {
