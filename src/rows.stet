@@ -4,7 +4,7 @@ import ./clocks { Clocks }
 import ./daylight { Instant }
 import ./espi { IntervalReading, Measure, Period, ReadingType, UsagePoint }
 import ./feed { Block, Catalog, Entry, Feed, Header }
-import ./links { Index, Target }
+import ./links { Index, Links, Target }
 import ./report { Report }
 
 // What all the rows of one block share.
@@ -30,7 +30,13 @@ pub data Row {
 data DeadEnd { line: Int, message: Text }
 
 // What a MeterReading's links lead to.
-data Meter { name: Text, point: Header, place: UsagePoint, reading_type: ReadingType }
+data Meter {
+  name: Text,
+  point: Header,
+  place: UsagePoint,
+  reading_type: ReadingType,
+  type_at: Size,
+}
 
 // `fallback` sets the clocks wherever the feed doesn't.
 pub fn of_feed(feed: Feed, download: Size, fallback: Clocks, edit report: Report) -> List<Row> {
@@ -42,7 +48,10 @@ pub fn of_feed(feed: Feed, download: Size, fallback: Clocks, edit report: Report
     }
 
     for at in positions {
-      rows.append(of_block(feed, download, at, meter, fallback, edit report))
+      rows.append(of_block(feed, download, at, meter, fallback, edit report) catch dead_end {
+        leave_out(feed, feed.blocks[at], dead_end, edit report)
+        continue
+      })
     }
   }
 
@@ -77,6 +86,7 @@ fn follow_meter(feed: Feed, meter: Header) -> Meter {
     point: point.header,
     place: content_of(point),
     reading_type: content_of(feed.reading_types.entries[type_at]),
+    type_at,
   }
 }
 
@@ -89,6 +99,11 @@ fn of_block(
   edit report: Report,
 ) -> List<Row> {
   block = feed.blocks[at]
+  if names_other_type(feed.reading_types, block.header.links, meter.type_at) {
+    message = "this IntervalBlock links to a ReadingType that isn't its MeterReading's"
+    fail DeadEnd { line: block.header.line, message }
+  }
+
   source = Frozen.of(Source {
     file: feed.file,
     download,
@@ -114,6 +129,13 @@ fn of_block(
     offset: local.offset_at(period.start),
     value: reading.value.scaled(meter.reading_type.power),
   })
+}
+
+// A block needn't link to a ReadingType, but one that does mustn't contradict its meter reading.
+fn names_other_type(types: Catalog<ReadingType>, block: Links, expected: Size) -> Bool {
+  target = types.index.child_of(block)
+  (target != :missing and target != :one(expected))
+    or types.index.dangling_link(block, types.kind) is not none
 }
 
 // Returns the readings whose periods are known.

@@ -81,6 +81,18 @@ test "a block needs exactly one meter reading" {
   ]
 }
 
+test "a block's own link to a ReadingType has to agree with its meter reading's" {
+  entries = one_meter(["A"]) + [reading_type("A", 72, 0), reading_type("B", 72, 3)]
+  readings = field("IntervalBlock", reading(7200, 3))
+  expect convert(entries + [entry(["up M", "related A"], readings)])
+    == ["P M 1 Wh", "P M 2 Wh", "P M 3 Wh"]
+  expect convert(entries + [entry(["up M", "related {each("B", "ReadingType/9")}"], readings)]) == [
+    "P M 1 Wh",
+    "P M 2 Wh",
+    "f:7: error: this IntervalBlock links to a ReadingType that isn't its MeterReading's (1 reading left out)",
+  ]
+}
+
 test "a meter reading needs exactly one usage point" {
   entries = one_meter(["A"]) + [reading_type("A", 72, 0)]
   expect convert(entries[1..])
