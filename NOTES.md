@@ -16,3 +16,31 @@
 4. A clock change never loses or doubles an hour's usage, and I can tell the two autumn hours apart.
 5. Overlapping downloads never make me count the same usage twice.
 6. No reading goes missing without my being told.
+
+## Other rules
+- An entry belongs to another if the parent's `related` link is the child's `self` or `up`, or the
+  child's `up` or `related` link is the parent's `self`. An absolute `xml:base` is applied first,
+  and a file whose base can't be made absolute is refused.
+- A link of the form `…/ReadingType/ID` or `…/LocalTimeParameters/ID` that leads nowhere is an error
+  even if another link works. With `--zone`, the second kind is a warning.
+- A block that links to a ReadingType other than its MeterReading's is left out.
+- A usage point or meter reading that leads down to no data gets a warning, as does an empty feed.
+- An entry that's repeated with the same links and meaning counts once. Two that differ are
+  ambiguous if a link leads to both.
+- An entry with no `self` link is named by its Atom id, or else by its file and line.
+- Elements in Atom's namespace or in none are read as ESPI's. Those in other namespaces are skipped,
+  and any readings in them are reported.
+- A value may have a decimal point, though the standard only has whole numbers.
+- A start has to be in the years 1000 to 9998, so one in milliseconds is reported.
+- Readings with no `timePeriod` follow one another from the block's start, but only if none in the
+  block has one and, at `intervalLength` each, they fill its `interval` exactly.
+- Two readings for the same time in one block are a conflict even if they're equal, since they may
+  be the two autumn hours with one stamp.
+- Of equal readings in several files, the last file's row is the one that's written.
+- `--prefer-later` only replaces a reading that has the same start, length, unit, flow and
+  accumulation.
+- There's no daylight saving if `dstOffset` is 0 or both rules are `FFFFFFFF`. If the rules are just
+  absent, local times are unknown.
+- There's a warning if `--zone` is used, and if it disagrees with a feed's settings.
+- `--zone` refuses `UTC-6`, whose sign POSIX reverses, and a POSIX rule with summer time but no dates.
+- Text that a spreadsheet would run as a formula gets a `'` before it.
