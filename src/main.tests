@@ -2,7 +2,7 @@
 import csv
 import tasks
 import server/scenarios { CommandResult, run_command, start_command, write_file }
-import ./samples
+import ./samples { daily, gas_feed, new_york, no_rules }
 
 const home: [u8] = embed "../examples/home.xml"
 
@@ -146,6 +146,140 @@ test "--prefer-later doesn't choose between different lengths or units" with sce
     write_file("new.xml", home.replace(from, to))
     result = run_command("--prefer-later home.xml new.xml")
     expect column(result, "value").is_empty() and result.exit_code == 1
+  })
+}
+
+// Midnight in New York, in 2024. The clocks went forward on the 10th.
+const march_9 = 1_709_960_400
+const march_10 = 1_710_046_800
+const march_11 = 1_710_129_600
+const march_12 = 1_710_216_000
+
+// The table of a `gas_feed`. Each row is given as its place, and then its times and value.
+fn gas_table(table_rows: [(Text, Text)]) -> Text {
+  lines = table_rows.map(
+    ((
+      place,
+      cells,
+    )) => "{place},UsagePoint/1,Home,gas,MeterReading/1,{cells},therm,forward,deltaData\n"
+  )
+  "{home_table.lines()[0]}\n{lines.join("")}"
+}
+
+fn shortened_at(place: Str) -> Text {
+  "{place}: warning: the clocks go forward, so this daily reading is shortened to 82800 seconds\n"
+}
+
+test "a daily reading ends where the next begins when the clocks go forward" with scenarios {
+  with_tool(() => {
+    days = [daily(march_9, 310), daily(march_10, 295), daily(march_11, 342), daily(march_12, 288)]
+    write_file("gas.xml", gas_feed(new_york, days))
+    expect run_command("gas.xml") == CommandResult {
+      stdout: gas_table([
+        ("gas.xml,7", "2024-03-09T05:00:00Z,2024-03-09T00:00:00-05:00,86400,3.1"),
+        ("gas.xml,8", "2024-03-10T05:00:00Z,2024-03-10T00:00:00-05:00,82800,2.95"),
+        ("gas.xml,9", "2024-03-11T04:00:00Z,2024-03-11T00:00:00-04:00,86400,3.42"),
+        ("gas.xml,10", "2024-03-12T04:00:00Z,2024-03-12T00:00:00-04:00,86400,2.88"),
+      ]),
+      stderr: shortened_at("gas.xml:8"),
+    }
+  })
+}
+
+test "a short day that's in two downloads is written once" with scenarios {
+  with_tool(() => {
+    write_file("a.xml", gas_feed(new_york, [daily(march_9, 310), daily(march_10, 295)]))
+    write_file("b.xml", gas_feed(new_york, [daily(march_10, 295), daily(march_11, 342)]))
+    expect run_command("a.xml b.xml") == CommandResult {
+      stdout: gas_table([
+        ("a.xml,7", "2024-03-09T05:00:00Z,2024-03-09T00:00:00-05:00,86400,3.1"),
+        ("b.xml,7", "2024-03-10T05:00:00Z,2024-03-10T00:00:00-05:00,82800,2.95"),
+        ("b.xml,8", "2024-03-11T04:00:00Z,2024-03-11T00:00:00-04:00,86400,3.42"),
+      ]),
+      stderr: "a.xml: warning: 1 reading given again later, and written only once\n"
+        + shortened_at("a.xml:8")
+        + shortened_at("b.xml:7"),
+    }
+  })
+}
+
+test "a short day may be known from --zone, and needn't start at midnight" with scenarios {
+  with_tool(() => {
+    write_file("gas.xml", gas_feed(no_rules, [
+      daily(1_711_778_400, 410),
+      daily(1_711_861_200, 377),
+    ]))
+    expect run_command("--zone Europe/London gas.xml") == CommandResult {
+      stdout: gas_table([
+        ("gas.xml,7", "2024-03-30T06:00:00Z,2024-03-30T06:00:00+00:00,82800,4.1"),
+        ("gas.xml,8", "2024-03-31T05:00:00Z,2024-03-31T06:00:00+01:00,86400,3.77"),
+      ]),
+      stderr: "gas.xml:3: warning: dstStartRule is missing, so --zone is used\n"
+        + shortened_at("gas.xml:7"),
+    }
+  })
+}
+
+test "--prefer-later goes by a short day's real length" with scenarios {
+  with_tool(() => {
+    write_file("a.xml", gas_feed(new_york, [daily(march_10, 295), daily(march_11, 342)]))
+    write_file("b.xml", gas_feed(new_york, [samples.reading(march_10, 301, 82_800)]))
+    expect run_command("--prefer-later a.xml b.xml") == CommandResult {
+      stdout: gas_table([
+        ("b.xml,7", "2024-03-10T05:00:00Z,2024-03-10T00:00:00-05:00,82800,3.01"),
+        ("a.xml,8", "2024-03-11T04:00:00Z,2024-03-11T00:00:00-04:00,86400,3.42"),
+      ]),
+      stderr: "a.xml: warning: 1 reading replaced from a later file\n" + shortened_at("a.xml:7"),
+    }
+  })
+}
+
+test "a meter that's read every 24 hours keeps 86400, and so does the autumn day" with scenarios {
+  with_tool(() => {
+    spring = [daily(march_10, 295), daily(march_10 + 86_400, 342)]
+    autumn = [daily(1_730_606_400, 250), daily(1_730_696_400, 261)]
+    write_file("gas.xml", gas_feed(new_york, spring[..] + autumn))
+    expect run_command("gas.xml") == CommandResult {
+      stdout: gas_table([
+        ("gas.xml,7", "2024-03-10T05:00:00Z,2024-03-10T00:00:00-05:00,86400,2.95"),
+        ("gas.xml,8", "2024-03-11T05:00:00Z,2024-03-11T01:00:00-04:00,86400,3.42"),
+        ("gas.xml,9", "2024-11-03T04:00:00Z,2024-11-03T00:00:00-04:00,86400,2.5"),
+        ("gas.xml,10", "2024-11-04T05:00:00Z,2024-11-04T00:00:00-05:00,86400,2.61"),
+      ]),
+    }
+  })
+}
+
+const lines_8_and_9_conflict = """
+  gas.xml:8: error: this reading conflicts with the one at gas.xml:9 (1 reading left out)
+  gas.xml:9: error: this reading conflicts with the one at gas.xml:8 (1 reading left out)
+
+  """
+
+test "daily readings 23 hours apart conflict if the clocks haven't changed" with scenarios {
+  with_tool(() => {
+    days = [daily(1_717_905_600, 31), daily(1_717_992_000, 29), daily(1_718_074_800, 34)]
+    write_file("gas.xml", gas_feed(new_york, days))
+    expect run_command("gas.xml") == CommandResult {
+      exit_code: 1,
+      stdout: gas_table([
+        ("gas.xml,7", "2024-06-09T04:00:00Z,2024-06-09T00:00:00-04:00,86400,0.31"),
+      ]),
+      stderr: lines_8_and_9_conflict,
+    }
+  })
+}
+
+test "daily readings 23 hours apart conflict if their local times are unknown" with scenarios {
+  with_tool(() => {
+    days = [daily(1_711_692_000, 398), daily(1_711_778_400, 410), daily(1_711_861_200, 377)]
+    write_file("gas.xml", gas_feed(no_rules, days))
+    expect run_command("gas.xml") == CommandResult {
+      exit_code: 1,
+      stdout: gas_table([("gas.xml,7", "2024-03-29T06:00:00Z,,86400,3.98")]),
+      stderr: "gas.xml:3: error: dstStartRule is missing, so local times need --zone\n"
+        + lines_8_and_9_conflict,
+    }
   })
 }
 

@@ -50,3 +50,22 @@ pub fn period(name: Str, start: Int, duration: Int) -> Text {
 pub fn reading(start: Int, value: Int, duration: Int = 3600) -> Text {
   field("IntervalReading", period("timePeriod", start, duration) + field("value", "{value}"))
 }
+
+// The fields of a LocalTimeParameters. The second has no daylight-saving rules.
+pub const new_york = "<tzOffset>-18000</tzOffset><dstOffset>3600</dstOffset><dstStartRule>360E2000</dstStartRule><dstEndRule>B40E2000</dstEndRule>"
+pub const no_rules = "<tzOffset>0</tzOffset>"
+
+// One gas meter, which counts hundredths of a therm. Each reading has its own line, from line 7.
+pub fn gas_feed(time_settings: Str, readings: [Text]) -> Text {
+  """
+    <feed xmlns="http://www.w3.org/2005/Atom" xmlns:e="http://naesb.org/espi">
+    <entry><link rel="self" href="UsagePoint/1"/><link rel="related" href="UsagePoint/1/MeterReading"/><link rel="related" href="LocalTimeParameters/1"/><title>Home</title><content><UsagePoint><ServiceCategory><kind>1</kind></ServiceCategory></UsagePoint></content></entry>
+    {entry(["self LocalTimeParameters/1"], field("LocalTimeParameters", time_settings))}
+    {meter_reading("MeterReading/1", "UsagePoint/1", ["ReadingType/1"])}
+    <entry><link rel="self" href="ReadingType/1"/><content><ReadingType><accumulationBehaviour>4</accumulationBehaviour><flowDirection>1</flowDirection><powerOfTenMultiplier>-2</powerOfTenMultiplier><uom>169</uom></ReadingType></content></entry>
+    {block("MeterReading/1", readings.map(each => "\n{each}"))}
+    </feed>
+    """
+}
+
+pub fn daily(start: Int, value: Int) -> Text { reading(start, value, 86_400) }
