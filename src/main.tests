@@ -1,6 +1,9 @@
 // These tests run the real main on a simulated machine.
 import csv
 import tasks
+import time
+import tzdata
+import zone { LocalTime, Zone }
 import server/scenarios { CommandResult, run_command, start_command, write_file }
 import ./samples { daily, gas_feed, new_york, no_rules }
 
@@ -279,6 +282,98 @@ test "daily readings 23 hours apart conflict if their local times are unknown" w
       stdout: gas_table([("gas.xml,7", "2024-03-29T06:00:00Z,,86400,3.98")]),
       stderr: "gas.xml:3: error: dstStartRule is missing, so local times need --zone\n"
         + lines_8_and_9_conflict,
+    }
+  })
+}
+
+// A place with no time settings relies on --zone. Lord Howe's clocks move by half an hour, Troll's
+// by two hours, and Havana's at midnight.
+table Place | zone_name: Str        | settings: Str {
+  eastern   | "America/New_York"    | new_york
+  sydney    | "Australia/Sydney"    | "<tzOffset>36000</tzOffset><dstOffset>3600</dstOffset><dstStartRule>A40E2000</dstStartRule><dstEndRule>440E3000</dstEndRule>"
+  london    | "Europe/London"       | ""
+  lord_howe | "Australia/Lord_Howe" | ""
+  troll     | "Antarctica/Troll"    | ""
+  havana    | "America/Havana"      | ""
+}
+
+table Schedule    | stated: Int {
+  hourly          | 3600
+  every_24_hours  | 86_400
+  same_clock_time | 86_400
+}
+
+type RecentInstant = Int where 1_388_534_400 <= it < 1_735_689_600  // From 2014 to 2024.
+type MinuteOfDay = Int where 0 <= it < 24 * 60
+type Downloaded = in_a | in_b | in_both
+
+// Returns five starts around a change of the clocks, or none if it skips the meter's time of day.
+fn starts_around(
+  change: Moment,
+  rules: Zone,
+  schedule: Schedule,
+  minute: MinuteOfDay,
+) -> List<Int>? {
+  var starts = List<Int>()
+  for step in -2..=2 {
+    if schedule is not :same_clock_time {
+      starts.push(change.seconds() + step * schedule.stated + minute * 60 % schedule.stated)
+      continue
+    }
+
+    date = rules.to_local(change).date.plus_days(step) else panic("a recent date")
+    wall = LocalTime { date, time: time.TimeOfDay.from_ms_since_midnight(minute * 60_000) }
+    match rules.to_moment(wall) {
+      :unique(moment) | :ambiguous(moment, _) => starts.push(moment.seconds())
+      :skipped(_, _) => return none
+    }
+  }
+
+  starts
+}
+
+test "no clock change loses or doubles a meter's usage, however it's read and downloaded" (
+  place: Place,
+  after: RecentInstant,
+  minute: MinuteOfDay,
+  downloaded: [Downloaded; 5],
+  is_newest_first: Bool,
+  prefer_later: Bool,
+) with scenarios {
+  schedule = each(Schedule.all)
+  rules = tzdata.load(place.zone_name) else panic("a known zone")
+  change = rules.next_change(Moment.from_seconds(after)) else panic("the clocks change every year")
+
+  // The rule for daily readings needs their time of day to come on every date.
+  starts = starts_around(change, rules, schedule, minute) else return
+
+  var a = List<Text>(), b = List<Text>()
+  for at, start in starts {
+    reading = samples.reading(start, 100 * (at + 1), schedule.stated)
+    if downloaded[at] is not :in_b { a.push(reading) }
+    if downloaded[at] is not :in_a { b.push(reading) }
+  }
+
+  if is_newest_first {
+    a.reverse()
+    b.reverse()
+  }
+
+  with_tool(() => {
+    write_file("a.xml", gas_feed(place.settings, a))
+    write_file("b.xml", gas_feed(place.settings, b))
+    zone_option = if place.settings.is_empty() { "--zone {place.zone_name}" } else { "" }
+    result =
+      run_command("a.xml b.xml {zone_option} {if prefer_later { "--prefer-later" } else { "" }}")
+    expect column(result, "value") == ["1", "2", "3", "4", "5"]
+    expect column(result, "start_utc")
+      == starts.map(start => zone.format("%Y-%m-%dT%H:%M:%SZ", Moment.from_seconds(start)))
+    expect result.exit_code == 0
+
+    // Each row lasts as long as was stated, except that it never runs into the next.
+    for at, duration in column(result, "duration_seconds") {
+      room = if starts.get(at + 1) is some(next) { next - starts[at] } else { schedule.stated }
+      expect duration.to_int() == min(schedule.stated, room)
     }
   })
 }
