@@ -1,20 +1,20 @@
 # Notes
 
 ## Open questions
-- Should a link be followed into another file? Today it isn't. Unrelated downloads reuse addresses
-  such as `ReadingType/1`, so a match between two files would be a guess.
-- Is a ReadingType with no `powerOfTenMultiplier` an error? Today it means no scaling, since the
-  standard makes that element optional.
-- Which clock does a feed's daylight-saving rule name? Today it's the one on the wall just before
-  the change, which makes the standard's own example match the law in the United States.
+- What if the clocks skip the time at which a daily meter is read, such as 02:30 in New York or
+  midnight in Havana? That day's reading starts an hour late, so the next isn't at the same clock
+  time, and the two overlap. Today they're reported and left out, since other overlaps are to stay
+  conflicts. Rule 4 would have both in the table.
 
 ## Rules that must always hold
 1. Each reading gets the unit and multiplier that its own links lead to, whatever order the entries
    come in.
 2. Scaling is exact. No digit is ever rounded or dropped.
 3. A broken or ambiguous link is reported, and never guessed at.
-4. A clock change never loses or doubles an hour's usage, and I can tell the two autumn hours apart.
-5. Overlapping downloads never make me count the same usage twice.
+4. A clock change never loses or doubles usage, for daily readings as for hourly ones, and I can
+   tell the two autumn hours apart.
+5. Overlapping downloads never make me count the same usage twice. No two rows of one meter share
+   any time.
 6. No reading goes missing without my being told.
 
 ## Other rules
@@ -30,6 +30,7 @@
 - An entry with no `self` link is named by its Atom id, or else by its file and line.
 - Elements in Atom's namespace or in none are read as ESPI's. Those in other namespaces are skipped,
   and any readings in them are reported.
+- A ReadingType with no `powerOfTenMultiplier` means no scaling.
 - A value may have a decimal point, though the standard only has whole numbers.
 - A start has to be in the years 1000 to 9998, so one in milliseconds is reported.
 - Readings with no `timePeriod` follow one another from the block's start, but only if none in the
@@ -39,6 +40,11 @@
 - Of equal readings in several files, the last file's row is the one that's written.
 - `--prefer-later` only replaces a reading that has the same start, length, unit, flow and
   accumulation.
+- Each copy of a daily reading is shortened by its own local time, and gets its own warning even if
+  it's then repeated, replaced or left out. A copy with no local time keeps 86400, and so conflicts.
+- If files disagree about the clocks, so that several readings could end a short day, the earliest
+  does. One that starts no later than the day itself never does.
+- A feed's daylight-saving rule names the time on the wall just before the change.
 - There's no daylight saving if `dstOffset` is 0 or both rules are `FFFFFFFF`. If the rules are just
   absent, local times are unknown.
 - There's a warning if `--zone` is used, and if it disagrees with a feed's settings.

@@ -286,6 +286,41 @@ test "daily readings 23 hours apart conflict if their local times are unknown" w
   })
 }
 
+test "a daily meter whose time of day is skipped still has a conflict" with scenarios {
+  with_tool(() => {
+    // They start at 02:30, 03:30 and 02:30.
+    days = [daily(march_9 + 9000, 310), daily(march_10 + 9000, 295), daily(march_11 + 9000, 342)]
+    write_file("gas.xml", gas_feed(new_york, days))
+    result = run_command("gas.xml")
+    expect column(result, "value") == ["3.1"]
+    expect result.stderr == lines_8_and_9_conflict and result.exit_code == 1
+  })
+}
+
+test "only a daily reading of the same meter and measure, with a local time, shortens another"
+    with scenarios {
+  (from, to, durations) = each(
+    ("<title>Home", "<title>House", "82800 86400"),
+    ("MeterReading/1", "MeterReading/2", "86400 86400"),
+    ("UsagePoint/1", "UsagePoint/2", "86400 86400"),
+    ("<uom>169", "<uom>72", ""),
+    ("<flowDirection>1", "<flowDirection>19", ""),
+    ("<accumulationBehaviour>4", "<accumulationBehaviour>1", ""),
+    (">86400<", ">90000<", ""),
+    ("360E2000", "", ""),
+  )
+  changed = each("a.xml", "b.xml")
+  with_tool(() => {
+    for (file, start) in [("a.xml", march_10), ("b.xml", march_11)] {
+      text = gas_feed(new_york, [daily(start, 1)])
+      write_file(file, if file == changed { text.replace(from, to) } else { text })
+    }
+
+    result = run_command("a.xml b.xml")
+    expect column(result, "duration_seconds").join(" ") == durations
+  })
+}
+
 // A place with no time settings relies on --zone. Lord Howe's clocks move by half an hour, Troll's
 // by two hours, and Havana's at midnight.
 table Place | zone_name: Str        | settings: Str {

@@ -3,6 +3,7 @@ import ./espi { Measure, Period }
 import ./overlaps
 import ./report { Report }
 import ./rows { Row }
+import ./short_days
 
 // Returns the rows to print, by usage point, meter reading and time.
 pub fn merge(take found: List<Row>, prefer_later: Bool, edit report: Report) -> List<Row> {
@@ -15,6 +16,9 @@ pub fn merge(take found: List<Row>, prefer_later: Bool, edit report: Report) -> 
   var merged = List<Row>(), repeats = Map<Text, Int>(), replaced = Map<Text, Int>()
   for meter in by_meter.keys().sorted() {
     var readings = by_meter.swap_remove(meter) else panic("each key is visited once")
+
+    // This comes first, since all that follows compares periods.
+    for at in short_days.shorten(edit readings) { warn_of_short_day(readings[at], edit report) }
     if prefer_later { drop_replaced(edit readings, edit replaced) }
 
     settled = overlaps.settle(readings)
@@ -46,6 +50,12 @@ fn drop_replaced(edit readings: List<Row>, edit count_by_file: Map<Text, Int>) {
     if not is_latest { count_by_file.increment(row.source.file) }
     is_latest
   })
+}
+
+fn warn_of_short_day(row: Row, edit report: Report) {
+  message =
+    "the clocks go forward, so this daily reading is shortened to {row.period.duration} seconds"
+  report.add(row.source.file, row.line, :warning, message)
 }
 
 fn warn_of_counts(count_by_file: Map<Text, Int>, fate: Str, edit report: Report) {
