@@ -6,11 +6,68 @@ import ./rows { Row }
 
 const day = 86_400
 
+// When the daily readings start, by their measure and local time. A local time can have several
+// starts, since files may disagree about the clocks.
+type Starts = Map<(Measure, Int), List<Instant>>
+
+// Whether `next` is the reading of the next date, and starts before `row` is stated to end.
+spec fn cuts_short(row: Row, next: Row) -> Bool {
+  row.period.duration == 86_400
+    and next.period.duration == 86_400
+    and row.source.measure == next.source.measure
+    and row.offset is some(offset)
+    and next.offset is some(next_offset)
+    and next.period.start + next_offset == row.period.start + offset + 86_400
+    and 0 < next.period.start - row.period.start < 86_400
+}
+
+spec fn end_of(row: Row) -> Int { row.period.start + row.period.duration }
+
 // Takes the rows of one meter, in any order. Returns the positions of those that it has shortened.
 pub fn shorten(edit readings: [Row]) -> List<Size> {
+  // No reading is added or lost, and only a duration can change.
+  claim readings.size == old readings.size
+  claim every at in 0..readings.size {
+    identical(readings[at], Row { ..(old readings)[at], period: readings[at].period })
+      and readings[at].period.start == (old readings)[at].period.start
+  }
+
+  // A reading never runs into the next date's.
+  claim every at in 0..readings.size {
+    every next in old readings {
+      if cuts_short((old readings)[at], next) { end_of(readings[at]) <= next.period.start }
+    }
+  }
+
+  // One that's changed ends just where such a reading starts, so it gives up no time of its own.
+  claim every at in 0..readings.size {
+    readings[at].period == (old readings)[at].period or any next in old readings {
+      cuts_short((old readings)[at], next) and end_of(readings[at]) == next.period.start
+    }
+  }
+
+  // The caller learns of each one that's changed, and of no other.
+  claim every at in 0..readings.size {
+    result.has(at) == (readings[at].period != (old readings)[at].period)
+  }
+
   starts = daily_starts(readings)
   var shortened = List<Size>()
   for at in 0..readings.size {
+    invariant every later in at..readings.size { identical(readings[later], (old readings)[later]) }
+    invariant every done in 0..at {
+      every next in old readings {
+        if cuts_short((old readings)[done], next) { end_of(readings[done]) <= next.period.start }
+      }
+    }
+
+    invariant every done in 0..at {
+      readings[done].period == (old readings)[done].period or any next in old readings {
+        cuts_short((old readings)[done], next) and end_of(readings[done]) == next.period.start
+      }
+    }
+
+    proof finds_the_first(readings[at], starts, old readings)
     duration = short_duration(readings[at], starts) else continue
     readings[at].period.duration = duration
     shortened.push(at)
@@ -19,11 +76,14 @@ pub fn shorten(edit readings: [Row]) -> List<Size> {
   shortened
 }
 
-// When the daily readings start, by their measure and local time. A local time can have several
-// starts, since files may disagree about the clocks.
-fn daily_starts(readings: [Row]) -> Map<(Measure, Int), List<Instant>> {
-  var starts = Map<(Measure, Int), List<Instant>>()
-  for row in readings {
+fn daily_starts(readings: [Row]) -> Starts {
+  claim lists_all(result, readings) and lists_only(result, readings)
+
+  var starts: Starts = Map()
+  for at, row in readings {
+    invariant lists_all(starts, readings[..at])
+    invariant lists_only(starts, readings)
+
     local = local_start_if_daily(row) else continue
     starts.get_or_insert((row.source.measure, local), []).push_unique(row.period.start)
   }
@@ -32,7 +92,7 @@ fn daily_starts(readings: [Row]) -> Map<(Measure, Int), List<Instant>> {
 }
 
 // Returns the time until the next date's reading starts, if that's less than a day.
-fn short_duration(row: Row, starts: Map<(Measure, Int), List<Instant>>) -> u32? {
+fn short_duration(row: Row, starts: Starts) -> u32? {
   local = try local_start_if_daily(row)
   next_starts = try starts.get((row.source.measure, local + day))
   start = row.period.start
@@ -42,4 +102,49 @@ fn short_duration(row: Row, starts: Map<(Measure, Int), List<Instant>>) -> u32? 
 
 fn local_start_if_daily(row: Row) -> Int? {
   if row.period.duration == day { row.period.start + (try row.offset) } else { none }
+}
+
+spec fn is_daily_at(row: Row, key: (Measure, Int), start: Int) -> Bool {
+  row.period.duration == 86_400
+    and row.period.start == start
+    and row.source.measure == key.0
+    and row.offset is some(offset)
+    and start + offset == key.1
+}
+
+// Every daily reading that has a local time is in `starts`.
+spec fn lists_all(starts: Starts, readings: [Row]) -> Bool {
+  every row in readings {
+    if row.period.duration == 86_400 and row.offset is not none {
+      any key, listed in starts {
+        is_daily_at(row, key, row.period.start) and listed.has(row.period.start)
+      }
+    }
+  }
+}
+
+// Nothing else is.
+spec fn lists_only(starts: Starts, readings: [Row]) -> Bool {
+  every key, listed in starts {
+    every start in listed {
+      any row in readings { is_daily_at(row, key, start) }
+    }
+  }
+}
+
+// Looking in `starts` finds the earliest reading that cuts a row short, if there's any.
+proof fn finds_the_first(row: Row, starts: Starts, readings: [Row]) {
+  require lists_all(starts, readings), lists_only(starts, readings)
+  claim every next in readings {
+    if cuts_short(row, next) {
+      short_duration(row, starts) is some(duration)
+        and row.period.start + duration <= next.period.start
+    }
+  }
+
+  claim if short_duration(row, starts) is some(duration) {
+    any next in readings {
+      cuts_short(row, next) and row.period.start + duration == next.period.start
+    }
+  }
 }
