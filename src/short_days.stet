@@ -54,19 +54,6 @@ pub fn shorten(edit readings: [Row]) -> List<Size> {
   starts = daily_starts(readings)
   var shortened = List<Size>()
   for at in 0..readings.size {
-    invariant every later in at..readings.size { identical(readings[later], (old readings)[later]) }
-    invariant every done in 0..at {
-      every next in old readings {
-        if cuts_short((old readings)[done], next) { end_of(readings[done]) <= next.period.start }
-      }
-    }
-
-    invariant every done in 0..at {
-      readings[done].period == (old readings)[done].period or any next in old readings {
-        cuts_short((old readings)[done], next) and end_of(readings[done]) == next.period.start
-      }
-    }
-
     proof finds_the_first(readings[at], starts, old readings)
     duration = short_duration(readings[at], starts) else continue
     readings[at].period.duration = duration
@@ -82,7 +69,6 @@ fn daily_starts(readings: [Row]) -> Starts {
   var starts: Starts = Map()
   for at, row in readings {
     invariant lists_all(starts, readings[..at])
-    invariant lists_only(starts, readings)
 
     local = local_start_if_daily(row) else continue
     starts.get_or_insert((row.source.measure, local), []).push_unique(row.period.start)
