@@ -321,6 +321,34 @@ test "only a daily reading of the same meter and measure, with a local time, sho
   })
 }
 
+test "a short day's successor may be in another block, even an earlier one" with scenarios {
+  with_tool(() => {
+    text = samples.feed_of([
+      samples.usage_point("P"),
+      samples.meter_reading("M", "P", ["T"]),
+      samples.reading_type("T", 169, 0),
+      samples.block("M", [daily(march_11, 342)]),
+      samples.block("M", [daily(march_10, 295)]),
+    ])
+    result = run_command("-", input: text)
+    expect column(result, "duration_seconds") == ["82800", "86400"]
+    expect result.stderr == shortened_at("stdin:6") and result.exit_code == 0
+  })
+}
+
+test "a copy of a short day that has no local time conflicts, until --zone gives it one"
+    with scenarios {
+  with_tool(() => {
+    write_file("a.xml", gas_feed(no_rules, [daily(march_10, 295)]))
+    write_file("b.xml", gas_feed(new_york, [daily(march_10, 295), daily(march_11, 342)]))
+    result = run_command("a.xml b.xml")
+    expect column(result, "value").is_empty() and result.exit_code == 1
+
+    with_zone = run_command("--zone America/New_York a.xml b.xml")
+    expect column(with_zone, "value") == ["2.95", "3.42"] and with_zone.exit_code == 0
+  })
+}
+
 // A place with no time settings relies on --zone. Lord Howe's clocks move by half an hour, Troll's
 // by two hours, and Havana's at midnight.
 table Place | zone_name: Str        | settings: Str {
