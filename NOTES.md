@@ -30,6 +30,7 @@
 - An entry with no `self` link is named by its Atom id, or else by its file and line.
 - Elements in Atom's namespace or in none are read as ESPI's. Those in other namespaces are skipped,
   and any readings in them are reported.
+- An IntervalReading inside another is reported and left out. The outer one is still used.
 - A ReadingType with no `powerOfTenMultiplier` means no scaling.
 - A value may have a decimal point, though the standard only has whole numbers.
 - A start has to be in the years 1000 to 9998, so one in milliseconds is reported.

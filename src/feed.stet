@@ -109,6 +109,7 @@ fn Feed.add_block(edit self, header: Header, block: Element, edit report: Report
   var readings = List<IntervalReading>()
   for child in block.children {
     if child.name == "IntervalReading" and espi.is_espi(child) {
+      for field in child.children { @report_strays(field, edit report) }
       readings.push(espi.read_interval_reading(child) catch invalid {
         report.leave_out(1, @file, child.line, invalid.reason)
         continue
@@ -132,7 +133,7 @@ fn Feed.report_strays(self, skipped: Element, edit report: Report) {
 }
 
 fn count_readings(element: Element) -> Size {
-  if element.name == "IntervalReading" { 1 } else { element.children.sum(count_readings) }
+  Int(element.name == "IntervalReading") + element.children.sum(count_readings)
 }
 
 // Feeds often repeat an entry word for word. That leaves nothing in doubt, so it's kept once.

@@ -55,6 +55,18 @@ test "readings in an element that's skipped are reported" {
   ]
 }
 
+test "a reading inside another is reported, whether the outer one is used or skipped" {
+  nested = reading(0, 1).replace("<e:value>", "{reading(3600, 2)}<e:value>")
+  (feed, notes) = read_text(feed_of([block("M", [nested]), nested]))
+  reason = "is out of place, or isn't in ESPI's namespace"
+  expect feed.blocks[0].readings.map(each => each.value.written()) == ["1"]
+  expect not feed.blocks[0].is_whole
+  expect notes == [
+    "f:2: error: this IntervalReading {reason} (1 reading left out)",
+    "f:3: error: this IntervalReading {reason} (2 readings left out)",
+  ]
+}
+
 test "a document that isn't a feed is refused" {
   expect read_text("<html/>") fails Malformed { message: "the root element isn't an Atom feed", .. }
 }
