@@ -12,17 +12,49 @@ pub spec fn clash(a: Period, b: Period) -> Bool {
   a == b or (a.start < b.start + b.duration and b.start < a.start + a.duration)
 }
 
-spec fn same_usage(a: Row, b: Row) -> Bool {
+pub spec fn same_usage(a: Row, b: Row) -> Bool {
   a.period == b.period and a.value == b.value and a.source.measure == b.source.measure
 }
 
-spec fn is_in_order(a: Period, b: Period) -> Bool {
+spec fn are_copies(a: Row, b: Row) -> Bool {
+  same_usage(a, b) and (a.source.download != b.source.download or a.source.block != b.source.block)
+}
+
+// All the readings that touch this period say the same, and no block says it twice.
+pub spec fn is_undisputed(period: Period, readings: [Row]) -> Bool {
+  every j in 0..readings.size {
+    every i in 0..j { agree_on(period, readings[i], readings[j]) }
+  }
+}
+
+spec fn agree_on(period: Period, a: Row, b: Row) -> Bool {
+  not clash(period, a.period) or not clash(period, b.period) or are_copies(a, b)
+}
+
+pub spec fn is_in_order(a: Period, b: Period) -> Bool {
   a.start < b.start or (a.start == b.start and a.duration <= b.duration)
 }
 
+spec fn is_read_before(a: Row, b: Row) -> Bool {
+  a.source.download < b.source.download
+    or (a.source.download == b.source.download and a.source.block < b.source.block)
+}
+
+// They're in time order, and those of one period are in the order they were read.
 spec fn are_in_order(rows: [Row]) -> Bool {
   every i in 0..rows.size {
-    every j in 0..i { is_in_order(rows[j].period, rows[i].period) }
+    every j in 0..i {
+      is_in_order(rows[j].period, rows[i].period)
+        and not (rows[j].period == rows[i].period and is_read_before(rows[i], rows[j]))
+    }
+  }
+}
+
+spec fn is_alone(at: Int, rows: [Row]) -> Bool {
+  require 0 <= at < rows.size
+
+  every other in 0..rows.size {
+    other == at or not clash(rows[at].period, rows[other].period)
   }
 }
 
@@ -34,15 +66,19 @@ spec fn is_clash_of(periods: [Period], at: Int, found: Size?) -> Bool {
   }
 }
 
-// Takes the rows of one meter, in the order they were read. Those that are kept are in time order.
+// Takes the rows of one meter, in any order.
 pub fn settle(take readings: List<Row>) -> Settled {
-  // No time is counted twice.
+  // No time is counted twice, and the rows that are kept are in time order.
   claim every i in 0..result.kept.size {
-    every j in 0..i { not clash(result.kept[j].period, result.kept[i].period) }
+    every j in 0..i {
+      not clash(result.kept[j].period, result.kept[i].period)
+        and is_in_order(result.kept[j].period, result.kept[i].period)
+    }
   }
 
-  // Every row is accounted for.
+  // Every row is accounted for, and none is made up.
   claim result.kept.size + result.repeats.size + result.conflicts.size == old readings.size
+  claim every row in result.kept { (old readings).has(row) }
 
   // No usage vanishes as a repeat: it's in the table, or it's reported as a conflict.
   claim every row in old readings {
@@ -50,9 +86,23 @@ pub fn settle(take readings: List<Row>) -> Settled {
       or result.conflicts.any(conflict => same_usage(row, conflict.row))
   }
 
-  readings.sort_by(row => (row.period.start, row.period.duration))
+  // A row is kept only if nothing disputes it, and is a conflict only if something does.
+  claim every row in result.kept { is_undisputed(row.period, old readings) }
+  claim every conflict in result.conflicts { not is_undisputed(conflict.row.period, old readings) }
+
+  // Twins have to end up side by side, even if another block's copy was passed in between them.
+  readings.sort_by(
+    row => (row.period.start, row.period.duration, row.source.download, row.source.block)
+  )
   (distinct, repeats) = split_repeats(readings)
+  prove every row in distinct {
+    is_undisputed(row.period, readings) == is_undisputed(row.period, old readings)
+  } by {
+    order_is_ignored(row.period, readings, old readings)
+  }
+
   clashes = find_clashes(distinct.map(row => row.period))
+  prove every at in 0..distinct.size { (clashes[at] is none) == is_alone(at, distinct) }
 
   var kept = List<Row>(), conflicts = List<Conflict>()
   for at, row in distinct {
@@ -63,7 +113,10 @@ pub fn settle(take readings: List<Row>) -> Settled {
     }
 
     invariant every earlier in kept {
-      every later in at..distinct.size { not clash(earlier.period, distinct[later].period) }
+      every later in at..distinct.size {
+        not clash(earlier.period, distinct[later].period)
+          and is_in_order(earlier.period, distinct[later].period)
+      }
     }
 
     if clashes[at] is some(other_at) {
@@ -77,32 +130,93 @@ pub fn settle(take readings: List<Row>) -> Settled {
   Settled { kept, repeats, conflicts }
 }
 
+proof fn order_is_ignored(period: Period, a: [Row], b: [Row]) {
+  require is_permutation(a, b)
+  claim is_undisputed(period, a) == is_undisputed(period, b)
+
+  permutation_all_pairs(a, b, (x, y) => agree_on(period, x, y))
+  permutation_all_pairs(b, a, (x, y) => agree_on(period, x, y))
+}
+
 // Separates the rows that the next one repeats, so the last of each run stands for it.
 fn split_repeats(sorted: [Row]) -> (List<Row>, List<Row>) {
   proved require are_in_order(sorted)
   claim are_in_order(result.0)
   claim every row in sorted { result.0.any(other => same_usage(row, other)) }
+  claim every row in result.0 { sorted.has(row) }
   claim result.0.size + result.1.size == sorted.size
+  claim every at, row in result.0 { is_undisputed(row.period, sorted) == is_alone(at, result.0) }
 
   var distinct = List<Row>(), repeats = List<Row>()
+  spec var runs = List<Int>()  // Which run each row is in.
+  spec var ends = List<Int>()  // Where each run's last row is.
   for at, row in sorted {
-    invariant every done in sorted[..at] {
-      distinct.any(other => same_usage(done, other))
-        or (at < sorted.size and same_usage(done, sorted[at]))
-    }
+    invariant runs.size == at and ends.size == distinct.size
+    invariant are_runs(sorted, runs, ends, distinct)
 
-    invariant every earlier in distinct {
-      every later in at..sorted.size { is_in_order(earlier.period, sorted[later].period) }
-    }
-
+    spec runs = runs + [distinct.size]
     if sorted.get(at + 1) is some(next) and is_repeat(row, next) {
       repeats.push(row)
     } else {
       distinct.push(row)
+      spec ends = ends + [at]
     }
   }
 
+  prove every at, row in distinct {
+    is_undisputed(row.period, sorted) == is_alone(at, distinct)
+  } by {
+    a_run_is_alone(sorted, runs, ends, distinct, at)
+  }
+
   (distinct, repeats)
+}
+
+// Describes the runs among the first `runs.size` rows. The last run may not have ended yet.
+spec fn are_runs(sorted: [Row], runs: [Int], ends: [Int], distinct: [Row]) -> Bool {
+  runs.size <= sorted.size
+    and ends.size == distinct.size
+    and (every run, end in ends {
+      0 <= end < runs.size
+        and identical(distinct[run], sorted[end])
+        and (end + 1 == sorted.size or not are_copies(sorted[end], sorted[end + 1]))
+        and every earlier in 0..run { ends[earlier] < end }
+    })
+    and (every at, run in runs {
+      if run == ends.size {
+        runs.size < sorted.size
+          and same_usage(sorted[at], sorted[runs.size])
+          and is_read_before(sorted[at], sorted[runs.size])
+      } else {
+        0 <= run < ends.size and same_usage(sorted[at], distinct[run])
+      }
+    })
+    and (every j in 0..runs.size {
+      every i in 0..j { runs[i] != runs[j] or are_copies(sorted[i], sorted[j]) }
+    })
+}
+
+proof fn a_run_is_alone(sorted: [Row], runs: [Int], ends: [Int], distinct: [Row], at: Int) {
+  require are_in_order(sorted), runs.size == sorted.size, are_runs(sorted, runs, ends, distinct)
+  require 0 <= at < distinct.size
+  claim is_undisputed(distinct[at].period, sorted) == is_alone(at, distinct)
+
+  period = distinct[at].period
+  if is_alone(at, distinct) {
+    prove every i in 0..sorted.size { not clash(period, sorted[i].period) or runs[i] == at }
+  } else if is_undisputed(period, sorted) {
+    prove every other in 0..distinct.size {
+      other == at or not clash(period, distinct[other].period)
+    } by {
+      first = ends[min(at, other)]
+      last = ends[max(at, other)]
+      if other != at and clash(period, distinct[other].period) {
+        prove first < last and agree_on(period, sorted[first], sorted[last])
+        prove sorted[first + 1].period == period
+        prove agree_on(period, sorted[first], sorted[first + 1])
+      }
+    }
+  }
 }
 
 // Twins in one block aren't repeats. They may be the two autumn hours, stamped with the same time

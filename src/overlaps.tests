@@ -56,6 +56,7 @@ test "a repeat is kept once, unless its value or unit differs or it's in the sam
   expect kept_lines([first, Given { ..again, unit: :therm }]) == []
   expect kept_lines([first, first]) == []
   expect kept_lines([first, first, again]) == []
+  expect kept_lines([first, again, first]) == []
 }
 
 test "a long reading conflicts with every short one inside it" {
@@ -84,7 +85,6 @@ fn plain_kept_lines(given: [Given]) -> List<Int> {
   kept
 }
 
-test "settling matches a comparison of every pair" (generated: List<Given>) {
-  given = generated.sorted_by(each => each.download)
+test "settling matches a comparison of every pair" (given: List<Given>) {
   expect kept_lines(given).sorted() == plain_kept_lines(given)
 }
