@@ -11,12 +11,18 @@ pub data Note { file: Text, line: Int?, severity: Severity, message: Text }
 pub type Report { readings: Map<Note, Size> }
 
 pub spec fn Report.count(self, severity: Severity) -> Int {
+  opaque
+
   claim result >= 0
 
   @readings.entry_list().sum(entry => if entry.key.severity == severity { entry.value } else { 0 })
 }
 
+pub spec fn Report.total(self) -> Int { @count(:error) + @count(:warning) }
+
 pub spec fn Report.has_error_note(self) -> Bool {
+  opaque
+
   any note, _ in @readings { note.severity == :error }
 }
 
@@ -25,6 +31,13 @@ pub spec fn Report.follows(self, before: Report, left_out: Int) -> Bool {
   @count(:error) == before.count(:error) + left_out
     and @count(:warning) == before.count(:warning)
     and (@has_error_note() or not before.has_error_note())
+}
+
+// It has the errors that `before` had, and has passed over just so many more readings.
+pub spec fn Report.passes_over(self, before: Report, readings: Int) -> Bool {
+  @count(:warning) == before.count(:warning) + readings
+    and @count(:error) == before.count(:error)
+    and @has_error_note() == before.has_error_note()
 }
 
 pub fn Report.new() -> Report {
@@ -48,9 +61,7 @@ pub fn Report.leave_out(edit self, readings: Size, file: Str, line: Int, message
 
 // Counts readings that aren't written because others stand for them.
 pub fn Report.pass_over(edit self, readings: Size, file: Str, fate: Str) {
-  claim @count(:warning) == (old self).count(:warning) + readings
-  claim @count(:error) == (old self).count(:error)
-  claim @has_error_note() == (old self).has_error_note()
+  claim @passes_over(old self, readings)
 
   note = Note { file, line: none, severity: :warning, message: fate }
   @readings.get_or_insert(note, 0) += readings

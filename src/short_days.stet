@@ -1,7 +1,7 @@
 // Some feeds state every daily reading as 86400 seconds, even on the day that the clocks go
 // forward. This module gives such a reading the time that really passed.
 import ./daylight { Instant }
-import ./espi { Measure }
+import ./espi { Measure, Period }
 import ./rows { Row }
 
 const day = 86_400
@@ -23,8 +23,27 @@ spec fn cuts_short(row: Row, next: Row) -> Bool {
 
 spec fn end_of(row: Row) -> Int { row.period.start + row.period.duration }
 
+// The row as it should be written, given all of its meter's readings.
+pub spec fn with_real_length(row: Row, readings: [Row]) -> Row {
+  claim identical(result, Row { ..row, period: result.period })
+  claim result.period.start == row.period.start
+
+  first =
+    readings.filter(next => cuts_short(row, next)).min_by(next => next.period.start) else return row
+  Row {
+    ..row,
+    period: Period { ..row.period, duration: u32(first.period.start - row.period.start) },
+  }
+}
+
+pub spec fn with_real_lengths(readings: [Row]) -> [Row] {
+  readings.map(row => with_real_length(row, readings))
+}
+
 // Takes the rows of one meter, in any order. Returns the positions of those that it has shortened.
 pub fn shorten(edit readings: [Row]) -> List<Size> {
+  claim identical(readings, with_real_lengths(old readings))
+
   // No reading is added or lost, and only a duration can change.
   claim readings.size == old readings.size
   claim every at in 0..readings.size {
@@ -58,6 +77,10 @@ pub fn shorten(edit readings: [Row]) -> List<Size> {
     duration = short_duration(readings[at], starts) else continue
     readings[at].period.duration = duration
     shortened.push(at)
+  }
+
+  prove every at in 0..readings.size {
+    identical(readings[at], with_real_length((old readings)[at], old readings))
   }
 
   shortened
