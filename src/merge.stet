@@ -23,21 +23,137 @@ spec fn candidates(readings: [Row], prefer_later: Bool) -> [Row] {
   if prefer_later { unreplaced(with_real_lengths(readings)) } else { with_real_lengths(readings) }
 }
 
+// The addresses of a usage point and a meter reading.
+type MeterKey = (Text, Text)
+
+spec fn meter_of(row: Row) -> MeterKey { (row.source.usage_point, row.source.meter_reading) }
+
+spec fn readings_of(meter: MeterKey, found: [Row]) -> [Row] {
+  found.filter(row => meter_of(row) == meter)
+}
+
+// No two rows of one meter share any time.
+pub spec fn counts_no_time_twice(rows: [Row]) -> Bool {
+  every i in 0..rows.size {
+    every j in 0..i {
+      meter_of(rows[j]) != meter_of(rows[i]) or not clash(rows[j].period, rows[i].period)
+    }
+  }
+}
+
+spec fn is_sorted(rows: [Row]) -> Bool {
+  every i in 0..rows.size {
+    every j in 0..i {
+      meter_of(rows[j]) < meter_of(rows[i])
+        or (meter_of(rows[j]) == meter_of(rows[i]) and is_in_order(rows[j].period, rows[i].period))
+    }
+  }
+}
+
+// It's a candidate of its own meter, and no other disputes it.
+spec fn deserves_row(row: Row, found: [Row], prefer_later: Bool) -> Bool {
+  rivals = candidates(readings_of(meter_of(row), found), prefer_later)
+  rivals.has(row) and is_undisputed(row.period, rivals)
+}
+
+// The table has this reading's usage, under its own meter.
+spec fn has_usage(rows: [Row], reading: Row) -> Bool {
+  any row in rows {
+    meter_of(row) == meter_of(reading) and same_usage(reading, row)
+  }
+}
+
+// Each of a meter's candidates is in the table, unless it's disputed and `may_lose` any.
+spec fn covers(rows: [Row], rivals: [Row], may_lose: Bool) -> Bool {
+  every reading in rivals {
+    has_usage(rows, reading) or (may_lose and not is_undisputed(reading.period, rivals))
+  }
+}
+
 // Returns the rows to print, by usage point, meter reading and time.
 pub fn merge(take found: List<Row>, prefer_later: Bool, edit report: Report) -> List<Row> {
-  var by_meter = Map<(Text, Text), List<Row>>()
-  for row in take found {
+  claim counts_no_time_twice(result)
+  claim is_sorted(result)
+
+  // The table has just the usage that nothing of the same meter disputes or replaces.
+  claim every row in result { deserves_row(row, old found, prefer_later) }
+  claim every row in old found {
+    covers(
+      result,
+      candidates(readings_of(meter_of(row), old found), prefer_later),
+      may_lose: report.count(:error) > (old report).count(:error),
+    )
+  }
+
+  // Every reading is written or counted in the report.
+  claim result.size + report.total() == old found.size + (old report).total()
+  claim report.has_error_note() or not (old report).has_error_note()
+
+  var by_meter = group_by_meter(found), merged = List<Row>()
+  meters = by_meter.keys().sorted()
+  spec groups = by_meter
+  prove every i in 0..meters.size {
+    every j in 0..i { meters[j] < meters[i] }
+  }
+
+  prove every meter in meters { groups.has(meter) }
+  prove every meter, _ in groups { meters.has(meter) }
+  for at, meter in meters {
+    invariant every i in at..meters.size {
+      identical(by_meter.get(meters[i]), groups.get(meters[i]))
+    }
+
+    invariant by_meter.size == meters.size - at
+    invariant merged.size + report.total() + by_meter.entry_list().sum(entry => entry.value.size)
+      == old found.size + (old report).total()
+    invariant report.count(:error) >= (old report).count(:error)
+    invariant report.has_error_note() or not (old report).has_error_note()
+    invariant every row in merged {
+      every i in at..meters.size { meter_of(row) < meters[i] }
+    }
+
+    invariant counts_no_time_twice(merged) and is_sorted(merged)
+    invariant every row in merged { deserves_row(row, old found, prefer_later) }
+    invariant every i in 0..at {
+      covers(
+        merged,
+        candidates(readings_of(meters[i], old found), prefer_later),
+        may_lose: report.count(:error) > (old report).count(:error),
+      )
+    }
+
+    readings = by_meter.swap_remove(meter) else panic("each key is visited once")
+    prove identical(readings, readings_of(meter, old found))
+    spec rivals = candidates(readings, prefer_later)
+    prove every row in rivals { meter_of(row) == meter }
+    kept = merge_meter(readings, prefer_later, edit report)
+    prove every row in kept { meter_of(row) == meter }
+    prove every row in kept { deserves_row(row, old found, prefer_later) }
+    merged.append(kept)
+  }
+
+  merged
+}
+
+fn group_by_meter(take found: List<Row>) -> Map<MeterKey, List<Row>> {
+  claim every row in old found { result.has(meter_of(row)) }
+  claim every meter, rows in result { identical(rows, readings_of(meter, old found)) }
+  claim result.entry_list().sum(entry => entry.value.size) == old found.size
+
+  var by_meter = Map<MeterKey, List<Row>>()
+  for at, row in take found {
+    invariant every done in (old found)[..at] { by_meter.has(meter_of(done)) }
+    invariant every meter, rows in by_meter {
+      identical(rows, readings_of(meter, (old found)[..at]))
+    }
+
+    invariant by_meter.entry_list().sum(entry => entry.value.size) == at
+
     meter = (row.source.usage_point, row.source.meter_reading)
     by_meter.get_or_insert(meter, []).push(row)
   }
 
-  var merged = List<Row>()
-  for meter in by_meter.keys().sorted() {
-    readings = by_meter.swap_remove(meter) else panic("each key is visited once")
-    merged.append(merge_meter(readings, prefer_later, edit report))
-  }
-
-  merged
+  by_meter
 }
 
 fn merge_meter(take readings: List<Row>, prefer_later: Bool, edit report: Report) -> List<Row> {
