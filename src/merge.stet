@@ -1,4 +1,6 @@
 // Puts the rows of all the downloads into one table, and reports those that are left out.
+part proofs/merge
+
 import ./espi { Measure, Period }
 import ./overlaps { clash, is_in_order, is_undisputed, same_usage }
 import ./report { Report }
@@ -70,6 +72,23 @@ spec fn covers(rows: [Row], rivals: [Row], may_lose: Bool) -> Bool {
   }
 }
 
+pub spec fn is_taken_from(row: Row, found: [Row]) -> Bool {
+  any reading in found {
+    identical(row, Row { ..reading, period: row.period })
+      and row.period.start == reading.period.start
+  }
+}
+
+// Some row has this reading's meter, start and measure, and its value too unless it `may_differ`.
+spec fn stands_for(rows: [Row], reading: Row, may_differ: Bool) -> Bool {
+  any row in rows {
+    meter_of(row) == meter_of(reading)
+      and row.period.start == reading.period.start
+      and row.source.measure == reading.source.measure
+      and (may_differ or row.value == reading.value)
+  }
+}
+
 // Returns the rows to print, by usage point, meter reading and time.
 pub fn merge(take found: List<Row>, prefer_later: Bool, edit report: Report) -> List<Row> {
   claim counts_no_time_twice(result)
@@ -83,6 +102,19 @@ pub fn merge(take found: List<Row>, prefer_later: Bool, edit report: Report) -> 
       candidates(readings_of(meter_of(row), old found), prefer_later),
       may_lose: report.count(:error) > (old report).count(:error),
     )
+  }
+
+  // Merging makes nothing up, and changes nothing in a row but its length.
+  claim every row in result { is_taken_from(row, old found) }
+
+  // If no reading is reported as left out, then no usage is missing.
+  claim if report.count(:error) == (old report).count(:error) {
+    every reading in old found { stands_for(result, reading, prefer_later) }
+  }
+
+  // Readings that don't overlap in the first place are all written as they are.
+  claim if counts_no_time_twice(old found) {
+    every reading in old found { has_usage(result, reading) }
   }
 
   // Every reading is written or counted in the report.
@@ -132,6 +164,12 @@ pub fn merge(take found: List<Row>, prefer_later: Bool, edit report: Report) -> 
     merged.append(kept)
   }
 
+  proof does_no_harm(
+    merged,
+    old found,
+    prefer_later,
+    report.count(:error) > (old report).count(:error),
+  )
   merged
 }
 

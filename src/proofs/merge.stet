@@ -1,0 +1,86 @@
+// Shows that the rule for merging does none of the harm that `merge` rules out.
+part of merge
+
+proof fn does_no_harm(rows: [Row], found: [Row], prefer_later: Bool, may_lose: Bool) {
+  require every row in rows { deserves_row(row, found, prefer_later) }
+  require every row in found {
+    covers(rows, candidates(readings_of(meter_of(row), found), prefer_later), may_lose)
+  }
+
+  claim every row in rows { is_taken_from(row, found) }
+  claim every reading in found { may_lose or stands_for(rows, reading, prefer_later) }
+  claim every reading in found { not counts_no_time_twice(found) or has_usage(rows, reading) }
+
+  prove every row in rows { is_taken_from(row, found) } by {
+    candidates_are_readings(row, found, prefer_later)
+  }
+
+  prove every reading in found { may_lose or stands_for(rows, reading, prefer_later) } by {
+    readings_have_candidates(reading, found, prefer_later)
+    if not may_lose {
+      stands_in(
+        rows,
+        candidates(readings_of(meter_of(reading), found), prefer_later),
+        reading,
+        prefer_later,
+      )
+    }
+  }
+
+  prove every reading in found { not counts_no_time_twice(found) or has_usage(rows, reading) } by {
+    if counts_no_time_twice(found) { lone_readings_deserve_rows(reading, found, prefer_later) }
+  }
+}
+
+proof fn candidates_are_readings(row: Row, found: [Row], prefer_later: Bool) {
+  require deserves_row(row, found, prefer_later)
+  claim is_taken_from(row, found)
+}
+
+proof fn stands_in(rows: [Row], rivals: [Row], reading: Row, may_differ: Bool) {
+  require covers(rows, rivals, may_lose: false), stands_for(rivals, reading, may_differ)
+  claim stands_for(rows, reading, may_differ)
+}
+
+proof fn readings_have_candidates(reading: Row, found: [Row], prefer_later: Bool) {
+  require found.has(reading)
+  claim stands_for(
+    candidates(readings_of(meter_of(reading), found), prefer_later),
+    reading,
+    prefer_later,
+  )
+
+  own = readings_of(meter_of(reading), found)
+  real = short_days.with_real_length(reading, own)
+  prove with_real_lengths(own).has(real)
+  one_is_not_replaced(real, with_real_lengths(own))
+}
+
+proof fn one_is_not_replaced(row: Row, readings: [Row]) {
+  require readings.has(row)
+  claim any last in unreplaced(readings) {
+    last.period == row.period and last.source.measure == row.source.measure
+  }
+
+  rivals =
+    readings.filter(each => each.period == row.period and each.source.measure == row.source.measure)
+  if rivals.max_by(each => each.source.download) is some(last) {
+    prove not is_replaced(last, readings)
+  }
+}
+
+proof fn lone_readings_deserve_rows(reading: Row, found: [Row], prefer_later: Bool) {
+  require found.has(reading), counts_no_time_twice(found)
+  claim deserves_row(reading, found, prefer_later)
+
+  own = readings_of(meter_of(reading), found)
+  prove counts_no_time_twice(own)
+  prove every j in 0..own.size {
+    every i in 0..j { not clash(own[i].period, own[j].period) }
+  }
+
+  prove every row in own { identical(short_days.with_real_length(row, own), row) }
+  prove identical(with_real_lengths(own), own)
+  prove every row in own { not is_replaced(row, own) }
+  prove identical(unreplaced(own), own)
+}
