@@ -20,6 +20,13 @@ pub type Catalog<T: Key> {
   pub readonly index: Index = Index.new(),
   seen: Set<(Text, Links, Content<T>)> = Set(),
 }
+  claim @index.entries.size == @entries.size
+  claim every at, entry in @entries { @index.entries[at] == entry.header.links }
+  claim every key in @seen {
+    any entry in @entries {
+      (entry.header.name, entry.header.links, entry.content) == key
+    }
+  }
 
 // A MeterReading holds nothing. It only ties blocks to a ReadingType and a UsagePoint.
 pub data MeterReading {}
@@ -137,8 +144,23 @@ fn count_readings(element: Element) -> Size {
 }
 
 // Feeds often repeat an entry word for word. That leaves nothing in doubt, so it's kept once.
-fn Catalog.add<T: Key + Copy>(edit self, header: Header, read_content: fn() -> T fails Invalid) {
-  content: Content<T> = Content.valid(read_content()) catch invalid { :invalid(invalid) }
+fn Catalog.add<T: Key + Copy + Owned>(
+  edit self,
+  header: Header,
+  read_content: fn() -> T fails Invalid,
+) {
+  @add_content(header, Content.valid(read_content()) catch invalid { :invalid(invalid) })
+}
+
+fn Catalog.add_content<T: Key + Copy + Owned>(edit self, header: Header, content: Content<T>) {
+  // An entry that differs from all the others is never dropped, so it can make a link ambiguous.
+  claim @entries == old @entries + [Entry { header, content }]
+    or (@entries == old @entries and any entry in @entries {
+      entry.header.name == header.name
+        and entry.header.links == header.links
+        and entry.content == content
+    })
+
   identity = (header.name, header.links, content)
   if @seen.has(identity) { return }
 

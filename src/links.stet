@@ -38,6 +38,11 @@ pub type Index {
       holds(@related, href, at) == (at < @entries.size and @entries[at].related.has(href))
     }
   }
+  claim has_no_empty_list(@own) and has_no_empty_list(@up)
+
+spec fn has_no_empty_list(holders: Holders) -> Bool {
+  every _, positions in holders { positions.size > 0 }
+}
 
 spec fn holds(holders: Holders, href: Str, at: Size) -> Bool {
   holders.get(href) is some(positions) and positions.has(at)
@@ -112,14 +117,19 @@ pub fn Index.child_of(self, parent: Links) -> Target {
 // Finds a link of `parent` that has the form …/KIND/ID, but leads to no entry. It may be the one
 // that was meant, even if another link does lead somewhere. The form is only a reason to refuse.
 pub fn Index.dangling_link(self, parent: Links, kind: Str) -> Text? {
-  parent.related.first_where(href => {
-    (folder, id) = href.cut_last('/')
-    id is some(name)
-      and not name.is_empty()
-      and (folder == kind or folder.ends_with("/{kind}"))
-      and not @own.has(href)
-      and not @up.has(href)
-  })
+  claim (result is not none) == any href in parent.related {
+    has_form_of(kind, href)
+      and every entry in @entries { not entry.own.has(href) and not entry.up.has(href) }
+  }
+
+  parent.related.first_where(
+    href => has_form_of(kind, href) and not @own.has(href) and not @up.has(href)
+  )
+}
+
+pub fn has_form_of(kind: Str, href: Str) -> Bool {
+  (folder, id) = href.cut_last('/')
+  id is some(name) and not name.is_empty() and (folder == kind or folder.ends_with("/{kind}"))
 }
 
 fn record(edit holders: Holders, hrefs: [Text], position: Size) {
@@ -129,6 +139,8 @@ fn record(edit holders: Holders, hrefs: [Text], position: Size) {
         == (holds(old holders, href, at) or (at == position and hrefs.has(href)))
     }
   }
+
+  claim if has_no_empty_list(old holders) { has_no_empty_list(holders) }
 
   for href in hrefs { holders.get_or_insert(href, []).push(position) }
 }

@@ -1,10 +1,11 @@
 // Follows each block's links to its meter, place and unit, and makes a row for each reading.
 import ./amount { Amount }
+import ./chains { Chain, chain_of_meter, only_child, only_parent }
 import ./clocks { Clocks }
 import ./daylight { Instant }
 import ./espi { IntervalReading, Measure, Period, ReadingType, UsagePoint }
 import ./feed { Block, Catalog, Entry, Feed, Header }
-import ./links { Index, Links, Target }
+import ./links { Index, Links, Target, belongs_to }
 import ./report { Report }
 
 // What all the rows of one block share.
@@ -78,7 +79,23 @@ fn leave_out(feed: Feed, block: Block, cause: DeadEnd, edit report: Report) {
   report.leave_out(block.readings.size, feed.file, cause.line, cause.message)
 }
 
+spec fn Meter.is_end_of(self, feed: Feed, chain: Chain) -> Bool {
+  @name == chain.meter.name
+    and @point == chain.point
+    and @place == chain.place
+    and @reading_type == chain.reading_type
+    and @type_at < feed.reading_types.entries.size
+    and every at, entry in feed.reading_types.entries {
+      belongs_to(entry.header.links, chain.meter.links) == (at == @type_at)
+    }
+}
+
 fn follow_meter(feed: Feed, meter: Header) -> Meter {
+  claim match chain_of_meter(feed, meter) {
+    some(chain) => succeeds and result.is_end_of(feed, chain)
+    none => fails
+  }
+
   point = feed.usage_points.entries[parent_in(feed.usage_points, meter, "MeterReading")]
   type_at = child_in(feed.reading_types, meter, "MeterReading")
   Meter {
@@ -218,15 +235,49 @@ fn fall_back(file: Str, cause: DeadEnd, fallback: Clocks, edit report: Report) -
 }
 
 fn parent_in<T: Key>(catalog: Catalog<T>, child: Header, kind: Str) -> Size {
+  claim match only_parent(catalog, child.links) {
+    some(entry) => succeeds and catalog.entries.get(result) == entry
+    none => fails
+  }
+
+  proof only_match(catalog.entries, entry => belongs_to(child.links, entry.header.links))
   position_of(catalog, catalog.index.parent_of(child.links), child, kind)
 }
 
 fn child_in<T: Key>(catalog: Catalog<T>, parent: Header, kind: Str) -> Size {
+  claim match only_child(catalog, parent.links) {
+    some(entry) => succeeds and catalog.entries.get(result) == entry
+    none => fails
+  }
+
+  claim if succeeds {
+    every at, entry in catalog.entries {
+      belongs_to(entry.header.links, parent.links) == (at == result)
+    }
+  }
+
+  proof only_match(catalog.entries, entry => belongs_to(entry.header.links, parent.links))
   if catalog.index.dangling_link(parent.links, catalog.kind) is some(href) {
     fail DeadEnd { line: parent.line, message: dangling_message(kind, href) }
   }
 
   position_of(catalog, catalog.index.child_of(parent.links), parent, kind)
+}
+
+// A filter keeps one item just when one position passes its test.
+proof fn only_match<T: Exact>(items: [T], passes: fn(T) -> Bool) {
+  claim every at in 0..items.size {
+    if passes(items[at]) {
+      (items.filter(passes).size == 1)
+        == every other in 0..items.size { other == at or not passes(items[other]) }
+    }
+  }
+
+  claim every at in 0..items.size {
+    if passes(items[at]) and items.filter(passes).size == 1 {
+      identical(items.filter(passes)[0], items[at])
+    }
+  }
 }
 
 // `from` is the entry whose link is being followed, and `kind` is what it holds.
