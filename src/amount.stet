@@ -44,11 +44,15 @@ pub fn Amount.parse(text: Str) -> Amount? {
   Amount { is_negative, digits: written.trim_chars("0"), point: whole.size - first }
 }
 
+// Every digit has moved by exactly `power` places, and the sign has stayed.
+pub spec fn Amount.is_scaling_of(self, stated: Amount, power: Power) -> Bool {
+  @is_negative == stated.is_negative
+    and every place: Int { @digit_at(place + power) == stated.digit_at(place) }
+}
+
 // Multiplies by ten to the given power.
 pub fn Amount.scaled(self, power: Power) -> Amount {
-  // Every digit moves by exactly `power` places, and the sign stays.
-  claim every place: Int { result.digit_at(place + power) == @digit_at(place) }
-  claim result.is_negative == @is_negative
+  claim result.is_scaling_of(self, power)
 
   if @digits.is_empty() { self } else { Amount { ..self, point: @point + power } }
 }

@@ -1,19 +1,78 @@
 // Says where a reading's links lead, for the claims in rows.stet. It looks at every entry, uses no
 // index and no position, and is never run.
-import ./espi { ReadingType, UsagePoint }
-import ./feed { Catalog, Entry, Feed, Header }
+import ./espi { Period, ReadingType, UsagePoint }
+import ./feed { Block, Catalog, Entry, Feed, Header }
 import ./links { Links, belongs_to, has_form_of }
+import ./rows { Row }
 
 // What a MeterReading's links lead to.
 pub spec data Chain { meter: Header, point: Header, place: UsagePoint, reading_type: ReadingType }
 
+// The row is made from a reading of its own block, and from what that block's links lead to.
+pub spec fn follows_links(row: Row, feed: Feed, download: Size) -> Bool {
+  source = row.source
+  block = feed.blocks.get(source.block) else return false
+  chain = chain_of_block(feed, block) else return false
+  source.file == feed.file
+    and source.download == download
+    and source.usage_point == chain.point.name
+    and source.place == chain.place
+    and source.meter_reading == chain.meter.name
+    and source.measure == chain.reading_type.measure
+    and any at, reading in block.readings {
+      row.line == reading.line
+        and row.value.is_scaling_of(reading.value, chain.reading_type.power)
+        and is_period_of(row.period, block, at, chain.reading_type.interval_length)
+    }
+}
+
+// Each reading that states its period has a row, if the block's links can be followed.
+pub spec fn has_rows_for(rows: [Row], feed: Feed, at: Size) -> Bool {
+  block = feed.blocks.get(at) else return false
+  chain = chain_of_block(feed, block) else return false
+  every reading in block.readings {
+    reading.period is none or any row in rows {
+      row.source.block == at
+        and row.line == reading.line
+        and reading.period == row.period
+        and row.value.is_scaling_of(reading.value, chain.reading_type.power)
+    }
+  }
+}
+
+// It's the period that the reading states, or else its share of a block that leaves no doubt.
+pub spec fn is_period_of(period: Period, block: Block, at: Int, interval_length: Int?) -> Bool {
+  reading = block.readings.get(at) else return false
+  if reading.period is some(stated) { return period == stated }
+
+  whole = block.interval else return false
+  block.is_whole
+    and (every each in block.readings { each.period is none })
+    and interval_length == Int(period.duration)
+    and whole.duration == block.readings.size * period.duration
+    and period.start == whole.start + at * period.duration
+}
+
 // It's none if any link on the way is missing, broken or ambiguous, or leads to an invalid entry.
+pub spec fn chain_of_block(feed: Feed, block: Block) -> Chain? {
+  meter = try only_parent(feed.meter_readings, block.header.links)
+  chain = try chain_of_meter(feed, meter.header)
+  if contradicts(feed.reading_types, block.header.links, meter.header.links) { none } else { chain }
+}
+
 pub spec fn chain_of_meter(feed: Feed, meter: Header) -> Chain? {
   point = try only_parent(feed.usage_points, meter.links)
   typed = try only_child(feed.reading_types, meter.links)
   :valid(place) = point.content else return none
   :valid(reading_type) = typed.content else return none
   Chain { meter, point: point.header, place, reading_type }
+}
+
+// The block links to a ReadingType that its meter reading doesn't.
+pub spec fn contradicts(types: Catalog<ReadingType>, block: Links, meter: Links) -> Bool {
+  has_broken_link(types, block) or any entry in types.entries {
+    belongs_to(entry.header.links, block) and not belongs_to(entry.header.links, meter)
+  }
 }
 
 pub spec fn only_parent<T: Key>(catalog: Catalog<T>, child: Links) -> Entry<T>? {
@@ -35,4 +94,37 @@ pub spec fn has_broken_link<T: Key>(catalog: Catalog<T>, parent: Links) -> Bool 
       not entry.header.links.own.has(href) and not entry.header.links.up.has(href)
     }
   }
+}
+
+// The order of a feed's entries makes no difference to where a block's links lead.
+pub proof fn entry_order_is_ignored(a: Feed, b: Feed, block: Block) {
+  require is_shuffle(a.meter_readings, b.meter_readings)
+  require is_shuffle(a.usage_points, b.usage_points)
+  require is_shuffle(a.reading_types, b.reading_types)
+  claim chain_of_block(a, block) == chain_of_block(b, block)
+
+  same_targets(a.meter_readings, b.meter_readings, block.header.links)
+  if only_parent(a.meter_readings, block.header.links) is some(meter) {
+    same_targets(a.usage_points, b.usage_points, meter.header.links)
+    same_targets(a.reading_types, b.reading_types, meter.header.links)
+    same_targets(a.reading_types, b.reading_types, block.header.links)
+    permutation_has_same_items(a.reading_types.entries, b.reading_types.entries)
+    prove contradicts(a.reading_types, block.header.links, meter.header.links)
+      == contradicts(b.reading_types, block.header.links, meter.header.links)
+  }
+}
+
+pub spec fn is_shuffle<T: Key>(a: Catalog<T>, b: Catalog<T>) -> Bool {
+  a.kind == b.kind and is_permutation(a.entries, b.entries)
+}
+
+proof fn same_targets<T: Key>(a: Catalog<T>, b: Catalog<T>, links: Links) {
+  require is_shuffle(a, b)
+  claim has_broken_link(a, links) == has_broken_link(b, links)
+  claim identical(only_parent(a, links), only_parent(b, links))
+  claim identical(only_child(a, links), only_child(b, links))
+
+  permutation_has_same_items(a.entries, b.entries)
+  permutation_filter(a.entries, b.entries, entry => belongs_to(links, entry.header.links))
+  permutation_filter(a.entries, b.entries, entry => belongs_to(entry.header.links, links))
 }

@@ -47,6 +47,8 @@ pub data Feed {
   blocks: List<Block> = [],
 }
 
+pub spec fn Feed.reading_count(self) -> Int { @blocks.sum(block => block.readings.size) }
+
 // Fails if the file as a whole can't be read. A damaged reading is reported and left out.
 pub fn read(file: Str, text: Str, edit report: Report) -> Feed {
   var reader = xml_reader.Reader.new(text)

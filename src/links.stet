@@ -129,7 +129,8 @@ pub fn Index.dangling_link(self, parent: Links, kind: Str) -> Text? {
 
 pub fn has_form_of(kind: Str, href: Str) -> Bool {
   (folder, id) = href.cut_last('/')
-  id is some(name) and not name.is_empty() and (folder == kind or folder.ends_with("/{kind}"))
+  (outer, inner) = folder.cut_last('/')
+  id is some(name) and not name.is_empty() and (inner else outer) == kind
 }
 
 fn record(edit holders: Holders, hrefs: [Text], position: Size) {

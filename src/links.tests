@@ -33,3 +33,13 @@ test "a link to a missing entry is noticed beside one that works" {
   expect index.dangling_link(Links { related: ["a/Type/1", "b/Type", "Type/2/Other"] }, "Type")
     is none
 }
+
+test has_form_of {
+  "Type", "Type/1"                     => true
+  "Type", "https://u.example/a/Type/1" => true
+  "Type", "/Type/1"                    => true
+  "Type", "OtherType/1"                => false
+  "Type", "Type/"                      => false
+  "Type", "Type"                       => false
+  "Type", "Type/1/Other"               => false
+}

@@ -1,6 +1,9 @@
 // Follows each block's links to its meter, place and unit, and makes a row for each reading.
 import ./amount { Amount }
-import ./chains { Chain, chain_of_meter, only_child, only_parent }
+import ./chains {
+  Chain, chain_of_block, chain_of_meter, contradicts, follows_links, has_rows_for, is_period_of,
+  only_child, only_parent,
+}
 import ./clocks { Clocks }
 import ./daylight { Instant }
 import ./espi { IntervalReading, Measure, Period, ReadingType, UsagePoint }
@@ -41,29 +44,88 @@ data Meter {
 
 // `fallback` sets the clocks wherever the feed doesn't.
 pub fn of_feed(feed: Feed, download: Size, fallback: Clocks, edit report: Report) -> List<Row> {
+  // No link is guessed at, and each reading gets what its own links lead to.
+  claim every row in result { follows_links(row, feed, download) }
+
+  // A block has its rows if its links can be followed, and there's an error if they can't.
+  claim every at in 0..feed.blocks.size { is_dealt_with(at, feed, result, report) }
+
+  // Every reading becomes a row, or is counted as left out.
+  claim report.follows(old report, feed.reading_count() - result.size)
+
   var rows = List<Row>()
-  for meter_at, positions in blocks_by_meter(feed, edit report) {
-    meter = follow_meter(feed, feed.meter_readings.entries[meter_at].header) catch dead_end {
-      for at in positions { leave_out(feed, feed.blocks[at], dead_end, edit report) }
-      continue
+  groups = blocks_by_meter(feed, edit report).entry_list()
+  for done, group in groups {
+    invariant every row in rows { follows_links(row, feed, download) }
+    invariant every at in 0..feed.blocks.size {
+      is_dealt_with(at, feed, rows, report)
+        or any later in done..groups.size { groups[later].value.has(at) }
     }
 
-    for at in positions {
-      rows.append(of_block(feed, download, at, meter, fallback, edit report) catch dead_end {
-        leave_out(feed, feed.blocks[at], dead_end, edit report)
-        continue
-      })
-    }
+    invariant report.follows(
+      old report,
+      feed.reading_count()
+        - rows.size
+        - groups[done..].sum(entry => readings_at(entry.value, feed)),
+    )
+
+    meter = feed.meter_readings.entries[group.key].header
+    add_rows(edit rows, feed, download, meter, group.value, fallback, edit report)
   }
 
   warn_of_missing_data(feed, edit report)
   rows
 }
 
+spec fn is_dealt_with(at: Size, feed: Feed, rows: [Row], report: Report) -> Bool {
+  has_rows_for(rows, feed, at)
+    or (feed.blocks.get(at) is some(block)
+      and chain_of_block(feed, block) is none
+      and report.has_error_note())
+}
+
+spec fn readings_at(positions: [Size], feed: Feed) -> Int {
+  positions.sum(at => if feed.blocks.get(at) is some(block) { block.readings.size } else { 0 })
+}
+
+spec fn readings_under(by_meter: Map<Size, List<Size>>, feed: Feed) -> Int {
+  by_meter.entry_list().sum(entry => readings_at(entry.value, feed))
+}
+
+spec fn is_block_of(at: Size, meter: Header, feed: Feed) -> Bool {
+  feed.blocks.get(at) is some(block)
+    and only_parent(feed.meter_readings, block.header.links) is some(entry)
+    and entry.header == meter
+}
+
 // A meter reading may have a link for each of its blocks, so its links are followed once for all.
 fn blocks_by_meter(feed: Feed, edit report: Report) -> Map<Size, List<Size>> {
+  claim every meter_at, positions in result {
+    feed.meter_readings.entries.get(meter_at) is some(meter)
+      and every at in positions { is_block_of(at, meter.header, feed) }
+  }
+
+  claim every at, block in feed.blocks {
+    (any _, positions in result { positions.has(at) })
+      or (only_parent(feed.meter_readings, block.header.links) is none and report.has_error_note())
+  }
+
+  claim report.follows(old report, feed.reading_count() - readings_under(result, feed))
+
   var positions = Map<Size, List<Size>>()
   for at, block in feed.blocks {
+    invariant every done in 0..at {
+      match only_parent(feed.meter_readings, feed.blocks[done].header.links) {
+        some(_) => any _, listed in positions { listed.has(done) }
+        none => report.has_error_note()
+      }
+    }
+
+    invariant report.follows(
+      old report,
+      feed.blocks[..at].sum(done => done.readings.size) - readings_under(positions, feed),
+    )
+
     meter_at = parent_in(feed.meter_readings, block.header, "IntervalBlock") catch dead_end {
       leave_out(feed, block, dead_end, edit report)
       continue
@@ -73,6 +135,48 @@ fn blocks_by_meter(feed: Feed, edit report: Report) -> Map<Size, List<Size>> {
   }
 
   positions
+}
+
+// Adds the rows of one meter reading's blocks, which are at `positions`.
+fn add_rows(
+  edit rows: List<Row>,
+  feed: Feed,
+  download: Size,
+  header: Header,
+  positions: [Size],
+  fallback: Clocks,
+  edit report: Report,
+) {
+  proved require every at in positions { is_block_of(at, header, feed) }
+  proved require every row in rows { follows_links(row, feed, download) }
+  claim every row in rows { follows_links(row, feed, download) }
+  claim (old rows).is_prefix_of(rows)
+  claim every at in positions { is_dealt_with(at, feed, rows, report) }
+  claim report.follows(old report, readings_at(positions, feed) - (rows.size - old rows.size))
+
+  meter = follow_meter(feed, header) catch dead_end {
+    for done, at in positions {
+      invariant report.follows(old report, readings_at(positions[..done], feed))
+      invariant done == 0 or report.has_error_note()
+
+      leave_out(feed, feed.blocks[at], dead_end, edit report)
+    }
+
+    return
+  }
+
+  for done, at in positions {
+    invariant every earlier in positions[..done] { is_dealt_with(earlier, feed, rows, report) }
+    invariant report.follows(
+      old report,
+      readings_at(positions[..done], feed) - (rows.size - old rows.size),
+    )
+
+    rows.append(of_block(feed, download, at, meter, fallback, edit report) catch dead_end {
+      leave_out(feed, feed.blocks[at], dead_end, edit report)
+      continue
+    })
+  }
 }
 
 fn leave_out(feed: Feed, block: Block, cause: DeadEnd, edit report: Report) {
@@ -115,6 +219,21 @@ fn of_block(
   fallback: Clocks,
   edit report: Report,
 ) -> List<Row> {
+  proved require feed.blocks.get(at) is some(own)
+    and only_parent(feed.meter_readings, own.header.links) is some(entry)
+    and chain_of_meter(feed, entry.header) is some(chain)
+    and meter.is_end_of(feed, chain)
+  claim fails == (chain_of_block(feed, feed.blocks[at]) is none)
+  claim if succeeds {
+    every row in result { follows_links(row, feed, download) }
+  }
+
+  claim if succeeds { has_rows_for(result, feed, at) }
+  claim report.follows(
+    old report,
+    if succeeds { feed.blocks[at].readings.size - result.size } else { 0 },
+  )
+
   block = feed.blocks[at]
   if names_other_type(feed.reading_types, block.header.links, meter.type_at) {
     message = "this IntervalBlock links to a ReadingType that isn't its MeterReading's"
@@ -157,6 +276,17 @@ fn names_other_type(types: Catalog<ReadingType>, block: Links, expected: Size) -
 
 // Returns the readings whose periods are known.
 fn with_periods(block: Block, interval_length: Int?) -> List<(IntervalReading, Period)> {
+  claim result.size <= block.readings.size
+  claim every (reading, period) in result {
+    any at in 0..block.readings.size {
+      block.readings[at] == reading and is_period_of(period, block, at, interval_length)
+    }
+  }
+
+  claim every reading in block.readings {
+    if reading.period is some(period) { result.has((reading, period)) }
+  }
+
   implied = implied_periods(block, interval_length)
   var timed = List<(IntervalReading, Period)>()
   for at, reading in block.readings {
@@ -170,6 +300,10 @@ fn with_periods(block: Block, interval_length: Int?) -> List<(IntervalReading, P
 // Readings with no timePeriod follow one another from the block's start. That's only trusted if
 // they fill the block exactly, since a gap or a 25-hour day would shift all the rest.
 fn implied_periods(block: Block, interval_length: Int?) -> List<Period>? {
+  claim if result is some(periods) {
+    every at, period in periods { is_period_of(period, block, at, interval_length) }
+  }
+
   if not block.is_whole or block.readings.any(reading => reading.period is not none) { return none }
 
   whole = try block.interval
@@ -194,6 +328,8 @@ fn choose_clocks(
   fallback: Clocks,
   edit report: Report,
 ) -> Clocks {
+  claim report.follows(old report, 0)
+
   at = child_in(feed.time_parameters, point, "UsagePoint") catch dead_end {
     return fall_back(feed.file, dead_end, fallback, edit report)
   }
@@ -303,6 +439,8 @@ fn content_of<T: Copy>(entry: Entry<T>) -> T {
 
 // A link down to readings that aren't there costs no row, but may mean that a download is partial.
 fn warn_of_missing_data(feed: Feed, edit report: Report) {
+  claim report.follows(old report, 0)
+
   var blocks = Index.new()
   for block in feed.blocks { blocks.add(block.header.links) }
 
