@@ -49,8 +49,27 @@ pub data Feed {
 
 pub spec fn Feed.reading_count(self) -> Int { @blocks.sum(block => block.readings.size) }
 
+spec fn readings_in(element: Element) -> Int {
+  claim result >= 0
+
+  Int(element.name == "IntervalReading") + element.children.sum(child => readings_in(child))
+}
+
+pub spec fn readings_seen() -> Int {
+  xml_reader.Reader.next_child.calls.sum(call => if call.result is some(some(child)) {
+    readings_in(child)
+  } else {
+    0
+  })
+}
+
 // Fails if the file as a whole can't be read. A damaged reading is reported and left out.
 pub fn read(file: Str, text: Str, edit report: Report) -> Feed {
+  // Every IntervalReading element, wherever it is, is in a block or is counted as left out.
+  claim if succeeds {
+    report.follows(old report, readings_seen() - result.reading_count())
+  }
+
   var reader = xml_reader.Reader.new(text)
   root = reader.root()
   if not is_atom(root, "feed") {
@@ -67,6 +86,8 @@ pub fn read(file: Str, text: Str, edit report: Report) -> Feed {
   }
 
   while reader.next_child() is some(child) {
+    invariant report.follows(old report, readings_seen() - feed.reading_count())
+
     if is_atom(child, "entry") {
       feed.add_entry(child, base_of(child, base), edit report)
     } else {
@@ -77,15 +98,48 @@ pub fn read(file: Str, text: Str, edit report: Report) -> Feed {
   feed
 }
 
+// So many more readings are in its blocks, or have been left out.
+spec fn Feed.accounts_for(
+  self,
+  readings: Int,
+  before: Feed,
+  report: Report,
+  earlier: Report,
+) -> Bool {
+  report.follows(earlier, readings - (@reading_count() - before.reading_count()))
+}
+
 fn Feed.add_entry(edit self, entry: Element, base: Str, edit report: Report) {
+  proved require entry.name != "IntervalReading"
+  claim if succeeds {
+    @accounts_for(readings_in(entry), old self, report, old report)
+  }
+
   links = read_links(entry, base)
   name = links.own.first() else atom_text(entry, "id") else "{@file}:{entry.line}"
   header = Header { line: entry.line, name, links }
   title = atom_text(entry, "title") else ""
 
-  for child in entry.children {
+  for at, child in entry.children {
+    invariant @accounts_for(
+      entry.children[..at].sum(done => readings_in(done)),
+      old self,
+      report,
+      old report,
+    )
+
     if is_atom(child, "content") {
-      for resource in child.children { @add_resource(header, title, resource, edit report) }
+      spec (feed_before, report_before) = (self, report)
+      for inner_at, resource in child.children {
+        invariant @accounts_for(
+          child.children[..inner_at].sum(done => readings_in(done)),
+          feed_before,
+          report,
+          report_before,
+        )
+
+        @add_resource(header, title, resource, edit report)
+      }
     } else {
       @report_strays(child, edit report)
     }
@@ -99,6 +153,8 @@ fn Feed.add_resource(
   resource: Element,
   edit report: Report,
 ) {
+  claim @accounts_for(readings_in(resource), old self, report, old report)
+
   if not espi.is_espi(resource) { return @report_strays(resource, edit report) }
   if resource.name == "IntervalBlock" { return @add_block(header, resource, edit report) }
 
@@ -115,10 +171,24 @@ fn Feed.add_resource(
 }
 
 fn Feed.add_block(edit self, header: Header, block: Element, edit report: Report) {
+  proved require block.name != "IntervalReading"
+  claim @accounts_for(readings_in(block), old self, report, old report)
+
   var readings = List<IntervalReading>()
-  for child in block.children {
+  for at, child in block.children {
+    invariant report.follows(
+      old report,
+      block.children[..at].sum(done => readings_in(done)) - readings.size,
+    )
+
     if child.name == "IntervalReading" and espi.is_espi(child) {
-      for field in child.children { @report_strays(field, edit report) }
+      spec before = report
+      for field_at, field in child.children {
+        invariant report.follows(before, child.children[..field_at].sum(done => readings_in(done)))
+
+        @report_strays(field, edit report)
+      }
+
       readings.push(espi.read_interval_reading(child) catch invalid {
         report.leave_out(1, @file, child.line, invalid.reason)
         continue
@@ -134,6 +204,8 @@ fn Feed.add_block(edit self, header: Header, block: Element, edit report: Report
 
 // An element that isn't understood is skipped, but never silently if there's usage in it.
 fn Feed.report_strays(self, skipped: Element, edit report: Report) {
+  claim report.follows(old report, readings_in(skipped))
+
   count = count_readings(skipped)
   if count > 0 {
     message = "this {skipped.name} is out of place, or isn't in ESPI's namespace"
@@ -142,6 +214,8 @@ fn Feed.report_strays(self, skipped: Element, edit report: Report) {
 }
 
 fn count_readings(element: Element) -> Size {
+  claim result == readings_in(element)
+
   Int(element.name == "IntervalReading") + element.children.sum(count_readings)
 }
 
