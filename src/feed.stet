@@ -49,19 +49,10 @@ pub data Feed {
 
 pub spec fn Feed.reading_count(self) -> Int { @blocks.sum(block => block.readings.size) }
 
-spec fn readings_in(element: Element) -> Int {
-  claim result >= 0
+spec fn readings_in(element: Element) -> Int { element.count_named("IntervalReading") }
 
-  Int(element.name == "IntervalReading") + element.children.sum(child => readings_in(child))
-}
-
-pub spec fn readings_seen() -> Int {
-  xml_reader.Reader.next_child.calls.sum(call => if call.result is some(some(child)) {
-    readings_in(child)
-  } else {
-    0
-  })
-}
+// The IntervalReading tags that have been read, during the call that a claim is about.
+pub spec fn readings_seen() -> Int { xml_reader.tags_read("IntervalReading") }
 
 // Fails if the file as a whole can't be read. A damaged reading is reported and left out.
 pub fn read(file: Str, text: Str, edit report: Report) -> Feed {

@@ -20,6 +20,18 @@ pub fn Element.attribute(self, name: Str) -> Str? {
   found.value
 }
 
+// How many elements have this name, among this one and all that are inside it.
+pub spec fn Element.count_named(self, name: Str) -> Int {
+  claim result >= 0
+
+  Int(@name == name) + @children.sum(child => child.count_named(name))
+}
+
+// How many start tags with this name have been read, during the call that a claim is about.
+pub spec fn tags_read(name: Str) -> Int {
+  Reader.start_tag.calls.count(call => call.result is some(tag) and tag.name == name)
+}
+
 type Binding { prefix: Str, namespace: Frozen<Text> }
 
 // An element whose end tag hasn't been read yet.
@@ -76,6 +88,14 @@ pub fn Reader.root(edit self) -> Element {
 
 // Returns the root's next child, or none once the whole document has been read.
 pub fn Reader.next_child(edit self) -> Element? {
+  // Each start tag that's read becomes one element, and none of the text is left unread.
+  claim if succeeds {
+    match result {
+      some(child) => every name: Text { child.count_named(name) == tags_read(name) }
+      none => Reader.start_tag never called and @input.is_at_end()
+    }
+  }
+
   var ignored = ""
   if not @open.is_empty() and @advance_to_child(edit ignored) {
     return @element() catch TooDeep(_) { fail @error("elements are nested too deeply") }
@@ -88,11 +108,18 @@ pub fn Reader.next_child(edit self) -> Element? {
 
 fn Reader.element(edit self) -> Element {
   max_depth 1000  // ESPI needs fewer than ten levels. This only keeps the stack from overflowing.
+  claim if succeeds {
+    every name: Text { result.count_named(name) == tags_read(name) }
+  }
 
   depth = @open.size
   var element = @start_tag(), text = ""
   if @open.size > depth {
-    while @advance_to_child(edit text) { element.children.push(@element()) }
+    while @advance_to_child(edit text) {
+      invariant every name: Text { element.count_named(name) == tags_read(name) }
+
+      element.children.push(@element())
+    }
   }
 
   element.text = text.trim()
@@ -122,6 +149,8 @@ fn Reader.advance_to_child(edit self, edit text: Text) -> Bool {
 }
 
 fn Reader.start_tag(edit self) -> Element {
+  claim if succeeds { result.children.is_empty() }
+
   line = @current_line()
   @require_text("<")
   written_name = @name()
