@@ -6,7 +6,7 @@ import io
 import system
 import ./clocks { Clocks }
 import ./feed
-import ./merge { merge }
+import ./merge { counts_no_time_twice, is_taken_from, merge }
 import ./output
 import ./report { Report }
 import ./rows { Row }
@@ -39,6 +39,14 @@ fn read_rows(
   fallback: Clocks,
   edit report: Report,
 ) -> List<Row> {
+  claim if succeeds {
+    report.follows(old report, feed.readings_seen() - result.size)
+  }
+
+  claim if succeeds {
+    any rows.of_feed(_, _, _, _) returned made { made == result }
+  }
+
   text = xml_reader.decode(io.reader_or_stdin(file.path()).read_all())
   rows.of_feed(feed.read(name_of(file), text, edit report), download, fallback, edit report)
 }
@@ -47,6 +55,30 @@ fn read_rows(
 fn tell(message: Str) { Log.line("{system.unquoted_line(message)}") }
 
 fn main() -> u8 {
+  // There's only a table once every file has been read, and then `present` decides the exit code.
+  claim never uses output.write except [present]
+  claim present.calls.size <= 1
+  claim before present(_, _) {
+    read_rows never failed and any cli.read<Options>(_, _, _, _, _) returned options {
+      read_rows.calls.size == options.files.size
+    }
+  }
+
+  claim if read_rows failed _ { result == 2 }
+  claim read_rows never called or read_rows failed _ or present called
+  claim every present(_, _) returned code { result == code }
+
+  // Each IntervalReading tag in the files has a row, or is counted in a message.
+  claim before present(merged, report) { merged.size + report.total() == feed.readings_seen() }
+
+  // The table counts no time twice, and only has rows that were made by following links.
+  claim before present(merged, _) { counts_no_time_twice(merged) }
+  claim before present(merged, _) {
+    every row in merged {
+      any rows.of_feed(_, _, _, _) returned made { is_taken_from(row, made) }
+    }
+  }
+
   options = cli.read<Options>("greenbutton") catch e { return cli.report(e) }
   fallback: Clocks = match options.zone {
     none => :unknown
@@ -60,6 +92,13 @@ fn main() -> u8 {
 
   var report = Report.new(), found = List<Row>(), has_bad_file = false
   for download, file in options.files {
+    invariant read_rows.calls.size == download
+    invariant has_bad_file == (read_rows failed _)
+    invariant has_bad_file or found.size + report.total() == feed.readings_seen()
+    invariant every row in found {
+      any rows.of_feed(_, _, _, _) returned made { made.has(row) }
+    }
+
     found.append(read_rows(file, download, fallback, edit report) catch failure {
       tell(match failure {
         xml_reader.Malformed(e) => "{name_of(file)}:{e.line}: error: {e.message}"
@@ -75,7 +114,28 @@ fn main() -> u8 {
   if has_bad_file { return exit_bad_input }
 
   merged = merge(found, options.prefer_later, edit report)
-  for line in report.lines() { tell(line) }
+  present(merged, report)
+}
+
+// Prints the messages and the table, and returns the exit code.
+fn present(merged: [Row], report: Report) -> u8 {
+  // Every message is told, and the whole table is written.
+  claim every line in report.lines() { tell(line) called }
+  claim before output.write(written, _) { written == merged }
+  claim result == exit_output_lost or output.write returned _
+
+  // A reading that's left out makes the exit code 1, unless the table couldn't be written at all.
+  claim result == exit_output_lost or result == Int(report.has_error_note())
+  claim if report.count(:error) > 0 { result == 1 or result == 3 }
+  claim if result == 3 { io.with_stdout failed _ }
+
+  lines = report.lines()
+  for at, line in lines {
+    invariant every earlier in lines[..at] { tell(earlier) called }
+
+    tell(line)
+  }
+
   io.with_stdout(add => output.write(merged, add)) catch e {
     return io.report(exit_output_lost, "greenbutton: the table is incomplete: {e}")
   }
