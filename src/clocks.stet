@@ -1,6 +1,6 @@
 // What sets the clocks at a usage point: the feed's own settings, or a zone that the analyst names.
 import tzdata
-import zone { Zone }
+import zone { OffsetSeconds, Zone }
 import ./daylight { Instant, Offset, Summer }
 
 pub type Clocks = unknown | steady(Offset) | seasonal(Offset, Summer) | supplied(Frozen<Zone>)
@@ -20,7 +20,7 @@ pub fn parse_zone(text: Str) -> Clocks? {
 }
 
 // Returns how many seconds local time is ahead of UTC.
-pub fn Clocks.offset_at(self, instant: Instant) -> Int? {
+pub fn Clocks.offset_at(self, instant: Instant) -> OffsetSeconds? {
   match self {
     :unknown => none
     :steady(offset) => offset

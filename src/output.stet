@@ -1,7 +1,10 @@
 // Lays rows out as CSV.
 import csv
 import time
+import zone { OffsetSeconds }
+import ./daylight { Instant }
 import ./rows { Row }
+import ./stamps { instant_in, offset_in, wall_time_in }
 
 type Column =
   | file
@@ -34,6 +37,18 @@ pub fn write<E>(rows: [Row], add: fn([u8]) fails E) {
 }
 
 fn cell(row: Row, column: Column) -> Text {
+  // Both starts name the reading's own instant, and the local one shows the row's offset.
+  claim if column == :start_utc {
+    instant_in(result) == row.period.start and result.ends_with("Z")
+  }
+
+  claim if column == :start_local {
+    match row.offset {
+      some(offset) => instant_in(result) == row.period.start and offset_in(result[19..]) == offset
+      none => result.is_empty()
+    }
+  }
+
   source = row.source
   match column {
     :file => source.file
@@ -42,7 +57,7 @@ fn cell(row: Row, column: Column) -> Text {
     :title => source.place.title
     :service => source.place.service
     :meter_reading => source.meter_reading
-    :start_utc => "{date_and_time(row.period.start)}Z"
+    :start_utc => utc_time(row.period.start)
     :start_local => if row.offset is some(offset) {
       local_time(row.period.start, offset)
     } else {
@@ -56,19 +71,51 @@ fn cell(row: Row, column: Column) -> Text {
   }
 }
 
+fn utc_time(instant: Instant) -> Text {
+  claim instant_in(result) == instant and result.ends_with("Z")
+
+  "{date_and_time(instant)}Z"
+}
+
 // The offset is what tells the two autumn hours apart.
-fn local_time(instant: Int, offset: Int) -> Text {
+fn local_time(instant: Instant, offset: OffsetSeconds) -> Text {
+  claim instant_in(result) == instant and offset_in(result[19..]) == offset
+
+  "{date_and_time(instant + offset)}{offset_text(offset)}"
+}
+
+fn offset_text(offset: OffsetSeconds) -> Text {
+  claim offset_in(result) == offset
+
   size = offset.abs()
   sign = if offset < 0 { "-" } else { "+" }
+  proof number_reads_back(size / 3600, 2)
+  proof number_reads_back(size / 60 % 60, 2)
+  proof number_reads_back(size % 60, 2)
   hours_and_minutes = "{(size / 3600).zero_pad(2)}:{(size / 60 % 60).zero_pad(2)}"
   seconds = if size % 60 == 0 { "" } else { ":{(size % 60).zero_pad(2)}" }
-  "{date_and_time(instant + offset)}{sign}{hours_and_minutes}{seconds}"
+  "{sign}{hours_and_minutes}{seconds}"
 }
 
 fn date_and_time(seconds: Int) -> Text {
+  proved require time.min_millis <= seconds * 1000 <= time.max_millis
+  claim result.size == 19 and wall_time_in(result) == seconds
+
   moment = Moment.from_seconds(seconds)
   clock = time.time_of_day(moment)
+  proof time.date_text_round_trip(time.date(moment), [])
+  proof number_reads_back(clock.hour, 2)
+  proof number_reads_back(clock.minute, 2)
+  proof number_reads_back(clock.second, 2)
   "{time.date(moment)}T{clock.hour.zero_pad(2)}:{clock.minute.zero_pad(2)}:{clock.second.zero_pad(2)}"
+}
+
+// However the clocks change, two rows with different starts never show the same local time.
+pub proof fn local_times_differ(a: Row, b: Row) {
+  require a.offset is not none, a.period.start != b.period.start
+  claim if cell(a, :start_local) returns first and cell(b, :start_local) returns second {
+    first != second
+  }
 }
 
 test "a local time has its offset, to the second if need be" {

@@ -1,4 +1,5 @@
 // Follows each block's links to its meter, place and unit, and makes a row for each reading.
+import zone { OffsetSeconds }
 import ./amount { Amount }
 import ./chains {
   Chain, chain_of_block, chain_of_meter, contradicts, follows_links, has_rows_for, is_period_of,
@@ -26,7 +27,7 @@ pub data Row {
   source: Frozen<Source>,
   line: Int,
   period: Period,
-  offset: Int?,  // How far local time is ahead of UTC at the start, if that's known.
+  offset: OffsetSeconds?,  // How far local time is ahead of UTC at the start, if that's known.
   value: Amount,
 }
 
