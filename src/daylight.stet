@@ -40,8 +40,24 @@ pub fn Rule.unpack(bits: u32) -> Rule? {
 
 const common_year = 2001  // It has no 29 February.
 
+spec fn Summer.is_on(self, standard: Offset, instant: Instant) -> Bool {
+  any year: time.Year {
+    start = @start.change_in(year, standard)
+    start <= instant
+      and every other: time.Year { not start <= @end.change_in(other, @offset) <= instant }
+  }
+}
+
+// When the change comes in one year, to clocks that are at `offset` until then.
+spec fn Rule.change_in(self, year: time.Year, offset: Offset) -> Int {
+  @day_in(year) * 86_400 + @second - offset
+}
+
 // Returns the offset from UTC at an instant.
 pub fn Summer.offset_at(self, standard: Offset, instant: Instant) -> Offset {
+  // It's summer just when summer has started in some year, and hasn't ended since.
+  claim result == if @is_on(standard, instant) { @offset } else { standard }
+
   // Comparing the latest changes also works in the south, where summer spans the new year.
   is_summer = @start.latest(instant, standard) > @end.latest(instant, @offset)
   if is_summer { @offset } else { standard }
@@ -49,6 +65,10 @@ pub fn Summer.offset_at(self, standard: Offset, instant: Instant) -> Offset {
 
 // Returns when this change last happened, at or before `instant`, to clocks that were at `offset`.
 fn Rule.latest(self, instant: Instant, offset: Offset) -> Int {
+  claim never panics
+  claim result <= instant and any year: time.Year { result == @change_in(year, offset) }
+  claim every year: time.Year { not result < @change_in(year, offset) <= instant }
+
   // A change near the new year can fall in the next or the previous year in UTC.
   this_year = time.date(Moment.from_seconds(instant)).year
   for year in reverse this_year - 2..=this_year + 1 {
@@ -61,6 +81,15 @@ fn Rule.latest(self, instant: Instant, offset: Offset) -> Int {
 
 // Returns the day of the change, counted from 1 January 1970.
 fn Rule.day_in(self, year: time.Year) -> Int {
+  spec first_day = time.epoch_day(time.Date { year, month: @month, day: 1 })
+  spec day_of_month = result - first_day + 1
+  claim match @day {
+    :fixed(day) => day_of_month == day
+    :on_or_after(weekday, day) => day <= day_of_month < day + 7 and falls_on(weekday, result)
+    :last(weekday) => falls_on(weekday, result)
+      and day_of_month <= time.days_in_month(year, @month) < day_of_month + 7
+  }
+
   first = time.Date { year, month: @month, day: 1 }.day_number()
   match @day {
     :fixed(day) => first + day - 1
@@ -72,9 +101,15 @@ fn Rule.day_in(self, year: time.Year) -> Int {
 // Returns the first day, on or after `day`, that falls on `weekday`. Day 0 was a Thursday.
 fn next_weekday(weekday: Weekday, day: Int) -> Int {
   claim day <= result < day + 7
-  claim if time.DayNumber.of(result) is some(number) {
-    time.Date.from_day_number(number).weekday() == weekday
-  }
+  claim falls_on(weekday, result)
 
   day + (weekday - 4 - day).floor_mod(7)
+}
+
+spec fn falls_on(weekday: Weekday, day: Int) -> Bool {
+  if time.DayNumber.of(day) is some(number) {
+    time.Date.from_day_number(number).weekday() == weekday
+  } else {
+    true
+  }
 }
