@@ -1,5 +1,6 @@
 // Says where a reading's links lead, for the claims in rows.stet. It looks at every entry, uses no
 // index and no position, and is never run.
+import ./clocks { Clocks }
 import ./espi { Period, ReadingType, UsagePoint }
 import ./feed { Block, Catalog, Entry, Feed, Header }
 import ./links { Links, belongs_to, has_form_of }
@@ -9,7 +10,7 @@ import ./rows { Row }
 pub spec data Chain { meter: Header, point: Header, place: UsagePoint, reading_type: ReadingType }
 
 // The row is made from a reading of its own block, and from what that block's links lead to.
-pub spec fn follows_links(row: Row, feed: Feed, download: Size) -> Bool {
+pub spec fn follows_links(row: Row, feed: Feed, download: Size, fallback: Clocks) -> Bool {
   source = row.source
   block = feed.blocks.get(source.block) else return false
   chain = chain_of_block(feed, block) else return false
@@ -19,6 +20,7 @@ pub spec fn follows_links(row: Row, feed: Feed, download: Size) -> Bool {
     and source.place == chain.place
     and source.meter_reading == chain.meter.name
     and source.measure == chain.reading_type.measure
+    and row.offset == clocks_of(feed, chain.point, fallback).offset_at(row.period.start)
     and any at, reading in block.readings {
       row.line == reading.line
         and row.value.is_scaling_of(reading.value, chain.reading_type.power)
@@ -68,6 +70,17 @@ pub spec fn chain_of_meter(feed: Feed, meter: Header) -> Chain? {
   Chain { meter, point: point.header, place, reading_type }
 }
 
+// They're the usage point's own, if it has one set of settings and all of that is usable.
+pub spec fn clocks_of(feed: Feed, point: Header, fallback: Clocks) -> Clocks {
+  entry = only_child(feed.time_parameters, point.links) else return fallback
+  :valid(parameters) = entry.content else return fallback
+  match parameters.daylight {
+    :unused => :steady(parameters.standard)
+    :yearly(summer) => :seasonal(parameters.standard, summer)
+    :unknown(_) => fallback
+  }
+}
+
 // The block links to a ReadingType that its meter reading doesn't.
 pub spec fn contradicts(types: Catalog<ReadingType>, block: Links, meter: Links) -> Bool {
   has_broken_link(types, block) or any entry in types.entries {
@@ -112,6 +125,14 @@ pub proof fn entry_order_is_ignored(a: Feed, b: Feed, block: Block) {
     prove contradicts(a.reading_types, block.header.links, meter.header.links)
       == contradicts(b.reading_types, block.header.links, meter.header.links)
   }
+}
+
+// Nor does it to a usage point's clocks.
+pub proof fn settings_order_is_ignored(a: Feed, b: Feed, point: Header, fallback: Clocks) {
+  require is_shuffle(a.time_parameters, b.time_parameters)
+  claim identical(clocks_of(a, point, fallback), clocks_of(b, point, fallback))
+
+  same_targets(a.time_parameters, b.time_parameters, point.links)
 }
 
 pub spec fn is_shuffle<T: Key>(a: Catalog<T>, b: Catalog<T>) -> Bool {

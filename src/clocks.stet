@@ -21,6 +21,14 @@ pub fn parse_zone(text: Str) -> Clocks? {
 
 // Returns how many seconds local time is ahead of UTC.
 pub fn Clocks.offset_at(self, instant: Instant) -> OffsetSeconds? {
+  claim match self {
+    :unknown => result is none
+    :steady(offset) => result == offset
+    :seasonal(standard, summer) => result
+      == if summer.is_on(standard, instant) { summer.offset } else { standard }
+    :supplied(_) => result is not none
+  }
+
   match self {
     :unknown => none
     :steady(offset) => offset

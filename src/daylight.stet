@@ -40,7 +40,7 @@ pub fn Rule.unpack(bits: u32) -> Rule? {
 
 const common_year = 2001  // It has no 29 February.
 
-spec fn Summer.is_on(self, standard: Offset, instant: Instant) -> Bool {
+pub spec fn Summer.is_on(self, standard: Offset, instant: Instant) -> Bool {
   any year: time.Year {
     start = @start.change_in(year, standard)
     start <= instant

@@ -9,7 +9,7 @@ import ./feed
 import ./merge { counts_no_time_twice, is_taken_from, merge }
 import ./output
 import ./report { Report }
-import ./rows { Row }
+import ./rows { Row, has_local_times }
 import ./xml_reader
 
 const exit_incomplete = 1  // The table was printed, but something is missing from it.
@@ -47,6 +47,8 @@ fn read_rows(
     any rows.of_feed(_, _, _, _) returned made { made == result }
   }
 
+  claim if succeeds { has_local_times(result) or report.has_error_note() }
+
   text = xml_reader.decode(io.reader_or_stdin(file.path()).read_all())
   rows.of_feed(feed.read(name_of(file), text, edit report), download, fallback, edit report)
 }
@@ -70,6 +72,9 @@ fn main() -> u8 {
 
   // Each IntervalReading tag in the files has a row, or is counted in a message.
   claim before present(merged, report) { merged.size + report.total() == feed.readings_seen() }
+
+  // A local time that's missing is an error too.
+  claim before present(merged, report) { has_local_times(merged) or report.has_error_note() }
 
   // The table counts no time twice, and only has rows that were made by following links.
   claim before present(merged, _) { counts_no_time_twice(merged) }
@@ -95,6 +100,7 @@ fn main() -> u8 {
     invariant read_rows.calls.size == download
     invariant has_bad_file == (read_rows failed _)
     invariant has_bad_file or found.size + report.total() == feed.readings_seen()
+    invariant has_bad_file or has_local_times(found) or report.has_error_note()
     invariant every row in found {
       any rows.of_feed(_, _, _, _) returned made { made.has(row) }
     }

@@ -2,7 +2,7 @@
 import zone { OffsetSeconds }
 import ./amount { Amount }
 import ./chains {
-  Chain, chain_of_block, chain_of_meter, contradicts, follows_links, has_rows_for, is_period_of,
+  Chain, chain_of_block, chain_of_meter, clocks_of, follows_links, has_rows_for, is_period_of,
   only_child, only_parent,
 }
 import ./clocks { Clocks }
@@ -46,10 +46,13 @@ data Meter {
 // `fallback` sets the clocks wherever the feed doesn't.
 pub fn of_feed(feed: Feed, download: Size, fallback: Clocks, edit report: Report) -> List<Row> {
   // No link is guessed at, and each reading gets what its own links lead to.
-  claim every row in result { follows_links(row, feed, download) }
+  claim every row in result { follows_links(row, feed, download, fallback) }
 
   // A block has its rows if its links can be followed, and there's an error if they can't.
   claim every at in 0..feed.blocks.size { is_dealt_with(at, feed, result, report) }
+
+  // A row can't lack a local time without an error.
+  claim has_local_times(result) or report.has_error_note()
 
   // Every reading becomes a row, or is counted as left out.
   claim report.follows(old report, feed.reading_count() - result.size)
@@ -57,7 +60,8 @@ pub fn of_feed(feed: Feed, download: Size, fallback: Clocks, edit report: Report
   var rows = List<Row>()
   groups = blocks_by_meter(feed, edit report).entry_list()
   for done, group in groups {
-    invariant every row in rows { follows_links(row, feed, download) }
+    invariant has_local_times(rows) or report.has_error_note()
+    invariant every row in rows { follows_links(row, feed, download, fallback) }
     invariant every at in 0..feed.blocks.size {
       is_dealt_with(at, feed, rows, report)
         or any later in done..groups.size { groups[later].value.has(at) }
@@ -76,6 +80,10 @@ pub fn of_feed(feed: Feed, download: Size, fallback: Clocks, edit report: Report
 
   warn_of_missing_data(feed, edit report)
   rows
+}
+
+pub spec fn has_local_times(rows: [Row]) -> Bool {
+  every row in rows { row.offset is not none }
 }
 
 spec fn is_dealt_with(at: Size, feed: Feed, rows: [Row], report: Report) -> Bool {
@@ -149,9 +157,10 @@ fn add_rows(
   edit report: Report,
 ) {
   proved require every at in positions { is_block_of(at, header, feed) }
-  proved require every row in rows { follows_links(row, feed, download) }
-  claim every row in rows { follows_links(row, feed, download) }
+  proved require every row in rows { follows_links(row, feed, download, fallback) }
+  claim every row in rows { follows_links(row, feed, download, fallback) }
   claim (old rows).is_prefix_of(rows)
+  claim has_local_times(rows) or report.has_error_note() or not has_local_times(old rows)
   claim every at in positions { is_dealt_with(at, feed, rows, report) }
   claim report.follows(old report, readings_at(positions, feed) - (rows.size - old rows.size))
 
@@ -167,6 +176,7 @@ fn add_rows(
   }
 
   for done, at in positions {
+    invariant has_local_times(rows) or report.has_error_note() or not has_local_times(old rows)
     invariant every earlier in positions[..done] { is_dealt_with(earlier, feed, rows, report) }
     invariant report.follows(
       old report,
@@ -226,10 +236,11 @@ fn of_block(
     and meter.is_end_of(feed, chain)
   claim fails == (chain_of_block(feed, feed.blocks[at]) is none)
   claim if succeeds {
-    every row in result { follows_links(row, feed, download) }
+    every row in result { follows_links(row, feed, download, fallback) }
   }
 
   claim if succeeds { has_rows_for(result, feed, at) }
+  claim if succeeds { has_local_times(result) or report.has_error_note() }
   claim report.follows(
     old report,
     if succeeds { feed.blocks[at].readings.size - result.size } else { 0 },
@@ -329,6 +340,8 @@ fn choose_clocks(
   fallback: Clocks,
   edit report: Report,
 ) -> Clocks {
+  claim identical(result, clocks_of(feed, point, fallback))
+  claim result is not :unknown or report.has_error_note()
   claim report.follows(old report, 0)
 
   at = child_in(feed.time_parameters, point, "UsagePoint") catch dead_end {
