@@ -57,11 +57,15 @@ pub fn Amount.scaled(self, power: Power) -> Amount {
   if @digits.is_empty() { self } else { Amount { ..self, point: @point + power } }
 }
 
+// Every digit is written in its place, so nothing is rounded.
+pub spec fn Amount.is_written_as(self, text: [u8]) -> Bool {
+  text.starts_with("-") == (@is_negative and not @digits.is_empty())
+    and every place: Int { written_digit_at(text, place) == @digit_at(place) }
+}
+
 // Writes the number in full, with no exponent and no needless zeros.
 pub fn Amount.written(self) -> Text {
-  // Every digit is written in its place, so nothing is rounded.
-  claim every place: Int { written_digit_at(result, place) == @digit_at(place) }
-  claim result.starts_with("-") == (@is_negative and not @digits.is_empty())
+  claim @is_written_as(result)
 
   sign = if @is_negative { "-" } else { "" }
   if @digits.is_empty() {

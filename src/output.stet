@@ -25,10 +25,25 @@ const chunk_bytes = 1 << 16
 
 // Passes the table to `add` a piece at a time.
 pub fn write<E>(rows: [Row], add: fn([u8]) fails E) {
+  // The CSV writer gets the headings, and then each row's cells, once and in order.
+  claim if succeeds { csv.Writer.write_row.calls.size == rows.size + 1 }
+  claim before csv.Writer.write_row(_, cells) {
+    at = csv.Writer.write_row.calls.size - 1
+    cells.size == Column.all.size and every position, column in Column.all {
+      if at < 0 {
+        cells[position] == column.name
+      } else {
+        at < rows.size and cells[position] == cell(rows[at], column)
+      }
+    }
+  }
+
   // Titles and addresses come from the feed, so they mustn't run as formulas in a spreadsheet.
   var writer = csv.Writer.for_people(',', line_ending: :lf)
   writer.write_row(Column.all.map(column => "{column.name}"))
-  for row in rows {
+  for at, row in rows {
+    invariant csv.Writer.write_row.calls.size == at + 1
+
     writer.write_row(Column.all.map(column => cell(row, column)))
     if writer.pending_bytes() >= chunk_bytes { add(writer.take_text()) }
   }
@@ -48,6 +63,13 @@ fn cell(row: Row, column: Column) -> Text {
       none => result.is_empty()
     }
   }
+
+  // The value keeps every digit, and comes with the row's own meter, unit and length.
+  claim if column == :value { row.value.is_written_as(result) }
+  claim if column == :unit { result == row.source.measure.unit }
+  claim if column == :usage_point { result == row.source.usage_point }
+  claim if column == :meter_reading { result == row.source.meter_reading }
+  claim if column == :duration_seconds { parsed_int(result) == Int(row.period.duration) }
 
   source = row.source
   match column {
