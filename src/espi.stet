@@ -28,12 +28,27 @@ pub fn is_espi(element: Element) -> Bool {
   element.namespace[..] is espi.espi_namespace | espi.atom_namespace | ""
 }
 
+spec fn fields(parent: Element, name: Str) -> [Element] {
+  parent.children.filter(each => each.name == name and is_espi(each))
+}
+
+// The field is there just once, and holds this whole number.
+spec fn states(parent: Element, name: Str, value: Int) -> Bool {
+  fields(parent, name) is [field] and parsed_int(field.text) == value
+}
+
 pub fn read_usage_point(element: Element, title: Str) -> UsagePoint {
   category = child(element, "ServiceCategory") else return UsagePoint { title, service: "" }
   UsagePoint { title, service: label(category, "kind", codes.service_name) }
 }
 
 pub fn read_reading_type(element: Element) -> ReadingType {
+  // The multiplier is the one that's stated, and is only taken as 0 if there's none.
+  claim if succeeds {
+    states(element, "powerOfTenMultiplier", result.power)
+      or (fields(element, "powerOfTenMultiplier").is_empty() and result.power == 0)
+  }
+
   measure = Measure {
     unit: label(element, "uom", codes.unit_name),
     flow: label(element, "flowDirection", codes.flow_name),
@@ -50,6 +65,20 @@ pub fn read_reading_type(element: Element) -> ReadingType {
 }
 
 pub fn read_interval_reading(element: Element) -> IntervalReading {
+  // Its value and its period are the ones that it states.
+  claim if succeeds {
+    fields(element, "value") is [field] and Amount.parse(field.text) == result.value
+  }
+
+  claim if succeeds {
+    match result.period {
+      some(period) => fields(element, "timePeriod") is [field]
+        and states(field, "start", period.start)
+        and states(field, "duration", period.duration)
+      none => fields(element, "timePeriod").is_empty()
+    }
+  }
+
   written = required_child(element, "value").text
   value = Amount.parse(written) else fail Invalid { reason: "value \"{written}\" isn't a number" }
   IntervalReading { line: element.line, period: optional_period(element, "timePeriod"), value }
@@ -106,6 +135,9 @@ fn optional_period(parent: Element, name: Str) -> Period? {
 
 // Finds a field that may appear once. If it's there twice, picking either would be a guess.
 fn child(parent: Element, name: Str) -> read Element? {
+  claim fails == (fields(parent, name).size > 1)
+  claim if succeeds { identical(result, fields(parent, name).first()) }
+
   if parent.children.count(each => each.name == name and is_espi(each)) > 1 {
     fail Invalid { reason: "{name} is given more than once" }
   }
