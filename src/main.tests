@@ -1,5 +1,6 @@
 // These tests run the real main on a simulated machine.
 import csv
+import random
 import tasks
 import time
 import tzdata
@@ -446,6 +447,115 @@ test "different meters and usage points are never merged" with scenarios {
     write_file("other.xml", home.replace(each("MeterReading/1", "UsagePoint/1"), "Other/2"))
     result = run_command("home.xml other.xml")
     expect column(result, "value").size == 8 and result.stderr == ""
+  })
+}
+
+// Only the first two have links that can be followed.
+table Series | unit: Str | zeros: Str {
+  power      | "Wh"      | "000"
+  gas        | "therm"   | ""
+  unlinked   | ""        | ""
+  ambiguous  | ""        | ""
+}
+
+type Flaw = sound | no_value | no_period | nested | foreign
+type FewHours = Int where 0 <= it <= 2
+type FewValues = Int where 1 <= it <= 2
+
+// A reading that has a block of its own.
+data Drawn { series: Series, hour: FewHours, value: FewValues, flaw: Flaw, is_in_b: Bool }
+
+type Drawing = List<Drawn> where it.size <= 12
+
+fn Drawn.entry(self) -> Text {
+  sound = samples.reading(@hour * 3600, @value)
+  reading = match @flaw {
+    :sound => sound
+    :no_value => sound.replace("e:value", "e:cost")
+    :no_period => sound.replace("e:timePeriod", "e:other")
+    :nested => samples.field("IntervalReading", sound)
+    :foreign => sound.replace("<e:IntervalReading>", "<e:IntervalReading xmlns:e='urn:other'>")
+  }
+
+  samples.block(@series.name, [reading])
+}
+
+fn shuffled_feed(drawn: [Drawn], seed: u32) -> Text {
+  var entries = drawn.map(each => each.entry()) + [
+    samples.usage_point("P"),
+    samples.meter_reading("power", "P", ["kWh"]),
+    samples.meter_reading("gas", "P", ["therm"]),
+    samples.meter_reading("ambiguous", "P", ["kWh", "therm"]),
+    samples.reading_type("kWh", 72, 3),
+    samples.reading_type("therm", 169, 0),
+  ]
+  var rng = random.new(seed)
+  rng.shuffle(edit entries)
+  samples.feed_of(entries)
+}
+
+// Adds up the numbers in the messages that have words such as "2 readings left out".
+fn readings_told(result: CommandResult, fate: Str) -> Int {
+  result.stderr.lines().filter(line => line.contains(fate)).sum(line => {
+    words = line.cut_text(fate).0.words().list()
+    words[words.size - 2].trim_prefix("(").to_int() else panic("a count")
+  })
+}
+
+test "what's printed accounts for every reading, however the feeds are damaged and ordered" (
+  drawn: Drawing,
+  seed: u32,
+  prefer_later: Bool,
+) with scenarios {
+  usable = drawn.filter(each => each.flaw == :sound and each.series is :power | :gas)
+  var expected = List<Text>(), repeats = 0, replaced = 0
+  var left_out = drawn.size - usable.size + drawn.count(each => each.flaw == :nested)
+  var disputed = 0
+  for series in [Series.gas, :power] {
+    for hour in 0..=2 {
+      var rivals = usable.filter(each => each.series == series and each.hour == hour)
+      if prefer_later and rivals.any(each => each.is_in_b) {
+        replaced += rivals.count(each => not each.is_in_b)
+        rivals.retain(each => each.is_in_b)
+      }
+
+      first = rivals.first() else continue
+      if rivals.all(each => each.value == first.value) {
+        expected.push(
+          "{series.name} 1970-01-01T0{hour}:00:00Z {first.value}{series.zeros} {series.unit}"
+        )
+        repeats += rivals.size - 1
+      } else {
+        disputed += rivals.size
+      }
+    }
+  }
+
+  with_tool(() => {
+    write_file("a.xml", shuffled_feed(drawn.filter(each => not each.is_in_b), seed))
+    write_file("b.xml", shuffled_feed(drawn.filter(each => each.is_in_b), seed))
+    result = run_command("a.xml b.xml {if prefer_later { "--prefer-later" } else { "" }}")
+    shown = ["meter_reading", "start_utc", "value", "unit"].map(heading => column(result, heading))
+    expect List.filled_by(shown[0].size, at => shown.map(cells => cells[at]).join(" ")) == expected
+    expect readings_told(result, "replaced from") == replaced
+
+    // A disputed reading may be counted as a repeat of one that's left out.
+    expect readings_told(result, "left out") + readings_told(result, "given again")
+      == left_out + disputed + repeats
+    expect readings_told(result, "left out") >= left_out + min(disputed, 2)
+    expect result.exit_code == u8(Int(left_out + disputed > 0))
+  })
+}
+
+test "a value reaches the table with every digit, however long it is" with scenarios {
+  digits = "1234567890".repeat(5)
+  (stated, scaled) = each(
+    ("{digits}789", "{digits}.789"),
+    ("-{digits}001", "-{digits}.001"),
+    ("0.{"0".repeat(400)}1", "0.{"0".repeat(403)}1"),
+  )
+  with_tool(() => {
+    expect column(run_command("-", input: home.replace("512250", stated)), "value")[0] == scaled
   })
 }
 
