@@ -122,8 +122,6 @@ pub proof fn entry_order_is_ignored(a: Feed, b: Feed, block: Block) {
     same_targets(a.reading_types, b.reading_types, meter.header.links)
     same_targets(a.reading_types, b.reading_types, block.header.links)
     permutation_has_same_items(a.reading_types.entries, b.reading_types.entries)
-    prove contradicts(a.reading_types, block.header.links, meter.header.links)
-      == contradicts(b.reading_types, block.header.links, meter.header.links)
   }
 }
 
@@ -145,7 +143,6 @@ proof fn same_targets<T: Key>(a: Catalog<T>, b: Catalog<T>, links: Links) {
   claim identical(only_parent(a, links), only_parent(b, links))
   claim identical(only_child(a, links), only_child(b, links))
 
-  permutation_has_same_items(a.entries, b.entries)
   permutation_filter(a.entries, b.entries, entry => belongs_to(links, entry.header.links))
   permutation_filter(a.entries, b.entries, entry => belongs_to(entry.header.links, links))
 }

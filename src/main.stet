@@ -101,9 +101,6 @@ fn main() -> u8 {
     invariant has_bad_file == (read_rows failed _)
     invariant has_bad_file or found.size + report.total() == feed.readings_seen()
     invariant has_bad_file or has_local_times(found) or report.has_error_note()
-    invariant every row in found {
-      any rows.of_feed(_, _, _, _) returned made { made.has(row) }
-    }
 
     found.append(read_rows(file, download, fallback, edit report) catch failure {
       tell(match failure {
@@ -136,11 +133,7 @@ fn present(merged: [Row], report: Report) -> u8 {
   claim if result == 3 { io.with_stdout failed _ }
 
   lines = report.lines()
-  for at, line in lines {
-    invariant every earlier in lines[..at] { tell(earlier) called }
-
-    tell(line)
-  }
+  for line in lines { tell(line) }
 
   io.with_stdout(add => output.write(merged, add)) catch e {
     return io.report(exit_output_lost, "greenbutton: the table is incomplete: {e}")

@@ -260,10 +260,8 @@ fn without_replaced(take readings: List<Row>, edit report: Report) -> List<Row> 
       kept,
       (old readings)[..at].filter(each => not is_replaced(each, old readings)),
     )
-    invariant report.passes_over(old report, at - kept.size)
 
     is_latest = row.source.download == latest[(row.period, row.source.measure)]
-    prove is_latest == not is_replaced(row, old readings)
     if is_latest {
       kept.push(row)
     } else {

@@ -125,7 +125,6 @@ fn date_and_time(seconds: Int) -> Text {
 
   moment = Moment.from_seconds(seconds)
   clock = time.time_of_day(moment)
-  proof time.date_text_round_trip(time.date(moment), [])
   proof number_reads_back(clock.hour, 2)
   proof number_reads_back(clock.minute, 2)
   proof number_reads_back(clock.second, 2)

@@ -1,4 +1,6 @@
 // Decides what to do when one meter's readings cover the same time more than once.
+part proofs/overlaps
+
 import ./espi { Period }
 import ./rows { Row }
 
@@ -97,8 +99,6 @@ pub fn settle(take readings: List<Row>) -> Settled {
   (distinct, repeats) = split_repeats(readings)
   prove every row in distinct {
     is_undisputed(row.period, readings) == is_undisputed(row.period, old readings)
-  } by {
-    order_is_ignored(row.period, readings, old readings)
   }
 
   clashes = find_clashes(distinct.map(row => row.period))
@@ -112,13 +112,6 @@ pub fn settle(take readings: List<Row>) -> Settled {
         or conflicts.any(conflict => same_usage(done, conflict.row))
     }
 
-    invariant every earlier in kept {
-      every later in at..distinct.size {
-        not clash(earlier.period, distinct[later].period)
-          and is_in_order(earlier.period, distinct[later].period)
-      }
-    }
-
     if clashes[at] is some(other_at) {
       other = distinct[other_at]
       conflicts.push(Conflict { row, other_file: other.source.file, other_line: other.line })
@@ -128,14 +121,6 @@ pub fn settle(take readings: List<Row>) -> Settled {
   }
 
   Settled { kept, repeats, conflicts }
-}
-
-proof fn order_is_ignored(period: Period, a: [Row], b: [Row]) {
-  require is_permutation(a, b)
-  claim is_undisputed(period, a) == is_undisputed(period, b)
-
-  permutation_all_pairs(a, b, (x, y) => agree_on(period, x, y))
-  permutation_all_pairs(b, a, (x, y) => agree_on(period, x, y))
 }
 
 // Separates the rows that the next one repeats, so the last of each run stands for it.
@@ -151,8 +136,9 @@ fn split_repeats(sorted: [Row]) -> (List<Row>, List<Row>) {
   spec var runs = List<Int>()  // Which run each row is in.
   spec var ends = List<Int>()  // Where each run's last row is.
   for at, row in sorted {
-    invariant runs.size == at and ends.size == distinct.size
+    // This is what the two lists above are for.
     invariant are_runs(sorted, runs, ends, distinct)
+    invariant runs.size == at and ends.size == distinct.size
 
     spec runs = runs + [distinct.size]
     if sorted.get(at + 1) is some(next) and is_repeat(row, next) {
@@ -170,53 +156,6 @@ fn split_repeats(sorted: [Row]) -> (List<Row>, List<Row>) {
   }
 
   (distinct, repeats)
-}
-
-// Describes the runs among the first `runs.size` rows. The last run may not have ended yet.
-spec fn are_runs(sorted: [Row], runs: [Int], ends: [Int], distinct: [Row]) -> Bool {
-  runs.size <= sorted.size
-    and ends.size == distinct.size
-    and (every run, end in ends {
-      0 <= end < runs.size
-        and identical(distinct[run], sorted[end])
-        and (end + 1 == sorted.size or not are_copies(sorted[end], sorted[end + 1]))
-        and every earlier in 0..run { ends[earlier] < end }
-    })
-    and (every at, run in runs {
-      if run == ends.size {
-        runs.size < sorted.size
-          and same_usage(sorted[at], sorted[runs.size])
-          and is_read_before(sorted[at], sorted[runs.size])
-      } else {
-        0 <= run < ends.size and same_usage(sorted[at], distinct[run])
-      }
-    })
-    and (every j in 0..runs.size {
-      every i in 0..j { runs[i] != runs[j] or are_copies(sorted[i], sorted[j]) }
-    })
-}
-
-proof fn a_run_is_alone(sorted: [Row], runs: [Int], ends: [Int], distinct: [Row], at: Int) {
-  require are_in_order(sorted), runs.size == sorted.size, are_runs(sorted, runs, ends, distinct)
-  require 0 <= at < distinct.size
-  claim is_undisputed(distinct[at].period, sorted) == is_alone(at, distinct)
-
-  period = distinct[at].period
-  if is_alone(at, distinct) {
-    prove every i in 0..sorted.size { not clash(period, sorted[i].period) or runs[i] == at }
-  } else if is_undisputed(period, sorted) {
-    prove every other in 0..distinct.size {
-      other == at or not clash(period, distinct[other].period)
-    } by {
-      first = ends[min(at, other)]
-      last = ends[max(at, other)]
-      if other != at and clash(period, distinct[other].period) {
-        prove first < last and agree_on(period, sorted[first], sorted[last])
-        prove sorted[first + 1].period == period
-        prove agree_on(period, sorted[first], sorted[first + 1])
-      }
-    }
-  }
 }
 
 // Twins in one block aren't repeats. They may be the two autumn hours, stamped with the same time

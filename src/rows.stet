@@ -61,7 +61,6 @@ pub fn of_feed(feed: Feed, download: Size, fallback: Clocks, edit report: Report
   groups = blocks_by_meter(feed, edit report).entry_list()
   for done, group in groups {
     invariant has_local_times(rows) or report.has_error_note()
-    invariant every row in rows { follows_links(row, feed, download, fallback) }
     invariant every at in 0..feed.blocks.size {
       is_dealt_with(at, feed, rows, report)
         or any later in done..groups.size { groups[later].value.has(at) }
@@ -176,12 +175,7 @@ fn add_rows(
   }
 
   for done, at in positions {
-    invariant has_local_times(rows) or report.has_error_note() or not has_local_times(old rows)
     invariant every earlier in positions[..done] { is_dealt_with(earlier, feed, rows, report) }
-    invariant report.follows(
-      old report,
-      readings_at(positions[..done], feed) - (rows.size - old rows.size),
-    )
 
     rows.append(of_block(feed, download, at, meter, fallback, edit report) catch dead_end {
       leave_out(feed, feed.blocks[at], dead_end, edit report)

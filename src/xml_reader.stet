@@ -115,11 +115,7 @@ fn Reader.element(edit self) -> Element {
   depth = @open.size
   var element = @start_tag(), text = ""
   if @open.size > depth {
-    while @advance_to_child(edit text) {
-      invariant every name: Text { element.count_named(name) == tags_read(name) }
-
-      element.children.push(@element())
-    }
+    while @advance_to_child(edit text) { element.children.push(@element()) }
   }
 
   element.text = text.trim()

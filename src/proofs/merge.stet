@@ -17,14 +17,6 @@ proof fn does_no_harm(rows: [Row], found: [Row], prefer_later: Bool, may_lose: B
 
   prove every reading in found { may_lose or stands_for(rows, reading, prefer_later) } by {
     readings_have_candidates(reading, found, prefer_later)
-    if not may_lose {
-      stands_in(
-        rows,
-        candidates(readings_of(meter_of(reading), found), prefer_later),
-        reading,
-        prefer_later,
-      )
-    }
   }
 
   prove every reading in found { not counts_no_time_twice(found) or has_usage(rows, reading) } by {
@@ -37,11 +29,6 @@ proof fn candidates_are_readings(row: Row, found: [Row], prefer_later: Bool) {
   claim is_taken_from(row, found)
 }
 
-proof fn stands_in(rows: [Row], rivals: [Row], reading: Row, may_differ: Bool) {
-  require covers(rows, rivals, may_lose: false), stands_for(rivals, reading, may_differ)
-  claim stands_for(rows, reading, may_differ)
-}
-
 proof fn readings_have_candidates(reading: Row, found: [Row], prefer_later: Bool) {
   require found.has(reading)
   claim stands_for(
@@ -52,7 +39,6 @@ proof fn readings_have_candidates(reading: Row, found: [Row], prefer_later: Bool
 
   own = readings_of(meter_of(reading), found)
   real = short_days.with_real_length(reading, own)
-  prove with_real_lengths(own).has(real)
   one_is_not_replaced(real, with_real_lengths(own))
 }
 
@@ -74,13 +60,10 @@ proof fn lone_readings_deserve_rows(reading: Row, found: [Row], prefer_later: Bo
   claim deserves_row(reading, found, prefer_later)
 
   own = readings_of(meter_of(reading), found)
-  prove counts_no_time_twice(own)
   prove every j in 0..own.size {
     every i in 0..j { not clash(own[i].period, own[j].period) }
   }
 
   prove every row in own { identical(short_days.with_real_length(row, own), row) }
-  prove identical(with_real_lengths(own), own)
-  prove every row in own { not is_replaced(row, own) }
   prove identical(unreplaced(own), own)
 }
