@@ -5,6 +5,9 @@
   midnight in Havana? That day's reading starts an hour late, so the next isn't at the same clock
   time, and the two overlap. Today they're reported and left out, since other overlaps are to stay
   conflicts. Rule 4 would have both in the table.
+- What if a UsagePoint or MeterReading has no `self` link and no id, and is in two downloads?
+  Matching them would be a guess, so today both sets of rows are written, with a warning and exit
+  code 0. If they're one meter, rule 5 would have its usage written once.
 
 ## Rules that must always hold
 1. Each reading gets the unit and multiplier that its own links lead to, whatever order the entries
@@ -27,7 +30,8 @@
 - A usage point or meter reading that leads down to no data gets a warning, as does an empty feed.
 - An entry that's repeated with the same links and meaning counts once. Two that differ are
   ambiguous if a link leads to both.
-- An entry with no `self` link is named by its Atom id, or else by its file and line.
+- An entry with no `self` link is named by its Atom id, or else by its file and line. A UsagePoint
+  or MeterReading with neither gets a warning, unless it's in the first file.
 - Elements in Atom's namespace or in none are read as ESPI's. Those in other namespaces are skipped,
   and any readings in them are reported.
 - An IntervalReading inside another is reported and left out. The outer one is still used.

@@ -9,7 +9,7 @@ import ./xml_reader { Element, Malformed }
 pub type Content<T> = valid(T) | invalid(Invalid)
 
 // An entry, apart from what it holds. Its name is its own address, or else its id or its place.
-pub data Header { line: Int, name: Text, links: Links }
+pub data Header { line: Int, name: Text, links: Links, is_named_by_place: Bool = false }
 
 pub data Entry<T> { header: Header, content: Content<T> }
 
@@ -107,8 +107,9 @@ fn Feed.add_entry(edit self, entry: Element, base: Str, edit report: Report) {
   }
 
   links = read_links(entry, base)
-  name = links.own.first() else atom_text(entry, "id") else "{@file}:{entry.line}"
-  header = Header { line: entry.line, name, links }
+  given = links.own.first() else atom_text(entry, "id")
+  name = given else "{@file}:{entry.line}"
+  header = Header { line: entry.line, name, links, is_named_by_place: given is none }
   title = atom_text(entry, "title") else ""
 
   for at, child in entry.children {

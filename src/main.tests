@@ -450,6 +450,27 @@ test "different meters and usage points are never merged" with scenarios {
   })
 }
 
+test "a meter with no name can't be matched with another download, and the analyst is told"
+    with scenarios {
+  (kind, name, line) = each(("UsagePoint", "P", 2), ("MeterReading", "M", 3))
+  with_tool(() => {
+    own_link = "<link rel='self' href='{name}'/>"
+    for file in ["a.xml", "b.xml"] { write_file(file, hourly_feed(0, 1).replace(own_link, "")) }
+    expect run_command("a.xml").stderr == ""
+
+    result = run_command("a.xml b.xml")
+    expect column(result, "file") == ["a.xml", "b.xml"]
+    expect result.stderr
+      == "b.xml:{line}: warning: this {kind} has no self link or id, so it may repeat an earlier file's usage\n"
+
+    for file in ["a.xml", "b.xml"] {
+      write_file(file, hourly_feed(0, 1).replace(own_link, "<id>urn:1</id>"))
+    }
+
+    expect column(run_command("a.xml b.xml"), "file") == ["b.xml"]
+  })
+}
+
 // Only the first two have links that can be followed.
 table Series | unit: Str | zeros: Str {
   power      | "Wh"      | "000"
