@@ -69,6 +69,7 @@ fn main() -> u8 {
   claim if read_rows failed _ { result == 2 }
   claim read_rows never called or read_rows failed _ or present called
   claim every present(_, _) returned code { result == code }
+  claim result != 0 or cli.read<Options> failed _ or present called  // It "fails" for --help.
 
   // Each IntervalReading tag in the files has a row, or is counted in a message.
   claim before present(merged, report) { merged.size + report.total() == feed.readings_seen() }
