@@ -254,21 +254,26 @@ fn without_replaced(take readings: List<Row>, edit report: Report) -> List<Row> 
   claim report.passes_over(old report, old readings.size - result.size)
 
   latest = latest_downloads(readings)
-  var kept = List<Row>()
-  for at, row in take readings {
+  var kept: Size = 0  // They're moved to the front, which is quicker than building a new list.
+  for at in 0..readings.size {
+    invariant kept <= at and readings.size == old readings.size
+    invariant every later in at..readings.size { identical(readings[later], (old readings)[later]) }
     invariant identical(
-      kept,
+      readings[..kept],
       (old readings)[..at].filter(each => not is_replaced(each, old readings)),
     )
+    invariant report.passes_over(old report, at - kept)
 
-    is_latest = row.source.download == latest[(row.period, row.source.measure)]
-    if is_latest {
-      kept.push(row)
+    row = readings[at]
+    if row.source.download == latest[(row.period, row.source.measure)] {
+      readings.swap(kept, at)
+      kept += 1
     } else {
       report.pass_over(1, row.source.file, "replaced from a later file")
     }
   }
 
+  readings.truncate(kept)
   prove every row in old readings {
     any last in old readings {
       last.period == row.period
@@ -277,7 +282,7 @@ fn without_replaced(take readings: List<Row>, edit report: Report) -> List<Row> 
     }
   }
 
-  kept
+  readings
 }
 
 fn latest_downloads(readings: [Row]) -> Map<(Period, Measure), Size> {
