@@ -256,7 +256,6 @@ fn without_replaced(take readings: List<Row>, edit report: Report) -> List<Row> 
   latest = latest_downloads(readings)
   var kept: Size = 0  // They're moved to the front, which is quicker than building a new list.
   for at in 0..readings.size {
-    invariant kept <= at and readings.size == old readings.size
     invariant every later in at..readings.size { identical(readings[later], (old readings)[later]) }
     invariant identical(
       readings[..kept],

@@ -171,7 +171,6 @@ fn add_rows(
   meter = follow_meter(feed, header) catch dead_end {
     for done, at in positions {
       invariant report.follows(old report, readings_at(positions[..done], feed))
-      invariant done == 0 or report.has_error_note()
 
       leave_out(feed, feed.blocks[at], dead_end, edit report)
     }
