@@ -17,6 +17,16 @@ proof fn does_no_harm(rows: [Row], found: [Row], prefer_later: Bool, may_lose: B
 
   prove every reading in found { may_lose or stands_for(rows, reading, prefer_later) } by {
     readings_have_candidates(reading, found, prefer_later)
+
+    // The row that stands for that candidate stands for the reading too.
+    if not may_lose {
+      stands_in(
+        rows,
+        candidates(readings_of(meter_of(reading), found), prefer_later),
+        reading,
+        prefer_later,
+      )
+    }
   }
 
   prove every reading in found { not counts_no_time_twice(found) or has_usage(rows, reading) } by {
@@ -27,6 +37,19 @@ proof fn does_no_harm(rows: [Row], found: [Row], prefer_later: Bool, may_lose: B
 proof fn candidates_are_readings(row: Row, found: [Row], prefer_later: Bool) {
   require deserves_row(row, found, prefer_later)
   claim is_taken_from(row, found)
+
+  // Naming the reading that it was made from saves a long search.
+  own = readings_of(meter_of(row), found)
+  prove with_real_lengths(own).has(row)
+  if with_real_lengths(own).find_where(each => each == row) is some(at) {
+    prove identical(row, short_days.with_real_length(own[at], own))
+    prove found.has(own[at])
+  }
+}
+
+proof fn stands_in(rows: [Row], rivals: [Row], reading: Row, may_differ: Bool) {
+  require covers(rows, rivals, may_lose: false), stands_for(rivals, reading, may_differ)
+  claim stands_for(rows, reading, may_differ)
 }
 
 proof fn readings_have_candidates(reading: Row, found: [Row], prefer_later: Bool) {
