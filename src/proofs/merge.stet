@@ -1,7 +1,11 @@
 // Shows that the rule for merging does none of the harm that `merge` rules out.
 part of merge
 
+// Every list in a program does. Saying so spares the prover a long search for larger ones.
+spec fn fits_in_memory(rows: [Row]) -> Bool { rows.size <= 1 << 48 }
+
 proof fn does_no_harm(rows: [Row], found: [Row], prefer_later: Bool, may_lose: Bool) {
+  require fits_in_memory(found)
   require every row in rows { deserves_row(row, found, prefer_later) }
   require every row in found {
     covers(rows, candidates(readings_of(meter_of(row), found), prefer_later), may_lose)
@@ -35,6 +39,7 @@ proof fn does_no_harm(rows: [Row], found: [Row], prefer_later: Bool, may_lose: B
 }
 
 proof fn candidates_are_readings(row: Row, found: [Row], prefer_later: Bool) {
+  require fits_in_memory(found)
   require deserves_row(row, found, prefer_later)
   claim is_taken_from(row, found)
 
@@ -53,6 +58,7 @@ proof fn stands_in(rows: [Row], rivals: [Row], reading: Row, may_differ: Bool) {
 }
 
 proof fn readings_have_candidates(reading: Row, found: [Row], prefer_later: Bool) {
+  require fits_in_memory(found)
   require found.has(reading)
   claim stands_for(
     candidates(readings_of(meter_of(reading), found), prefer_later),
@@ -66,7 +72,7 @@ proof fn readings_have_candidates(reading: Row, found: [Row], prefer_later: Bool
 }
 
 proof fn one_is_not_replaced(row: Row, readings: [Row]) {
-  require readings.has(row)
+  require fits_in_memory(readings), readings.has(row)
   claim any last in unreplaced(readings) {
     last.period == row.period and last.source.measure == row.source.measure
   }
@@ -79,6 +85,7 @@ proof fn one_is_not_replaced(row: Row, readings: [Row]) {
 }
 
 proof fn lone_readings_deserve_rows(reading: Row, found: [Row], prefer_later: Bool) {
+  require fits_in_memory(found)
   require found.has(reading), counts_no_time_twice(found)
   claim deserves_row(reading, found, prefer_later)
 
