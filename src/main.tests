@@ -471,6 +471,22 @@ test "a meter with no name can't be matched with another download, and the analy
   })
 }
 
+test "two meters with no name stay apart in a feed that's all on one line" with scenarios {
+  var entries: List<Text> = [samples.usage_point("P"), samples.reading_type("T", 72, 0)]
+  for name in ["M", "N"] {
+    meter = samples.meter_reading(name, "P", ["T"])
+    entries.push(meter.replace("<link rel='self' href='{name}'/>", ""))
+    entries.push(samples.block(name, [samples.reading(0, 5)]))
+  }
+
+  with_tool(() => {
+    result = run_command("-", input: samples.feed_of(entries).replace("\n", ""))
+    expect column(result, "value") == ["5", "5"]
+    expect column(result, "meter_reading") == ["stdin:1#4", "stdin:1#6"]
+    expect result.stderr == "" and result.exit_code == 0
+  })
+}
+
 // Only the first two have links that can be followed.
 table Series | unit: Str | zeros: Str {
   power      | "Wh"      | "000"

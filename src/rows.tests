@@ -59,6 +59,11 @@ test "two ReadingTypes are ambiguous, at two addresses or at one" {
     ]
 }
 
+test "a repeated entry counts once, even if it has no name" {
+  unnamed = entry(["related M"], field("ReadingType", field("uom", "72")))
+  expect convert(one_meter([]) + [unnamed, unnamed]) == ["P M 1 Wh", "P M 2 Wh"]
+}
+
 test "an invalid ReadingType costs its own readings and no others" {
   other: List<Text> = [
     meter_reading("N", "P", ["B"]),
