@@ -487,6 +487,48 @@ test "two meters with no name stay apart in a feed that's all on one line" with 
   })
 }
 
+type Naming = by_link | by_id | unnamed
+
+// How an entry is named, whether it's given twice, and whether each copy begins a line.
+data Layout { naming: Naming, is_repeated: Bool, begins_line: Bool }
+
+fn Layout.entry(self, name: Str, links: [Text], content: Str) -> Text {
+  tag = match @naming {
+    :by_link => "<link rel='self' href='{name}'/>"
+    :by_id => "<id>{name}</id>"
+    :unnamed => ""
+  }
+
+  text = samples.entry(links, content).replace("<entry>", "<entry>{tag}")
+  "{if @begins_line { "\n" } else { "" }}{text}".repeat(if @is_repeated { 2 } else { 1 })
+}
+
+test "each meter and place stays itself, however its entry is named, repeated and laid out" (
+  points: [Layout; 2],
+  meters: [Layout; 4],
+  seed: u32,
+) with scenarios {
+  var entries: List<Text> = [samples.reading_type("T", 72, 0)]
+  for at, layout in points {
+    entries.push(layout.entry("P{at}", ["related meters{at}"], samples.field("UsagePoint", "")))
+  }
+
+  for at, layout in meters {
+    links: List<Text> = ["up meters{at % 2}", "related T", "related M{at}/IntervalBlock"]
+    entries.push(layout.entry("M{at}", links, samples.field("MeterReading", "")))
+    entries.push(samples.block("M{at}", [samples.reading(0, 5)]))
+  }
+
+  var rng = random.new(seed)
+  rng.shuffle(edit entries)
+  with_tool(() => {
+    result = run_command("- --zone UTC", input: samples.feed_of([entries.join("")]))
+    expect column(result, "value") == ["5", "5", "5", "5"] and result.exit_code == 0
+    expect Set.of(column(result, "usage_point")).size == 2
+    expect Set.of(column(result, "meter_reading")).size == 4
+  })
+}
+
 // Only the first two have links that can be followed.
 table Series | unit: Str | zeros: Str {
   power      | "Wh"      | "000"
