@@ -30,8 +30,10 @@
 - A usage point or meter reading that leads down to no data gets a warning, as does an empty feed.
 - An entry that's repeated with the same links and meaning counts once. Two that differ are
   ambiguous if a link leads to both.
-- An entry with no `self` link is named by its Atom id, or else by its file and line. A UsagePoint
-  or MeterReading with neither gets a warning, unless it's in the first file.
+- An entry with no `self` link is named by its Atom id, or else by its file and line, as in
+  `a.xml:7`. The second entry on that line is `a.xml:7#2`.
+- A UsagePoint or MeterReading with no `self` link and no id gets a warning, unless it's in the
+  first file.
 - Elements in Atom's namespace or in none are read as ESPI's. Those in other namespaces are skipped,
   and any readings in them are reported.
 - An IntervalReading inside another is reported and left out. The outer one is still used.

@@ -11,6 +11,11 @@ pub type Content<T> = valid(T) | invalid(Invalid)
 // An entry, apart from what it holds. Its name is its own address, or else its id or its place.
 pub data Header { line: Int, name: Text, links: Links, is_named_by_place: Bool = false }
 
+// The name that the feed itself gives it.
+fn Header.given_name(self) -> Text? {
+  if @is_named_by_place { none } else { @name }
+}
+
 pub data Entry<T> { header: Header, content: Content<T> }
 
 // All the entries of one kind. An invalid one is kept, so a link to it can't slip to another.
@@ -18,13 +23,13 @@ pub type Catalog<T: Key> {
   pub readonly kind: Text,
   pub readonly entries: List<Entry<T>> = [],
   pub readonly index: Index = Index.new(),
-  seen: Set<(Text, Links, Content<T>)> = Set(),
+  seen: Set<(Text?, Links, Content<T>)> = Set(),
 }
   claim @index.entries.size == @entries.size
   claim every at, entry in @entries { @index.entries[at] == entry.header.links }
   claim every key in @seen {
     any entry in @entries {
-      (entry.header.name, entry.header.links, entry.content) == key
+      (entry.header.given_name(), entry.header.links, entry.content) == key
     }
   }
 
@@ -45,6 +50,13 @@ pub data Feed {
   reading_types: Catalog<ReadingType>,
   time_parameters: Catalog<LocalTimeParameters>,
   blocks: List<Block> = [],
+}
+
+// Where an entry starts. A line alone won't do, since a whole feed may be on one.
+data Place { line: Int, nth: Int }
+
+fn Place.name_in(self, file: Str) -> Text {
+  if @nth == 1 { "{file}:{@line}" } else { "{file}:{@line}#{@nth}" }
 }
 
 pub spec fn Feed.reading_count(self) -> Int { @blocks.sum(block => block.readings.size) }
@@ -76,11 +88,17 @@ pub fn read(file: Str, text: Str, edit report: Report) -> Feed {
     time_parameters: Catalog { kind: "LocalTimeParameters" },
   }
 
+  var place = Place { line: 0, nth: 0 }
   while reader.next_child() is some(child) {
     invariant report.follows(old report, readings_seen() - feed.reading_count())
 
     if is_atom(child, "entry") {
-      feed.add_entry(child, base_of(child, base), edit report)
+      place = Place {
+        line: child.line,
+        nth: if child.line == place.line { place.nth + 1 } else { 1 },
+      }
+
+      feed.add_entry(child, place, base_of(child, base), edit report)
     } else {
       feed.report_strays(child, edit report)
     }
@@ -100,7 +118,7 @@ spec fn Feed.accounts_for(
   report.follows(earlier, readings - (@reading_count() - before.reading_count()))
 }
 
-fn Feed.add_entry(edit self, entry: Element, base: Str, edit report: Report) {
+fn Feed.add_entry(edit self, entry: Element, place: Place, base: Str, edit report: Report) {
   proved require entry.name != "IntervalReading"
   claim if succeeds {
     @accounts_for(readings_in(entry), old self, report, old report)
@@ -108,7 +126,7 @@ fn Feed.add_entry(edit self, entry: Element, base: Str, edit report: Report) {
 
   links = read_links(entry, base)
   given = links.own.first() else atom_text(entry, "id")
-  name = given else "{@file}:{entry.line}"
+  name = given else place.name_in(@file)
   header = Header { line: entry.line, name, links, is_named_by_place: given is none }
   title = atom_text(entry, "title") else ""
 
@@ -224,12 +242,12 @@ fn Catalog.add_content<T: Key + Copy + Owned>(edit self, header: Header, content
   // An entry that differs from all the others is never dropped, so it can make a link ambiguous.
   claim @entries == old @entries + [Entry { header, content }]
     or (@entries == old @entries and any entry in @entries {
-      entry.header.name == header.name
+      entry.header.given_name() == header.given_name()
         and entry.header.links == header.links
         and entry.content == content
     })
 
-  identity = (header.name, header.links, content)
+  identity = (header.given_name(), copy header.links, content)
   if @seen.has(identity) { return }
 
   @seen.add(identity)
