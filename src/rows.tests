@@ -107,6 +107,25 @@ test "a meter reading needs exactly one usage point" {
   ]
 }
 
+test "a broken link up to a meter reading or a usage point is an error, even beside one that works" {
+  entries = one_meter(["A"]) + [reading_type("A", 72, 0)]
+  rel = each("up", "related")
+  torn =
+    entry(["up M/IntervalBlock", "{rel} MeterReading/9"], field("IntervalBlock", reading(7200, 3)))
+  expect convert(entries + [torn]) == [
+    "P M 1 Wh",
+    "P M 2 Wh",
+    "f:6: error: this IntervalBlock links to MeterReading/9, which isn't in the feed (1 reading left out)",
+  ]
+
+  stray = entry(["self N", "up P", "related A", "{rel} UsagePoint/9"], field("MeterReading", ""))
+  expect convert(entries + [stray, entry(["up N"], field("IntervalBlock", reading(0, 3)))]) == [
+    "P M 1 Wh",
+    "P M 2 Wh",
+    "f:6: error: this MeterReading links to UsagePoint/9, which isn't in the feed (1 reading left out)",
+  ]
+}
+
 test "links down to data that isn't there get a warning" {
   expect convert([
     usage_point("P", ["MeterReading/9"]),
