@@ -89,6 +89,7 @@ pub spec fn contradicts(types: Catalog<ReadingType>, block: Links, meter: Links)
 }
 
 pub spec fn only_parent<T: Key>(catalog: Catalog<T>, child: Links) -> Entry<T>? {
+  if has_broken_link_up(catalog, child) { return none }
   only(catalog.entries.filter(entry => belongs_to(child, entry.header.links)))
 }
 
@@ -107,6 +108,17 @@ pub spec fn has_broken_link<T: Key>(catalog: Catalog<T>, parent: Links) -> Bool 
       not entry.header.links.own.has(href) and not entry.header.links.up.has(href)
     }
   }
+}
+
+// One of its links has the form of a parent's address, but wouldn't tie it to any entry by itself.
+pub spec fn has_broken_link_up<T: Key>(catalog: Catalog<T>, child: Links) -> Bool {
+  (any href in child.up { leads_nowhere(catalog, href, Links { up: [href] }) })
+    or (any href in child.related { leads_nowhere(catalog, href, Links { related: [href] }) })
+}
+
+spec fn leads_nowhere<T: Key>(catalog: Catalog<T>, href: Text, alone: Links) -> Bool {
+  has_form_of(catalog.kind, href)
+    and every entry in catalog.entries { not belongs_to(alone, entry.header.links) }
 }
 
 // The order of a feed's entries makes no difference to where a block's links lead.
@@ -140,6 +152,7 @@ pub spec fn is_shuffle<T: Key>(a: Catalog<T>, b: Catalog<T>) -> Bool {
 proof fn same_targets<T: Key>(a: Catalog<T>, b: Catalog<T>, links: Links) {
   require is_shuffle(a, b)
   claim has_broken_link(a, links) == has_broken_link(b, links)
+  claim has_broken_link_up(a, links) == has_broken_link_up(b, links)
   claim identical(only_parent(a, links), only_parent(b, links))
   claim identical(only_child(a, links), only_child(b, links))
 
