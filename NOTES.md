@@ -24,8 +24,9 @@
 - An entry belongs to another if the parent's `related` link is the child's `self` or `up`, or the
   child's `up` or `related` link is the parent's `self`. An absolute `xml:base` is applied first,
   and a file whose base can't be made absolute is refused.
-- A link of the form `…/ReadingType/ID` or `…/LocalTimeParameters/ID` that leads nowhere is an error
-  even if another link works. With `--zone`, the second kind is a warning.
+- A link of the form `…/KIND/ID` that leads nowhere is an error even if another link works. That
+  goes for a block's link to a MeterReading or ReadingType, a MeterReading's to a UsagePoint or
+  ReadingType, and a UsagePoint's to LocalTimeParameters. With `--zone`, the last is a warning.
 - A block that links to a ReadingType other than its MeterReading's is left out.
 - A usage point or meter reading that leads down to no data gets a warning, as does an empty feed.
 - An entry that's repeated with the same links and meaning counts once. Two that differ are

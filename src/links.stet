@@ -38,7 +38,7 @@ pub type Index {
       holds(@related, href, at) == (at < @entries.size and @entries[at].related.has(href))
     }
   }
-  claim has_no_empty_list(@own) and has_no_empty_list(@up)
+  claim has_no_empty_list(@own) and has_no_empty_list(@up) and has_no_empty_list(@related)
 
 spec fn has_no_empty_list(holders: Holders) -> Bool {
   every _, positions in holders { positions.size > 0 }
@@ -125,6 +125,22 @@ pub fn Index.dangling_link(self, parent: Links, kind: Str) -> Text? {
   parent.related.first_where(
     href => has_form_of(kind, href) and not @own.has(href) and not @up.has(href)
   )
+}
+
+// The same, for a link from `child` up to its parent.
+pub fn Index.dangling_link_up(self, child: Links, kind: Str) -> Text? {
+  claim (result is not none)
+    == ((any href in child.up {
+      has_form_of(kind, href)
+        and every entry in @entries { not entry.own.has(href) and not entry.related.has(href) }
+    })
+      or (any href in child.related {
+        has_form_of(kind, href) and every entry in @entries { not entry.own.has(href) }
+      }))
+
+  child.up.first_where(
+    href => has_form_of(kind, href) and not @own.has(href) and not @related.has(href)
+  ) else child.related.first_where(href => has_form_of(kind, href) and not @own.has(href))
 }
 
 pub fn has_form_of(kind: Str, href: Str) -> Bool {

@@ -34,6 +34,13 @@ test "a link to a missing entry is noticed beside one that works" {
     is none
 }
 
+test "a link up isn't broken if it names a parent, or a collection that a parent links to" {
+  index = index_of([Links { own: ["Meter/1"], related: ["Meter/Block"] }])
+  expect index.dangling_link_up(Links { up: ["Meter/1", "Meter/Block"] }, "Meter") is none
+  expect index.dangling_link_up(Links { related: ["Meter/1", "Type/2"] }, "Meter") is none
+  expect index.dangling_link_up(Links { up: ["Meter/1", "Meter/2"] }, "Meter") == "Meter/2"
+}
+
 test has_form_of {
   "Type", "Type/1"                     => true
   "Type", "https://u.example/a/Type/1" => true

@@ -389,6 +389,10 @@ fn parent_in<T: Key>(catalog: Catalog<T>, child: Header, kind: Str) -> Size {
   }
 
   proof only_match(catalog.entries, entry => belongs_to(child.links, entry.header.links))
+  if catalog.index.dangling_link_up(child.links, catalog.kind) is some(href) {
+    fail DeadEnd { line: child.line, message: dangling_message(kind, href) }
+  }
+
   position_of(catalog, catalog.index.parent_of(child.links), child, kind)
 }
 
