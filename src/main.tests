@@ -133,6 +133,24 @@ test "downloads that disagree lose just that hour, and both places are reported"
   })
 }
 
+test "every copy of a disputed reading is reported as left out, and none as written"
+    with scenarios {
+  with_tool(() => {
+    write_file("again.xml", home)
+    write_file("new.xml", home.replace("430000", "431000"))
+    result = run_command("home.xml again.xml new.xml")
+    expect column(result, "value") == ["512.25", "398.001", "401.5"]
+    expect result.stderr == """
+      again.xml: warning: 3 readings given again later, and written only once
+      again.xml:44: error: this reading conflicts with the one at new.xml:44 (1 reading left out)
+      home.xml: warning: 3 readings given again later, and written only once
+      home.xml:44: error: this reading conflicts with the one at new.xml:44 (1 reading left out)
+      new.xml:44: error: this reading conflicts with the one at again.xml:44 (1 reading left out)
+
+      """
+  })
+}
+
 test "--prefer-later takes a corrected value from the file that's named last" with scenarios {
   with_tool(() => {
     write_file("new.xml", home.replace("430000", "431000"))
