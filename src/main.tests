@@ -635,11 +635,8 @@ test "what's printed accounts for every reading, however the feeds are damaged a
     shown = ["meter_reading", "start_utc", "value", "unit"].map(heading => column(result, heading))
     expect List.filled_by(shown[0].size, at => shown.map(cells => cells[at]).join(" ")) == expected
     expect readings_told(result, "replaced from") == replaced
-
-    // A disputed reading may be counted as a repeat of one that's left out.
-    expect readings_told(result, "left out") + readings_told(result, "given again")
-      == left_out + disputed + repeats
-    expect readings_told(result, "left out") >= left_out + min(disputed, 2)
+    expect readings_told(result, "given again") == repeats
+    expect readings_told(result, "left out") == left_out + disputed
     expect result.exit_code == u8(Int(left_out + disputed > 0))
   })
 }

@@ -88,6 +88,9 @@ pub fn settle(take readings: List<Row>) -> Settled {
       or result.conflicts.any(conflict => same_usage(row, conflict.row))
   }
 
+  // A row only counts as a repeat if its usage really is written.
+  claim every row in result.repeats { result.kept.any(kept => same_usage(row, kept)) }
+
   // A row is kept only if nothing disputes it, and is a conflict only if something does.
   claim every row in result.kept { is_undisputed(row.period, old readings) }
   claim every conflict in result.conflicts { not is_undisputed(conflict.row.period, old readings) }
