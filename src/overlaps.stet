@@ -9,6 +9,9 @@ pub data Conflict { row: Row, other_file: Text, other_line: Int }
 
 pub data Settled { kept: List<Row>, repeats: List<Row>, conflicts: List<Conflict> }
 
+// A row that's given again, and the position among the distinct rows of the one that stands for it.
+data Repeat { row: Row, stand_in: Size }
+
 // Two periods clash if they share some time. One of no length also clashes with its twin.
 pub spec fn clash(a: Period, b: Period) -> Bool {
   a == b or (a.start < b.start + b.duration and b.start < a.start + a.duration)
@@ -99,7 +102,7 @@ pub fn settle(take readings: List<Row>) -> Settled {
   readings.sort_by(
     row => (row.period.start, row.period.duration, row.source.download, row.source.block)
   )
-  (distinct, repeats) = split_repeats(readings)
+  (distinct, copies) = split_repeats(readings)
   prove every row in distinct {
     is_undisputed(row.period, readings) == is_undisputed(row.period, old readings)
   }
@@ -110,42 +113,72 @@ pub fn settle(take readings: List<Row>) -> Settled {
   var kept = List<Row>(), conflicts = List<Conflict>()
   for at, row in distinct {
     invariant kept.size + conflicts.size == at
+    invariant every done in 0..at { clashes[done] is not none or kept.has(distinct[done]) }
     invariant every done in distinct[..at] {
       kept.any(other => same_usage(done, other))
         or conflicts.any(conflict => same_usage(done, conflict.row))
     }
 
     if clashes[at] is some(other_at) {
-      other = distinct[other_at]
-      conflicts.push(Conflict { row, other_file: other.source.file, other_line: other.line })
+      conflicts.push(conflict_with(distinct[other_at], row))
     } else {
       kept.push(row)
+    }
+  }
+
+  // A copy shares the fate of the row that stands for it.
+  var repeats = List<Row>()
+  spec disputed = conflicts
+  for at, repeat in copies {
+    invariant repeats.size + conflicts.size == disputed.size + at
+    invariant disputed.is_prefix_of(conflicts)
+    invariant every row in repeats { kept.any(other => same_usage(row, other)) }
+
+    if clashes[repeat.stand_in] is some(other_at) {
+      conflicts.push(conflict_with(distinct[other_at], repeat.row))
+    } else {
+      repeats.push(repeat.row)
     }
   }
 
   Settled { kept, repeats, conflicts }
 }
 
+fn conflict_with(other: Row, take row: Row) -> Conflict {
+  Conflict { row, other_file: other.source.file, other_line: other.line }
+}
+
 // Separates the rows that the next one repeats, so the last of each run stands for it.
-fn split_repeats(sorted: [Row]) -> (List<Row>, List<Row>) {
+fn split_repeats(sorted: [Row]) -> (List<Row>, List<Repeat>) {
   proved require are_in_order(sorted)
   claim are_in_order(result.0)
   claim every row in sorted { result.0.any(other => same_usage(row, other)) }
   claim every row in result.0 { sorted.has(row) }
+  claim every repeat in result.1 {
+    result.0.get(repeat.stand_in) is some(row) and same_usage(repeat.row, row)
+  }
+
   claim result.0.size + result.1.size == sorted.size
   claim every at, row in result.0 { is_undisputed(row.period, sorted) == is_alone(at, result.0) }
 
-  var distinct = List<Row>(), repeats = List<Row>()
+  var distinct = List<Row>(), repeats = List<Repeat>()
   spec var runs = List<Int>()  // Which run each row is in.
   spec var ends = List<Int>()  // Where each run's last row is.
   for at, row in sorted {
     // This is what the two lists above are for.
     invariant are_runs(sorted, runs, ends, distinct)
     invariant runs.size == at and ends.size == distinct.size
+    invariant every repeat in repeats {
+      if repeat.stand_in < distinct.size {
+        same_usage(repeat.row, distinct[repeat.stand_in])
+      } else {
+        repeat.stand_in == distinct.size and at < sorted.size and same_usage(repeat.row, sorted[at])
+      }
+    }
 
     spec runs = runs + [distinct.size]
     if sorted.get(at + 1) is some(next) and is_repeat(row, next) {
-      repeats.push(row)
+      repeats.push(Repeat { row, stand_in: distinct.size })
     } else {
       distinct.push(row)
       spec ends = ends + [at]
