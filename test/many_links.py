@@ -1,5 +1,5 @@
 #!/usr/bin/env python3
-"""A meter reading that names each of its blocks must not take quadratic time."""
+"""An entry that names each of its blocks or meter readings must not take quadratic time."""
 import os
 import subprocess
 
@@ -17,12 +17,20 @@ def block(hour):
     return entry(f"IntervalBlock/{hour}", [], f"<IntervalBlock>{reading}</IntervalBlock>")
 
 
-entries = [
+def check(entries, rows):
+    table = subprocess.run([os.environ["PROGRAM"], "--zone", "UTC", "-"], text=True, check=True,
+                           input=f"<feed>{''.join(entries)}</feed>", stdout=subprocess.PIPE, timeout=40)
+    assert table.stdout.count("\n") == rows + 1
+
+
+reading_type = entry("T", [], "<ReadingType><uom>72</uom></ReadingType>")
+blocks = [block(hour) for hour in range(BLOCKS)]
+check([
     entry("P", ["M"], "<UsagePoint/>"),
     entry("M", ["T"] + [f"IntervalBlock/{hour}" for hour in range(BLOCKS)], "<MeterReading/>"),
-    entry("T", [], "<ReadingType><uom>72</uom></ReadingType>"),
-] + [block(hour) for hour in range(BLOCKS)]
+    reading_type,
+] + blocks, BLOCKS)
 
-table = subprocess.run([os.environ["PROGRAM"], "--zone", "UTC", "-"], text=True, check=True,
-                       input=f"<feed>{''.join(entries)}</feed>", stdout=subprocess.PIPE, timeout=40)
-assert table.stdout.count("\n") == BLOCKS + 1
+meters = [entry(f"M{hour}", ["T", f"IntervalBlock/{hour}"], "<MeterReading/>") for hour in range(BLOCKS)]
+check([entry("P", [f"M{hour}" for hour in range(BLOCKS)], "<UsagePoint/>"), reading_type] + meters + blocks,
+      BLOCKS)
