@@ -1,7 +1,7 @@
 // Says where a reading's links lead, for the claims in rows.stet. It looks at every entry, uses no
 // index and no position, and is never run.
 import ./clocks { Clocks }
-import ./espi { Period, ReadingType, UsagePoint }
+import ./espi { LocalTimeParameters, Period, ReadingType, UsagePoint }
 import ./feed { Block, Catalog, Entry, Feed, Header }
 import ./links { Links, belongs_to, has_form_of }
 import ./rows { Row }
@@ -74,6 +74,10 @@ pub spec fn chain_of_meter(feed: Feed, meter: Header) -> Chain? {
 pub spec fn clocks_of(feed: Feed, point: Header, fallback: Clocks) -> Clocks {
   entry = only_child(feed.time_parameters, point.links) else return fallback
   :valid(parameters) = entry.content else return fallback
+  clocks_under(parameters, fallback)
+}
+
+pub spec fn clocks_under(parameters: LocalTimeParameters, fallback: Clocks) -> Clocks {
   match parameters.daylight {
     :unused => :steady(parameters.standard)
     :yearly(summer) => :seasonal(parameters.standard, summer)

@@ -2,12 +2,12 @@
 import zone { OffsetSeconds }
 import ./amount { Amount }
 import ./chains {
-  Chain, chain_of_block, chain_of_meter, clocks_of, follows_links, has_rows_for, is_period_of,
+  Chain, chain_of_block, chain_of_meter, clocks_under, follows_links, has_rows_for, is_period_of,
   only_child, only_parent,
 }
 import ./clocks { Clocks }
 import ./daylight { Instant }
-import ./espi { IntervalReading, Measure, Period, ReadingType, UsagePoint }
+import ./espi { IntervalReading, LocalTimeParameters, Measure, Period, ReadingType, UsagePoint }
 import ./feed { Block, Catalog, Entry, Feed, Header }
 import ./links { Index, Links, Target, belongs_to }
 import ./report { Report }
@@ -34,11 +34,15 @@ pub data Row {
 // Why a link can't be followed to something usable, and the line that needs mending.
 data DeadEnd { line: Int, message: Text }
 
+// The time settings that a UsagePoint's links lead to, and their line.
+type Settings = linked(LocalTimeParameters, Int) | unusable(DeadEnd)
+
 // What a MeterReading's links lead to.
 data Meter {
   name: Text,
-  point: Header,
+  point_name: Text,
   place: UsagePoint,
+  settings: Settings,
   reading_type: ReadingType,
   type_at: Size,
 }
@@ -57,6 +61,9 @@ pub fn of_feed(feed: Feed, download: Size, fallback: Clocks, edit report: Report
   // Every reading becomes a row, or is counted as left out.
   claim report.follows(old report, feed.reading_count() - result.size)
 
+  // A usage point may have a link for each meter reading, so its links are followed once for all.
+  settings = feed.usage_points.entries.map(point => follow_settings(feed, point.header))
+
   var rows = List<Row>()
   groups = blocks_by_meter(feed, edit report).entry_list()
   for done, group in groups {
@@ -74,7 +81,7 @@ pub fn of_feed(feed: Feed, download: Size, fallback: Clocks, edit report: Report
     )
 
     meter = feed.meter_readings.entries[group.key].header
-    add_rows(edit rows, feed, download, meter, group.value, fallback, edit report)
+    add_rows(edit rows, feed, settings, download, meter, group.value, fallback, edit report)
   }
 
   warn_of_missing_data(feed, edit report)
@@ -154,12 +161,14 @@ fn blocks_by_meter(feed: Feed, edit report: Report) -> Map<Size, List<Size>> {
 fn add_rows(
   edit rows: List<Row>,
   feed: Feed,
+  settings: [Settings],
   download: Size,
   header: Header,
   positions: [Size],
   fallback: Clocks,
   edit report: Report,
 ) {
+  proved require are_settings_of(settings, feed)
   proved require every at in positions { is_block_of(at, header, feed) }
   proved require every row in rows { follows_links(row, feed, download, fallback) }
   claim every row in rows { follows_links(row, feed, download, fallback) }
@@ -168,7 +177,7 @@ fn add_rows(
   claim every at in positions { is_dealt_with(at, feed, rows, report) }
   claim report.follows(old report, readings_at(positions, feed) - (rows.size - old rows.size))
 
-  meter = follow_meter(feed, header) catch dead_end {
+  meter = follow_meter(feed, settings, header) catch dead_end {
     for done, at in positions {
       invariant report.follows(old report, readings_at(positions[..done], feed))
 
@@ -192,10 +201,36 @@ fn leave_out(feed: Feed, block: Block, cause: DeadEnd, edit report: Report) {
   report.leave_out(block.readings.size, feed.file, cause.line, cause.message)
 }
 
+spec fn Settings.is_end_of(self, feed: Feed, point: Header) -> Bool {
+  entry = only_child(feed.time_parameters, point.links) else return self is :unusable(_)
+  match self {
+    :linked(parameters, _) => entry.content == :valid(parameters)
+    :unusable(_) => entry.content is :invalid(_)
+  }
+}
+
+// Each usage point's are at its own position.
+spec fn are_settings_of(settings: [Settings], feed: Feed) -> Bool {
+  settings.size == feed.usage_points.entries.size
+    and every at, point in feed.usage_points.entries { settings[at].is_end_of(feed, point.header) }
+}
+
+fn follow_settings(feed: Feed, point: Header) -> Settings {
+  claim result.is_end_of(feed, point)
+
+  at = child_in(feed.time_parameters, point, "UsagePoint") catch dead_end {
+    return :unusable(dead_end)
+  }
+
+  entry = feed.time_parameters.entries[at]
+  Settings.linked(content_of(entry), entry.header.line) catch dead_end { :unusable(dead_end) }
+}
+
 spec fn Meter.is_end_of(self, feed: Feed, chain: Chain) -> Bool {
   @name == chain.meter.name
-    and @point == chain.point
+    and @point_name == chain.point.name
     and @place == chain.place
+    and @settings.is_end_of(feed, chain.point)
     and @reading_type == chain.reading_type
     and @type_at < feed.reading_types.entries.size
     and every at, entry in feed.reading_types.entries {
@@ -203,18 +238,21 @@ spec fn Meter.is_end_of(self, feed: Feed, chain: Chain) -> Bool {
     }
 }
 
-fn follow_meter(feed: Feed, meter: Header) -> Meter {
+fn follow_meter(feed: Feed, settings: [Settings], meter: Header) -> Meter {
+  proved require are_settings_of(settings, feed)
   claim match chain_of_meter(feed, meter) {
     some(chain) => succeeds and result.is_end_of(feed, chain)
     none => fails
   }
 
-  point = feed.usage_points.entries[parent_in(feed.usage_points, meter, "MeterReading")]
+  point_at = parent_in(feed.usage_points, meter, "MeterReading")
+  point = feed.usage_points.entries[point_at]
   type_at = child_in(feed.reading_types, meter, "MeterReading")
   Meter {
     name: meter.name,
-    point: point.header,
+    point_name: point.header.name,
     place: content_of(point),
+    settings: settings[point_at],
     reading_type: content_of(feed.reading_types.entries[type_at]),
     type_at,
   }
@@ -254,7 +292,7 @@ fn of_block(
     file: feed.file,
     download,
     block: at,
-    usage_point: meter.point.name,
+    usage_point: meter.point_name,
     place: meter.place,
     meter_reading: meter.name,
     measure: meter.reading_type.measure,
@@ -267,7 +305,7 @@ fn of_block(
   }
 
   starts = timed.map(((_, period)) => period.start)
-  local = choose_clocks(feed, meter.point, starts, fallback, edit report)
+  local = choose_clocks(feed.file, meter.settings, starts, fallback, edit report)
   timed.map(((reading, period)) => Row {
     source,
     line: reading.line,
@@ -279,6 +317,11 @@ fn of_block(
 
 // A block needn't link to a ReadingType, but one that does mustn't contradict its meter reading.
 fn names_other_type(types: Catalog<ReadingType>, block: Links, expected: Size) -> Bool {
+  claim result
+    == (chains.has_broken_link(types, block) or any at, entry in types.entries {
+      at != expected and belongs_to(entry.header.links, block)
+    })
+
   target = types.index.child_of(block)
   (target != :missing and target != :one(expected))
     or types.index.dangling_link(block, types.kind) is not none
@@ -332,41 +375,40 @@ fn implied_periods(block: Block, interval_length: Int?) -> List<Period>? {
 
 // The feed's own settings come first. The analyst hears of any doubt, whichever is used.
 fn choose_clocks(
-  feed: Feed,
-  point: Header,
+  file: Str,
+  settings: Settings,
   starts: [Instant],
   fallback: Clocks,
   edit report: Report,
 ) -> Clocks {
-  claim identical(result, clocks_of(feed, point, fallback))
+  claim identical(result, match settings {
+    :linked(parameters, _) => clocks_under(parameters, fallback)
+    :unusable(_) => fallback
+  })
+
   claim result is not :unknown or report.has_error_note()
   claim report.follows(old report, 0)
 
-  at = child_in(feed.time_parameters, point, "UsagePoint") catch dead_end {
-    return fall_back(feed.file, dead_end, fallback, edit report)
+  (parameters, line) = match settings {
+    :linked(found, found_at) => (found, found_at)
+    :unusable(dead_end) => return fall_back(file, dead_end, fallback, edit report)
   }
 
-  entry = feed.time_parameters.entries[at]
-  parameters = content_of(entry) catch dead_end {
-    return fall_back(feed.file, dead_end, fallback, edit report)
-  }
-
-  line = entry.header.line
   is_supplied = fallback is not :unknown
   own: Clocks = match parameters.daylight {
     :unused => :steady(parameters.standard)
     :yearly(summer) => :seasonal(parameters.standard, summer)
     :unknown(invalid) => {
       if is_supplied and starts.any(start => not fallback.is_ever_at(parameters.standard, start)) {
-        report.add(feed.file, line, :warning, "tzOffset {parameters.standard} doesn't fit --zone")
+        report.add(file, line, :warning, "tzOffset {parameters.standard} doesn't fit --zone")
       }
 
-      return fall_back(feed.file, DeadEnd { line, message: invalid.reason }, fallback, edit report)
+      return fall_back(file, DeadEnd { line, message: invalid.reason }, fallback, edit report)
     }
   }
 
   if is_supplied and starts.any(start => own.offset_at(start) != fallback.offset_at(start)) {
-    report.add(feed.file, line, :warning, "these settings are used, though --zone disagrees")
+    report.add(file, line, :warning, "these settings are used, though --zone disagrees")
   }
 
   own
