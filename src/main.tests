@@ -489,6 +489,17 @@ test "a meter with no name can't be matched with another download, and the analy
   })
 }
 
+test "a meter with no name in the first download may be one that a later download names"
+    with scenarios {
+  with_tool(() => {
+    write_file("a.xml", hourly_feed(0, 1).replace("<link rel='self' href='M'/>", ""))
+    write_file("b.xml", hourly_feed(0, 1))
+    result = run_command("a.xml b.xml")
+    expect column(result, "file") == ["b.xml", "a.xml"]
+    expect result.stderr.starts_with("a.xml:3: warning: this MeterReading has no self link or id")
+  })
+}
+
 test "two meters with no name stay apart in a feed that's all on one line" with scenarios {
   var entries: List<Text> = [samples.usage_point("P"), samples.reading_type("T", 72, 0)]
   for name in ["M", "N"] {
