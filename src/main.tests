@@ -500,6 +500,21 @@ test "a meter with no name in the first download may be one that a later downloa
   })
 }
 
+test "the order of the downloads doesn't change which unnamed entries are warned of"
+    with scenarios {
+  with_tool(() => {
+    var unnamed = 0
+    for file in ["a.xml", "b.xml"] {
+      name = each("P", "M", "neither")
+      write_file(file, hourly_feed(0, 1).replace("<link rel='self' href='{name}'/>", ""))
+      if name != "neither" { unnamed += 1 }
+    }
+
+    result = run_command(each("a.xml b.xml", "b.xml a.xml"))
+    expect result.stderr.count("has no self link or id") == unnamed
+  })
+}
+
 test "two meters with no name stay apart in a feed that's all on one line" with scenarios {
   var entries: List<Text> = [samples.usage_point("P"), samples.reading_type("T", 72, 0)]
   for name in ["M", "N"] {
