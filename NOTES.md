@@ -33,8 +33,8 @@
   ambiguous if a link leads to both.
 - An entry with no `self` link is named by its Atom id, or else by its file and line, as in
   `a.xml:7`. The second entry on that line is `a.xml:7#2`.
-- A UsagePoint or MeterReading with no `self` link and no id gets a warning, unless it's in the
-  first file.
+- A UsagePoint or MeterReading with no `self` link and no id gets a warning if several files are
+  named.
 - Elements in Atom's namespace or in none are read as ESPI's. Those in other namespaces are skipped,
   and any readings in them are reported.
 - An IntervalReading inside another is reported and left out. The outer one is still used.

@@ -36,6 +36,7 @@ fn name_of(file: cli.FileOrDash) -> Text {
 fn read_rows(
   file: cli.FileOrDash,
   download: Size,
+  has_others: Bool,
   fallback: Clocks,
   edit report: Report,
 ) -> List<Row> {
@@ -50,7 +51,13 @@ fn read_rows(
   claim if succeeds { has_local_times(result) or report.has_error_note() }
 
   text = xml_reader.decode(io.reader_or_stdin(file.path()).read_all())
-  rows.of_feed(feed.read(name_of(file), text, edit report), download, fallback, edit report)
+  parsed = feed.read(name_of(file), text, edit report)
+  if has_others {
+    rows.warn_of_unnamed(parsed.file, parsed.usage_points, edit report)
+    rows.warn_of_unnamed(parsed.file, parsed.meter_readings, edit report)
+  }
+
+  rows.of_feed(parsed, download, fallback, edit report)
 }
 
 // Messages quote the feed, so anything in them that could steer a terminal is escaped.
@@ -96,6 +103,7 @@ fn main() -> u8 {
     )
   }
 
+  has_others = options.files.size > 1
   var report = Report.new(), found = List<Row>(), has_bad_file = false
   for download, file in options.files {
     invariant read_rows.calls.size == download
@@ -103,7 +111,7 @@ fn main() -> u8 {
     invariant has_bad_file or found.size + report.total() == feed.readings_seen()
     invariant has_bad_file or has_local_times(found) or report.has_error_note()
 
-    found.append(read_rows(file, download, fallback, edit report) catch failure {
+    found.append(read_rows(file, download, has_others, fallback, edit report) catch failure {
       tell(match failure {
         xml_reader.Malformed(e) => "{name_of(file)}:{e.line}: error: {e.message}"
         io.Error(e) => "greenbutton: {e.unquoted()}"

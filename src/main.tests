@@ -478,8 +478,8 @@ test "a meter with no name can't be matched with another download, and the analy
 
     result = run_command("a.xml b.xml")
     expect column(result, "file") == ["a.xml", "b.xml"]
-    expect result.stderr
-      == "b.xml:{line}: warning: this {kind} has no self link or id, so it may repeat an earlier file's usage\n"
+    warning = "warning: this {kind} has no self link or id, so it may repeat another file's usage"
+    expect result.stderr == "a.xml:{line}: {warning}\nb.xml:{line}: {warning}\n"
 
     for file in ["a.xml", "b.xml"] {
       write_file(file, hourly_feed(0, 1).replace(own_link, "<id>urn:1</id>"))

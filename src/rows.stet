@@ -85,11 +85,6 @@ pub fn of_feed(feed: Feed, download: Size, fallback: Clocks, edit report: Report
   }
 
   warn_of_missing_data(feed, edit report)
-  if download > 0 {
-    warn_of_unnamed(feed.file, feed.usage_points, edit report)
-    warn_of_unnamed(feed.file, feed.meter_readings, edit report)
-  }
-
   rows
 }
 
@@ -518,13 +513,13 @@ fn warn_of_missing_data(feed: Feed, edit report: Report) {
   }
 }
 
-// Downloads are matched by name, so an overlap under such an entry would go unnoticed.
-fn warn_of_unnamed<T: Key>(file: Str, catalog: Catalog<T>, edit report: Report) {
+// Downloads are matched by name, so an overlap under an entry with none would go unnoticed.
+pub fn warn_of_unnamed<T: Key>(file: Str, catalog: Catalog<T>, edit report: Report) {
   claim report.follows(old report, 0)
 
   for entry in catalog.entries {
     if not entry.header.is_named_by_place { continue }
-    message = "this {catalog.kind} has no self link or id, so it may repeat an earlier file's usage"
+    message = "this {catalog.kind} has no self link or id, so it may repeat another file's usage"
     report.add(file, entry.header.line, :warning, message)
   }
 }
