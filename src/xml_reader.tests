@@ -62,3 +62,8 @@ test "bytes are read as UTF-8, or as Latin-1 if the file says so" {
   expect decode([0xff, 0xfe, '<', 0]) fails Malformed { line: 1, .. }
   expect decode(['\n', 3]) fails Malformed { line: 2, .. }
 }
+
+test "ISO-8859-15 isn't read as Latin-1" {
+  euro_sign = concat(["<?xml version='1.0' encoding='ISO-8859-15'?>", [0xa4]])
+  expect decode(euro_sign) fails Malformed { message: "it isn't UTF-8", .. }
+}
