@@ -67,3 +67,16 @@ test "ISO-8859-15 isn't read as Latin-1" {
   euro_sign = concat(["<?xml version='1.0' encoding='ISO-8859-15'?>", [0xa4]])
   expect decode(euro_sign) fails Malformed { message: "it isn't UTF-8", .. }
 }
+
+test "of all the parts of ISO 8859, only the first is read as Latin-1" {
+  (part, standard, quote) = (each(1..=16), each("ISO-8859", "iso-8859"), each("'", "\""))
+  declaration = "<?xml version='1.0' encoding = {quote}{standard}-{part}{quote} ?>"
+  expect decode(declaration.bytes) == declaration
+
+  accented = concat([declaration, [0xe9]])
+  if part == 1 {
+    expect decode(accented) == "{declaration}é"
+  } else {
+    expect decode(accented) fails Malformed { .. }
+  }
+}
