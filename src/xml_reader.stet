@@ -60,12 +60,16 @@ pub fn decode(take bytes: List<u8>) -> Text {
     fail Malformed { line, message: "it has a control character (is it still zipped?)" }
   }
 
-  (first_tag, _) = bytes.cut('>')
-  if first_tag.starts_with("<?xml") and first_tag.lower_ascii().contains("iso-8859-1") {
-    return Text.from_latin1(bytes)
-  }
+  if declares_latin1(bytes) { return Text.from_latin1(bytes) }
 
   bytes.into_text() else fail Malformed { line: 1, message: "it isn't UTF-8" }
+}
+
+// The quotes are matched too, since ISO-8859-15 and others begin with the same name.
+fn declares_latin1(bytes: [u8]) -> Bool {
+  if not bytes.starts_with("<?xml") { return false }
+  declaration = bytes.cut('>').0.lower_ascii()
+  declaration.contains(`"iso-8859-1"`) or declaration.contains("'iso-8859-1'")
 }
 
 pub fn Reader.new(text: Str) -> Reader {
