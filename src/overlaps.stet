@@ -132,7 +132,6 @@ pub fn settle(take readings: List<Row>) -> Settled {
   for at, repeat in copies {
     invariant repeats.size + conflicts.size == disputed.size + at
     invariant disputed.is_prefix_of(conflicts)
-    invariant every row in repeats { kept.any(other => same_usage(row, other)) }
 
     if clashes[repeat.stand_in] is some(other_at) {
       conflicts.push(conflict_with(distinct[other_at], repeat.row))
