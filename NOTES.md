@@ -4,10 +4,24 @@
 - What if the clocks skip the time at which a daily meter is read, such as 02:30 in New York or
   midnight in Havana? That day's reading starts an hour late, so the next isn't at the same clock
   time, and the two overlap. Today they're reported and left out, since other overlaps are to stay
-  conflicts. Rule 4 would have both in the table.
+  conflicts. Rule 4 would have both in the table. The same goes for a weekly reading that's stated
+  as 604800 seconds when the clocks go forward.
 - What if a UsagePoint or MeterReading has no `self` link and no id, and is in two downloads?
   Matching them would be a guess, so today both sets of rows are written, with a warning and exit
   code 0. If they're one meter, rule 5 would have its usage written once.
+- Should the same addresses always mean the same meter? If two customers' files both use
+  `UsagePoint/1` and `MeterReading/1`, their equal readings are written once, and `--prefer-later`
+  replaces one customer's with the other's, with exit code 0 even if the titles differ. Different
+  titles could make that a conflict, but so would a renamed account.
+- What if a utility stamps both autumn hours alike? In one block they're a conflict. But if they're
+  equal and in separate blocks, or `--prefer-later` replaces both with one reading, one row stands
+  for the two, with a warning and exit code 0. Rule 4 would have a conflict, which would also
+  refuse a block that's merely repeated.
+- What if two downloads of one meter have different time settings? Today each row keeps its own
+  file's local time, so the column can jump by hours, and nothing is said. It could be a warning.
+- What if an entry is linked like a block, but its content is escaped text or CDATA? That isn't
+  ESPI, so today it's skipped, and nothing is said if the meter has other blocks. Rule 6 would have
+  an error.
 
 ## Rules that must always hold
 1. Each reading gets the unit and multiplier that its own links lead to, whatever order the entries
@@ -27,6 +41,7 @@
 - A link of the form `…/KIND/ID` that leads nowhere is an error even if another link works. That
   goes for a block's link to a MeterReading or ReadingType, a MeterReading's to a UsagePoint or
   ReadingType, and a UsagePoint's to LocalTimeParameters. With `--zone`, the last is a warning.
+- Links between other kinds of entry, such as a block's to a UsagePoint, are ignored.
 - A block that links to a ReadingType other than its MeterReading's is left out.
 - A usage point or meter reading that leads down to no data gets a warning, as does an empty feed.
 - An entry that's repeated with the same links and meaning counts once. Two that differ are
