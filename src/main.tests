@@ -468,6 +468,72 @@ test "different meters and usage points are never merged" with scenarios {
   })
 }
 
+const new_year = 1_704_085_200  // Midnight in New York, in 2024.
+
+// Like a `gas_feed`, but for electricity. Its hourly values start so many hours into `new_year`.
+fn power_feed(title: Str, first_hour: Int, values: [Int]) -> Text {
+  readings = List.filled_by(
+    values.size,
+    at => samples.reading(new_year + 3600 * (first_hour + at), values[at]),
+  )
+  gas_feed(new_york, readings)
+    .replace("<title>Home", "<title>{title}")
+    .replace("<kind>1", "<kind>0")
+    .replace("Multiplier>-2", "Multiplier>0")
+    .replace("<uom>169", "<uom>72")
+}
+
+// Returns each row's cells under some headings.
+fn columns(result: CommandResult, headings: [Text]) -> List<Text> {
+  shown = headings.map(heading => column(result, heading))
+  List.filled_by(shown[0].size, at => shown.map(cells => cells[at]).join(" "))
+}
+
+const accounts_conflict = """
+  a.xml:9: error: this reading conflicts with the one at b.xml:7, and their titles or services differ (1 reading left out)
+  b.xml:7: error: this reading conflicts with the one at a.xml:9, and their titles or services differ (1 reading left out)
+
+  """
+
+test "--prefer-later doesn't replace one customer's reading with another's" with scenarios {
+  with_tool(() => {
+    write_file("a.xml", power_feed("Home", 0, [5, 0, 7]))
+    write_file("b.xml", power_feed("Shop", 2, [9, 3]))
+    result = run_command("--prefer-later a.xml b.xml")
+    expect columns(result, ["file", "line", "title", "value"])
+      == ["a.xml 7 Home 5", "a.xml 8 Home 0", "b.xml 8 Shop 3"]
+    expect result.stderr == accounts_conflict and result.exit_code == 1
+  })
+}
+
+test "an equal reading isn't a repeat if its title or service differs, even by being empty"
+    with scenarios {
+  (from, to) = each(
+    ("Home", "Shop"),
+    ("Home", "home"),
+    ("Home", ""),
+    ("<kind>0</kind>", "<kind>1</kind>"),
+    ("<kind>0</kind>", ""),
+  )
+  with_tool(() => {
+    write_file("a.xml", power_feed("Home", 0, [5, 0, 7]))
+    write_file("b.xml", power_feed("Home", 2, [7, 3]).replace(from, to))
+    result = run_command("a.xml b.xml {each("", "--prefer-later")}")
+    expect columns(result, ["file", "line", "value"]) == ["a.xml 7 5", "a.xml 8 0", "b.xml 8 3"]
+    expect result.stderr == accounts_conflict and result.exit_code == 1
+  })
+}
+
+test "a renamed account is written where its downloads don't overlap" with scenarios {
+  with_tool(() => {
+    write_file("a.xml", power_feed("Home", 0, [5, 0, 7]))
+    write_file("b.xml", power_feed("Shop", 3, [9]))
+    result = run_command("a.xml b.xml")
+    expect columns(result, ["title", "value"]) == ["Home 5", "Home 0", "Home 7", "Shop 9"]
+    expect result.stderr == "" and result.exit_code == 0
+  })
+}
+
 test "a meter with no name can't be matched with another download, and the analyst is told"
     with scenarios {
   (kind, name, line) = each(("UsagePoint", "P", 2), ("MeterReading", "M", 3))
@@ -658,8 +724,7 @@ test "what's printed accounts for every reading, however the feeds are damaged a
     write_file("a.xml", shuffled_feed(drawn.filter(each => not each.is_in_b), seed))
     write_file("b.xml", shuffled_feed(drawn.filter(each => each.is_in_b), seed))
     result = run_command("a.xml b.xml {if prefer_later { "--prefer-later" } else { "" }}")
-    shown = ["meter_reading", "start_utc", "value", "unit"].map(heading => column(result, heading))
-    expect List.filled_by(shown[0].size, at => shown.map(cells => cells[at]).join(" ")) == expected
+    expect columns(result, ["meter_reading", "start_utc", "value", "unit"]) == expected
     expect readings_told(result, "replaced from") == replaced
     expect readings_told(result, "given again") == repeats
     expect readings_told(result, "left out") == left_out + disputed
