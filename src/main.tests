@@ -534,6 +534,79 @@ test "a renamed account is written where its downloads don't overlap" with scena
   })
 }
 
+table Account | title: Str | kind: Str {
+  house       | "Home"     | "<kind>0</kind>"
+  shop        | "Shop"     | "<kind>0</kind>"
+  untitled    | ""         | "<kind>0</kind>"
+  house_gas   | "Home"     | "<kind>1</kind>"
+}
+
+type FewFiles = Int where 0 <= it <= 2
+type StartHour = Int where 0 <= it <= 5
+
+// A reading of a meter whose addresses are the same in every file.
+data Span { file: FewFiles, start: StartHour, hours: FewHours, value: FewValues }
+
+type Spans = List<Span> where it.size <= 8
+
+fn Span.has_period_of(self, other: Span) -> Bool { @start == other.start and @hours == other.hours }
+
+fn Span.shares_time(self, other: Span) -> Bool {
+  @has_period_of(other) or (@start < other.start + other.hours and other.start < @start + @hours)
+}
+
+test "readings of different accounts never stand for each other, and each that meets one is told so" (
+  accounts: [Account; 3],
+  spans: Spans,
+  prefer_later: Bool,
+) with scenarios {
+  with_tool(() => {
+    for file, account in accounts {
+      readings = spans
+        .filter(span => span.file == file)
+        .map(span => samples.reading(3600 * span.start, span.value, 3600 * span.hours))
+      text = gas_feed(new_york, readings).replace("Home", account.title)
+      write_file("{file}.xml", text.replace("<kind>1</kind>", account.kind))
+    }
+
+    result = run_command("0.xml 1.xml 2.xml {if prefer_later { "--prefer-later" } else { "" }}")
+    is_replaced = spans.map(
+      span => prefer_later and spans.any(later => {
+        later.file > span.file
+          and later.has_period_of(span)
+          and accounts[later.file] == accounts[span.file]
+      })
+    )
+    standing = List.filled_by(spans.size, at => at).filter(at => not is_replaced[at])
+
+    var written = List<Text>(), disputed = 0
+    for at in standing {
+      span = spans[at]
+      place = "{span.file}.xml:{7 + spans[..at].count(other => other.file == span.file)}"
+      rivals = standing
+        .filter(other => other != at and spans[other].shares_time(span))
+        .map(other => spans[other])
+      meets_other_account = rivals.any(rival => accounts[rival.file] != accounts[span.file])
+      expect meets_other_account == result.stderr.lines().any(line => {
+        line.starts_with("{place}: error") and line.contains("titles or services differ")
+      })
+
+      if meets_other_account
+          or rivals.any(rival => Span { ..rival, file: span.file } != span)
+          or Set.of(rivals.map(rival => rival.file) + [span.file]).size <= rivals.size {
+        disputed += 1
+      } else if rivals.all(rival => rival.file < span.file) {
+        written.push("{place.replace(":", " ")} {accounts[span.file].title}")
+      }
+    }
+
+    expect columns(result, ["file", "line", "title"]).sorted() == written.sorted()
+    expect readings_told(result, "replaced from") == spans.size - standing.size
+    expect readings_told(result, "left out") == disputed
+    expect result.exit_code == u8(Int(disputed > 0))
+  })
+}
+
 test "a meter with no name can't be matched with another download, and the analyst is told"
     with scenarios {
   (kind, name, line) = each(("UsagePoint", "P", 2), ("MeterReading", "M", 3))

@@ -7,11 +7,12 @@ import ./report { Report }
 import ./rows { Row }
 import ./short_days { with_real_lengths }
 
-// Whether a later file has a reading of the very same period and measure.
+// Whether a later file has a reading of the very same period, measure, title and service.
 spec fn is_replaced(row: Row, readings: [Row]) -> Bool {
   any later in readings {
     later.period == row.period
       and later.source.measure == row.source.measure
+      and later.source.place == row.source.place
       and later.source.download > row.source.download
   }
 }
@@ -79,10 +80,12 @@ pub spec fn is_taken_from(row: Row, found: [Row]) -> Bool {
   }
 }
 
-// Some row has this reading's meter, start and measure, and its value too unless it `may_differ`.
+// Some row has this reading's meter, title, service, start and measure, and its value too unless it
+// `may_differ`.
 spec fn stands_for(rows: [Row], reading: Row, may_differ: Bool) -> Bool {
   any row in rows {
     meter_of(row) == meter_of(reading)
+      and row.source.place == reading.source.place
       and row.period.start == reading.period.start
       and row.source.measure == reading.source.measure
       and (may_differ or row.value == reading.value)
@@ -248,7 +251,11 @@ fn merge_meter(take readings: List<Row>, prefer_later: Bool, edit report: Report
 fn without_replaced(take readings: List<Row>, edit report: Report) -> List<Row> {
   claim identical(result, unreplaced(old readings))
   claim every row in old readings {
-    result.any(kept => kept.period == row.period and kept.source.measure == row.source.measure)
+    any kept in result {
+      kept.period == row.period
+        and kept.source.measure == row.source.measure
+        and kept.source.place == row.source.place
+    }
   }
 
   claim report.passes_over(old report, old readings.size - result.size)

@@ -18,7 +18,10 @@ pub spec fn clash(a: Period, b: Period) -> Bool {
 }
 
 pub spec fn same_usage(a: Row, b: Row) -> Bool {
-  a.period == b.period and a.value == b.value and a.source.measure == b.source.measure
+  a.period == b.period
+    and a.value == b.value
+    and a.source.measure == b.source.measure
+    and a.source.place == b.source.place
 }
 
 spec fn are_copies(a: Row, b: Row) -> Bool {

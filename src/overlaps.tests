@@ -12,9 +12,11 @@ data Given {
   value: Small = 1,
   download: Small = 0,
   unit: Unit = :wh,
+  title: Title = :home,
 }
 
 type Unit = wh | therm
+type Title = home | shop
 
 // Each download has one block, and a row's line is its position in the list.
 fn rows_of(given: [Given]) -> List<Row> {
@@ -25,7 +27,7 @@ fn rows_of(given: [Given]) -> List<Row> {
       download: each.download,
       block: 0,
       usage_point: "P",
-      place: UsagePoint { title: "", service: "" },
+      place: UsagePoint { title: each.title.name, service: "" },
       meter_reading: "M",
       measure: Measure { unit: each.unit.name, flow: "", accumulation: "" },
     }
