@@ -9,10 +9,6 @@
 - What if a UsagePoint or MeterReading has no `self` link and no id, and is in two downloads?
   Matching them would be a guess, so today both sets of rows are written, with a warning and exit
   code 0. If they're one meter, rule 5 would have its usage written once.
-- Should the same addresses always mean the same meter? If two customers' files both use
-  `UsagePoint/1` and `MeterReading/1`, their equal readings are written once, and `--prefer-later`
-  replaces one customer's with the other's, with exit code 0 even if the titles differ. Different
-  titles could make that a conflict, but so would a renamed account.
 - What if a utility stamps both autumn hours alike? In one block they're a conflict. But if they're
   equal and in separate blocks, or `--prefer-later` replaces both with one reading, one row stands
   for the two, with a warning and exit code 0. Rule 4 would have a conflict, which would also
@@ -33,6 +29,7 @@
 5. Overlapping downloads never make me count the same usage twice. No two rows of one meter share
    any time.
 6. No reading goes missing without my being told.
+7. A reading is never replaced by, or taken for a repeat of, one with another title or service.
 
 ## Other rules
 - An entry belongs to another if the parent's `related` link is the child's `self` or `up`, or the
@@ -61,8 +58,13 @@
 - Two readings for the same time in one block are a conflict even if they're equal, since they may
   be the two autumn hours with one stamp.
 - Of equal readings in several files, the last file's row is the one that's written.
-- `--prefer-later` only replaces a reading that has the same start, length, unit, flow and
-  accumulation.
+- `--prefer-later` only replaces a reading that has the same start, length, unit, flow,
+  accumulation, title and service. That comes before conflicts, so a reading counts as replaced even
+  if the one that replaces it is then left out.
+- Titles and services are compared as they're read for the table, so white space at a title's ends
+  doesn't count. Two empty ones are the same.
+- A daily reading's successor may have another title or service, so an account can be renamed on
+  the day that the clocks go forward.
 - Each copy of a daily reading is shortened by its own local time, and gets its own warning even if
   it's then repeated, replaced or left out. A copy with no local time keeps 86400, and so conflicts.
 - If files disagree about the clocks, so that several readings could end a short day, the earliest

@@ -1,8 +1,8 @@
 // Puts the rows of all the downloads into one table, and reports those that are left out.
 part proofs/merge
 
-import ./espi { Measure, Period }
-import ./overlaps { clash, is_in_order, is_undisputed, same_usage }
+import ./espi { Measure, Period, UsagePoint }
+import ./overlaps { Conflict, clash, is_in_order, is_undisputed, same_usage }
 import ./report { Report }
 import ./rows { Row }
 import ./short_days { with_real_lengths }
@@ -239,15 +239,25 @@ fn merge_meter(take readings: List<Row>, prefer_later: Bool, edit report: Report
   for at, conflict in settled.conflicts {
     invariant report.follows(repeated, at)
 
-    message = "this reading conflicts with the one at {conflict.other_file}:{conflict.other_line}"
-    report.leave_out(1, conflict.row.source.file, conflict.row.line, message)
+    report.leave_out(1, conflict.row.source.file, conflict.row.line, conflict_message(conflict))
   }
 
   settled.kept
 }
 
-// Only a reading of the very same period and measure replaces another, so no time is left
-// uncovered.
+fn conflict_message(conflict: Conflict) -> Text {
+  other = conflict.other
+  is_same_account = other.source.place == conflict.row.source.place
+  reason = if is_same_account { "" } else { ", and their titles or services differ" }
+  "this reading conflicts with the one at {other.source.file}:{other.line}{reason}"
+}
+
+// Only a reading with the very same slot replaces another, so no time is left uncovered, and no
+// account loses its usage to another.
+type Slot = (Period, Measure, UsagePoint)
+
+fn slot_of(row: Row) -> Slot { (row.period, row.source.measure, row.source.place) }
+
 fn without_replaced(take readings: List<Row>, edit report: Report) -> List<Row> {
   claim identical(result, unreplaced(old readings))
   claim every row in old readings {
@@ -271,7 +281,7 @@ fn without_replaced(take readings: List<Row>, edit report: Report) -> List<Row> 
     invariant report.passes_over(old report, at - kept)
 
     row = readings[at]
-    if row.source.download == latest[(row.period, row.source.measure)] {
+    if row.source.download == latest[slot_of(row)] {
       readings.swap(kept, at)
       kept += 1
     } else {
@@ -282,30 +292,25 @@ fn without_replaced(take readings: List<Row>, edit report: Report) -> List<Row> 
   readings.truncate(kept)
   prove every row in old readings {
     any last in old readings {
-      last.period == row.period
-        and last.source.measure == row.source.measure
-        and not is_replaced(last, old readings)
+      slot_of(last) == slot_of(row) and not is_replaced(last, old readings)
     }
   }
 
   readings
 }
 
-fn latest_downloads(readings: [Row]) -> Map<(Period, Measure), Size> {
+fn latest_downloads(readings: [Row]) -> Map<Slot, Size> {
   claim every row in readings {
-    result.get((row.period, row.source.measure)) is some(download)
-      and download >= row.source.download
+    result.get(slot_of(row)) is some(download) and download >= row.source.download
   }
 
   claim every key, download in result {
-    any row in readings {
-      (row.period, row.source.measure) == key and row.source.download == download
-    }
+    any row in readings { slot_of(row) == key and row.source.download == download }
   }
 
-  var latest = Map<(Period, Measure), Size>()
+  var latest = Map<Slot, Size>()
   for row in readings {
-    edit download = latest.get_or_insert((row.period, row.source.measure), 0)
+    edit download = latest.get_or_insert(slot_of(row), 0)
     download = max(download, row.source.download)
   }
 

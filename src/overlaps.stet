@@ -4,8 +4,8 @@ part proofs/overlaps
 import ./espi { Period }
 import ./rows { Row }
 
-// A row that's left out, and the place of one that it disagrees with.
-pub data Conflict { row: Row, other_file: Text, other_line: Int }
+// A row that's left out, and one that it disagrees with.
+pub data Conflict { row: Row, other: Row }
 
 pub data Settled { kept: List<Row>, repeats: List<Row>, conflicts: List<Conflict> }
 
@@ -22,6 +22,11 @@ pub spec fn same_usage(a: Row, b: Row) -> Bool {
     and a.value == b.value
     and a.source.measure == b.source.measure
     and a.source.place == b.source.place
+}
+
+// They share time, but not their title and service.
+spec fn mixes_accounts(a: Row, b: Row) -> Bool {
+  clash(a.period, b.period) and a.source.place != b.source.place
 }
 
 spec fn are_copies(a: Row, b: Row) -> Bool {
@@ -74,6 +79,21 @@ spec fn is_clash_of(periods: [Period], at: Int, found: Size?) -> Bool {
   }
 }
 
+// The same, for a row with another title or service.
+spec fn is_other_account_of(rows: [Row], at: Int, found: Size?) -> Bool {
+  match found {
+    some(other) => other < rows.size and mixes_accounts(rows[at], rows[other])
+    none => every other in rows { not mixes_accounts(rows[at], other) }
+  }
+}
+
+// The first ends no later than the second, and doesn't come after it if they end together.
+spec fn ends_by(rows: [Row], first: Int, second: Int) -> Bool {
+  require 0 <= first < rows.size, 0 <= second < rows.size
+
+  (end_of(rows[first].period), first) <= (end_of(rows[second].period), second)
+}
+
 // Takes the rows of one meter, in any order.
 pub fn settle(take readings: List<Row>) -> Settled {
   // No time is counted twice, and the rows that are kept are in time order.
@@ -101,6 +121,13 @@ pub fn settle(take readings: List<Row>) -> Settled {
   claim every row in result.kept { is_undisputed(row.period, old readings) }
   claim every conflict in result.conflicts { not is_undisputed(conflict.row.period, old readings) }
 
+  // A row that shares time with another title or service is told of such a one.
+  claim every conflict in result.conflicts {
+    every reading in old readings {
+      if mixes_accounts(conflict.row, reading) { mixes_accounts(conflict.row, conflict.other) }
+    }
+  }
+
   // Twins have to end up side by side, even if another block's copy was passed in between them.
   readings.sort_by(
     row => (row.period.start, row.period.duration, row.source.download, row.source.block)
@@ -113,6 +140,7 @@ pub fn settle(take readings: List<Row>) -> Settled {
   clashes = find_clashes(distinct.map(row => row.period))
   prove every at in 0..distinct.size { (clashes[at] is none) == is_alone(at, distinct) }
 
+  other_accounts = find_other_accounts(distinct)
   var kept = List<Row>(), conflicts = List<Conflict>()
   for at, row in distinct {
     invariant kept.size + conflicts.size == at
@@ -123,7 +151,7 @@ pub fn settle(take readings: List<Row>) -> Settled {
     }
 
     if clashes[at] is some(other_at) {
-      conflicts.push(conflict_with(distinct[other_at], row))
+      conflicts.push(Conflict { row, other: distinct[other_accounts[at] else other_at] })
     } else {
       kept.push(row)
     }
@@ -137,17 +165,14 @@ pub fn settle(take readings: List<Row>) -> Settled {
     invariant disputed.is_prefix_of(conflicts)
 
     if clashes[repeat.stand_in] is some(other_at) {
-      conflicts.push(conflict_with(distinct[other_at], repeat.row))
+      other = distinct[other_accounts[repeat.stand_in] else other_at]
+      conflicts.push(Conflict { row: repeat.row, other })
     } else {
       repeats.push(repeat.row)
     }
   }
 
   Settled { kept, repeats, conflicts }
-}
-
-fn conflict_with(other: Row, take row: Row) -> Conflict {
-  Conflict { row, other_file: other.source.file, other_line: other.line }
 }
 
 // Separates the rows that the next one repeats, so the last of each run stands for it.
@@ -202,6 +227,7 @@ fn is_repeat(a: Row, b: Row) -> Bool {
   a.period == b.period
     and a.value == b.value
     and a.source.measure == b.source.measure
+    and a.source.place == b.source.place
     and (a.source.download, a.source.block) != (b.source.download, b.source.block)
 }
 
@@ -231,6 +257,64 @@ fn find_clashes(periods: [Period]) -> List<Size?> {
       }
     )
     if end_of(period) > end_of(periods[last_to_end]) { last_to_end = at }
+  }
+
+  found
+}
+
+// Returns, for each row, the position of one with another title or service that clashes with it.
+// The one that `find_clashes` picks may be of its own account, and hide that two are mixed up.
+fn find_other_accounts(rows: [Row]) -> List<Size?> {
+  proved require are_in_order(rows)
+  claim result.size == rows.size
+  claim every at in 0..rows.size { is_other_account_of(rows, at, result[at]) }
+
+  var found = List<Size?>()
+  var last_to_end: Size = 0    // Of the rows before this one.
+  var runner_up: Size? = none  // The same, leaving out that row's account.
+  var run_end: Size = 0        // Where the rows of this one's account are next interrupted.
+  for at, row in rows {
+    invariant found.size == at and (last_to_end < at or last_to_end == 0)
+    invariant every i in 0..at { is_other_account_of(rows, i, found[i]) }
+    invariant at <= run_end <= rows.size
+    invariant every i in at..run_end { rows[i].source.place == rows[at].source.place }
+    invariant run_end == at
+      or run_end == rows.size
+      or rows[run_end].source.place != rows[at].source.place
+    invariant every i in 0..at { ends_by(rows, i, last_to_end) }
+    invariant if runner_up is some(other) {
+      other < at and rows[other].source.place != rows[last_to_end].source.place
+    }
+
+    invariant every i in 0..at {
+      rows[i].source.place == rows[last_to_end].source.place
+        or (runner_up is some(other) and ends_by(rows, i, other))
+    }
+
+    place = row.source.place
+    if run_end == at {
+      run_end = at + (rows[at..].find_where(next => next.source.place != place) else rows.size - at)
+    }
+
+    earlier = if rows[last_to_end].source.place != place { some(last_to_end) } else { runner_up }
+    found.push(
+      if run_end < rows.size and runs_into(row.period, rows[run_end].period) {
+        some(run_end)
+      } else if earlier is some(other) and runs_into(rows[other].period, row.period) {
+        earlier
+      } else {
+        none
+      }
+    )
+
+    end = end_of(row.period)
+    if end >= end_of(rows[last_to_end].period) {
+      runner_up = earlier
+      last_to_end = at
+    } else if place != rows[last_to_end].source.place
+        and not (runner_up is some(other) and end < end_of(rows[other].period)) {
+      runner_up = at
+    }
   }
 
   found

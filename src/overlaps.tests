@@ -50,12 +50,13 @@ test "neighbors are kept, in time order" {
     == [1, 2, 0]
 }
 
-test "a repeat is kept once, unless its value or unit differs or it's in the same block" {
+test "a repeat is kept once, unless its value, unit or title differs or it's in the same block" {
   first = Given { start: 0 }
   again = Given { start: 0, download: 1 }
   expect kept_lines([first, again]) == [1]
   expect kept_lines([first, Given { ..again, value: 2 }]) == []
   expect kept_lines([first, Given { ..again, unit: :therm }]) == []
+  expect kept_lines([first, Given { ..again, title: :shop }]) == []
   expect kept_lines([first, first]) == []
   expect kept_lines([first, first, again]) == []
   expect kept_lines([first, again, first]) == []

@@ -73,12 +73,9 @@ proof fn readings_have_candidates(reading: Row, found: [Row], prefer_later: Bool
 
 proof fn one_is_not_replaced(row: Row, readings: [Row]) {
   require fits_in_memory(readings), readings.has(row)
-  claim any last in unreplaced(readings) {
-    last.period == row.period and last.source.measure == row.source.measure
-  }
+  claim any last in unreplaced(readings) { slot_of(last) == slot_of(row) }
 
-  rivals =
-    readings.filter(each => each.period == row.period and each.source.measure == row.source.measure)
+  rivals = readings.filter(each => slot_of(each) == slot_of(row))
   if rivals.max_by(each => each.source.download) is some(last) {
     prove not is_replaced(last, readings)
   }
