@@ -607,18 +607,29 @@ test "readings of different accounts never stand for each other, and each that m
   })
 }
 
-test "a meter with no name can't be matched with another download, and the analyst is told"
+fn unnamed_at(place: Str, kind: Str) -> Text {
+  "{place}: error: this {kind} has no self link or id, so it can't be matched with other files, but its file can be converted alone"
+}
+
+test "a meter with no name is left out if there are several files, and written if it's alone"
     with scenarios {
   (kind, name, line) = each(("UsagePoint", "P", 2), ("MeterReading", "M", 3))
   with_tool(() => {
     own_link = "<link rel='self' href='{name}'/>"
     for file in ["a.xml", "b.xml"] { write_file(file, hourly_feed(0, 1).replace(own_link, "")) }
-    expect run_command("a.xml").stderr == ""
+    alone = run_command("a.xml")
+    expect column(alone, "file") == ["a.xml"] and alone.stderr == "" and alone.exit_code == 0
 
     result = run_command("a.xml b.xml")
-    expect column(result, "file") == ["a.xml", "b.xml"]
-    warning = "warning: this {kind} has no self link or id, so it may repeat another file's usage"
-    expect result.stderr == "a.xml:{line}: {warning}\nb.xml:{line}: {warning}\n"
+    expect column(result, "file").is_empty() and result.exit_code == 1
+    expect result.stderr.lines() == [
+      "{unnamed_at("a.xml:{line}", kind)} (1 reading left out)",
+      "{unnamed_at("b.xml:{line}", kind)} (1 reading left out)",
+    ]
+
+    twice = run_command("a.xml a.xml")
+    expect column(twice, "file").is_empty() and twice.exit_code == 1
+    expect twice.stderr == "{unnamed_at("a.xml:{line}", kind)} (2 readings left out)\n"
 
     for file in ["a.xml", "b.xml"] {
       write_file(file, hourly_feed(0, 1).replace(own_link, "<id>urn:1</id>"))
@@ -628,19 +639,50 @@ test "a meter with no name can't be matched with another download, and the analy
   })
 }
 
-test "a meter with no name in the first download may be one that a later download names"
-    with scenarios {
+test "named meters are written beside one that has no name" with scenarios {
+  unnamed = samples.entry(
+    ["up UsagePoint/1/MeterReading", "related Other/IntervalBlock", "related ReadingType/1"],
+    samples.field("MeterReading", ""),
+  )
   with_tool(() => {
-    write_file("a.xml", hourly_feed(0, 1).replace("<link rel='self' href='M'/>", ""))
-    write_file("b.xml", hourly_feed(0, 1))
+    for hour, (file, values) in [("a.xml", [5, 0]), ("b.xml", [0, 7])] {
+      readings = [hour, hour + 1].map(at => samples.reading(new_year + 3600 * at, 40 + at))
+      other = "{unnamed}\n{samples.block("Other", readings)}\n</feed>"
+      write_file(file, power_feed("Home", hour, values).replace("</feed>", other))
+    }
+
     result = run_command("a.xml b.xml")
-    expect column(result, "file") == ["b.xml", "a.xml"]
-    expect result.stderr.starts_with("a.xml:3: warning: this MeterReading has no self link or id")
+    expect columns(result, ["file", "line", "value"]) == ["a.xml 7 5", "b.xml 7 0", "b.xml 8 7"]
+    expect result.exit_code == 1
+    expect result.stderr.lines() == [
+      "a.xml: warning: 1 reading given again later, and written only once",
+      "{unnamed_at("a.xml:9", "MeterReading")} (2 readings left out)",
+      "{unnamed_at("b.xml:9", "MeterReading")} (2 readings left out)",
+    ]
   })
 }
 
-test "the order of the downloads doesn't change which unnamed entries are warned of"
+test "a meter with no name in the first download may be one that a later download names"
     with scenarios {
+  (kind, name, line) = each(("UsagePoint", "P", 2), ("MeterReading", "M", 3))
+  with_tool(() => {
+    write_file("a.xml", hourly_feed(0, 2).replace("<link rel='self' href='{name}'/>", ""))
+    write_file("b.xml", hourly_feed(0, 2))
+    result = run_command("a.xml b.xml")
+    expect column(result, "file") == ["b.xml", "b.xml"] and result.exit_code == 1
+    expect result.stderr == "{unnamed_at("a.xml:{line}", kind)} (2 readings left out)\n"
+  })
+}
+
+test "an entry with no name is no error if no block belongs to it" with scenarios {
+  with_tool(() => {
+    write_file("spare.xml", samples.feed_of([samples.entry([], samples.field("UsagePoint", ""))]))
+    result = run_command("home.xml spare.xml")
+    expect result.stdout == home_table and result.exit_code == 0
+  })
+}
+
+test "the order of the downloads doesn't change which unnamed entries are reported" with scenarios {
   with_tool(() => {
     var unnamed = 0
     for file in ["a.xml", "b.xml"] {
