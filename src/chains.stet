@@ -28,6 +28,13 @@ pub spec fn follows_links(row: Row, feed: Feed, download: Size, fallback: Clocks
     }
 }
 
+// The feed itself names both the meter reading and the usage point, so downloads can be matched.
+pub spec fn has_named_meter(feed: Feed, at: Size) -> Bool {
+  block = feed.blocks.get(at) else return false
+  chain = chain_of_block(feed, block) else return false
+  not chain.meter.is_named_by_place and not chain.point.is_named_by_place
+}
+
 // Each reading that states its period has a row, if the block's links can be followed.
 pub spec fn has_rows_for(rows: [Row], feed: Feed, at: Size) -> Bool {
   block = feed.blocks.get(at) else return false

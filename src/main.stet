@@ -4,6 +4,7 @@
 import cli
 import io
 import system
+import ./chains { has_named_meter }
 import ./clocks { Clocks }
 import ./feed
 import ./merge { counts_no_time_twice, is_taken_from, merge }
@@ -49,6 +50,13 @@ fn read_rows(
   }
 
   claim if succeeds { has_local_times(result) or report.has_error_note() }
+
+  // Merging goes by names, so a meter that had none could be counted once for each file.
+  claim if succeeds and has_others {
+    any feed.read(_, _, _) returned parsed {
+      every row in result { has_named_meter(parsed, row.source.block) }
+    }
+  }
 
   text = xml_reader.decode(io.reader_or_stdin(file.path()).read_all())
   parsed = feed.read(name_of(file), text, edit report)

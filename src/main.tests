@@ -754,6 +754,50 @@ test "each meter and place stays itself, however its entry is named, repeated an
   })
 }
 
+// Two hours of one meter's usage.
+data Download { point: Layout, meter: Layout, first_hour: FewHours }
+
+fn Download.feed(self) -> Text {
+  readings = [@first_hour, @first_hour + 1].map(hour => samples.reading(3600 * hour, hour))
+  entries: List<Text> = [
+    @point.entry("P", ["related meters"], samples.field("UsagePoint", "")),
+    @meter.entry(
+      "M",
+      ["up meters", "related T", "related M/IntervalBlock"],
+      samples.field("MeterReading", ""),
+    ),
+    samples.reading_type("T", 72, 0),
+    samples.block("M", readings),
+  ]
+  samples.feed_of([entries.join("")])
+}
+
+test "no hour of a meter is written twice or lost untold, however each download names it" (
+  downloads: [Download; 3],
+  prefer_later: Bool,
+) with scenarios {
+  with_tool(() => {
+    var hours = Set<Text>(), refused = 0, unnamed_entries = 0
+    for at, download in downloads {
+      write_file("{at}.xml", download.feed())
+      unnamed = [download.point, download.meter].count(layout => layout.naming == :unnamed)
+      unnamed_entries += unnamed
+      if unnamed > 0 {
+        refused += 2
+      } else {
+        hours.extend(["{download.first_hour}", "{download.first_hour + 1}"])
+      }
+    }
+
+    result =
+      run_command("0.xml 1.xml 2.xml --zone UTC {if prefer_later { "--prefer-later" } else { "" }}")
+    expect column(result, "value") == hours.keys().sorted()
+    expect readings_told(result, "left out") == refused
+    expect result.stderr.count("can be converted alone") == unnamed_entries
+    expect result.exit_code == u8(Int(refused > 0))
+  })
+}
+
 // Only the first two have links that can be followed.
 table Series | unit: Str | zeros: Str {
   power      | "Wh"      | "000"
