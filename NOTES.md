@@ -6,9 +6,6 @@
   time, and the two overlap. Today they're reported and left out, since other overlaps are to stay
   conflicts. Rule 4 would have both in the table. The same goes for a weekly reading that's stated
   as 604800 seconds when the clocks go forward.
-- What if a UsagePoint or MeterReading has no `self` link and no id, and is in two downloads?
-  Matching them would be a guess, so today both sets of rows are written, with a warning and exit
-  code 0. If they're one meter, rule 5 would have its usage written once.
 - What if a utility stamps both autumn hours alike? In one block they're a conflict. But if they're
   equal and in separate blocks, or `--prefer-later` replaces both with one reading, one row stands
   for the two, with a warning and exit code 0. Rule 4 would have a conflict, which would also
@@ -45,8 +42,8 @@
   ambiguous if a link leads to both.
 - An entry with no `self` link is named by its Atom id, or else by its file and line, as in
   `a.xml:7`. The second entry on that line is `a.xml:7#2`.
-- A UsagePoint or MeterReading with no `self` link and no id gets a warning if several files are
-  named.
+- With several files, a UsagePoint or MeterReading with no `self` link and no id is only an error if
+  a block's links lead to it. If both are unnamed, each is reported, and the UsagePoint has the count.
 - Elements in Atom's namespace or in none are read as ESPI's. Those in other namespaces are skipped,
   and any readings in them are reported.
 - An IntervalReading inside another is reported and left out. The outer one is still used.

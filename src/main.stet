@@ -46,7 +46,7 @@ fn read_rows(
   }
 
   claim if succeeds {
-    any rows.of_feed(_, _, _, _) returned made { made == result }
+    any rows.of_feed(_, _, _, _, _) returned made { made == result }
   }
 
   claim if succeeds { has_local_times(result) or report.has_error_note() }
@@ -60,12 +60,7 @@ fn read_rows(
 
   text = xml_reader.decode(io.reader_or_stdin(file.path()).read_all())
   parsed = feed.read(name_of(file), text, edit report)
-  if has_others {
-    rows.warn_of_unnamed(parsed.file, parsed.usage_points, edit report)
-    rows.warn_of_unnamed(parsed.file, parsed.meter_readings, edit report)
-  }
-
-  rows.of_feed(parsed, download, fallback, edit report)
+  rows.of_feed(parsed, download, has_others, fallback, edit report)
 }
 
 // Messages quote the feed, so anything in them that could steer a terminal is escaped.
@@ -96,7 +91,7 @@ fn main() -> u8 {
   claim before present(merged, _) { counts_no_time_twice(merged) }
   claim before present(merged, _) {
     every row in merged {
-      any rows.of_feed(_, _, _, _) returned made { is_taken_from(row, made) }
+      any rows.of_feed(_, _, _, _, _) returned made { is_taken_from(row, made) }
     }
   }
 

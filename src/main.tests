@@ -948,7 +948,7 @@ test "damaged input doesn't hang or crash the program" (position: u16, new_byte:
   _ = tasks.isolated(limits: tasks.Limits { cpu: :total(1s), memory: 1 << 28 }, () => {
     var report = Report.new()
     parsed = feed.read("f", xml_reader.decode(input), edit report) catch _ { return 0 }
-    rows.of_feed(parsed, 0, :unknown, edit report).size
+    rows.of_feed(parsed, 0, has_others: false, :unknown, edit report).size
   })
 }
 

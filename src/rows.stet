@@ -2,8 +2,8 @@
 import zone { OffsetSeconds }
 import ./amount { Amount }
 import ./chains {
-  Chain, chain_of_block, chain_of_meter, clocks_under, follows_links, has_rows_for, is_period_of,
-  only_child, only_parent,
+  Chain, chain_of_block, chain_of_meter, clocks_under, follows_links, has_named_meter, has_rows_for,
+  is_period_of, only_child, only_parent,
 }
 import ./clocks { Clocks }
 import ./daylight { Instant }
@@ -45,15 +45,26 @@ data Meter {
   settings: Settings,
   reading_type: ReadingType,
   type_at: Size,
+  unnamed: List<DeadEnd>,  // One for each of the two entries that the feed gives no name.
 }
 
-// `fallback` sets the clocks wherever the feed doesn't.
-pub fn of_feed(feed: Feed, download: Size, fallback: Clocks, edit report: Report) -> List<Row> {
+// `fallback` sets the clocks wherever the feed doesn't. `has_others` is whether several files are
+// named.
+pub fn of_feed(
+  feed: Feed,
+  download: Size,
+  has_others: Bool,
+  fallback: Clocks,
+  edit report: Report,
+) -> List<Row> {
   // No link is guessed at, and each reading gets what its own links lead to.
   claim every row in result { follows_links(row, feed, download, fallback) }
 
-  // A block has its rows if its links can be followed, and there's an error if they can't.
-  claim every at in 0..feed.blocks.size { is_dealt_with(at, feed, result, report) }
+  // A meter with no name gets no rows unless its file is alone.
+  claim can_be_merged(result, feed, has_others)
+
+  // Apart from that, a block has its rows if its links can be followed. If not, there's an error.
+  claim every at in 0..feed.blocks.size { is_dealt_with(at, feed, has_others, result, report) }
 
   // A row can't lack a local time without an error.
   claim has_local_times(result) or report.has_error_note()
@@ -68,8 +79,9 @@ pub fn of_feed(feed: Feed, download: Size, fallback: Clocks, edit report: Report
   groups = blocks_by_meter(feed, edit report).entry_list()
   for done, group in groups {
     invariant has_local_times(rows) or report.has_error_note()
+    invariant can_be_merged(rows, feed, has_others)
     invariant every at in 0..feed.blocks.size {
-      is_dealt_with(at, feed, rows, report)
+      is_dealt_with(at, feed, has_others, rows, report)
         or any later in done..groups.size { groups[later].value.has(at) }
     }
 
@@ -81,7 +93,17 @@ pub fn of_feed(feed: Feed, download: Size, fallback: Clocks, edit report: Report
     )
 
     meter = feed.meter_readings.entries[group.key].header
-    add_rows(edit rows, feed, settings, download, meter, group.value, fallback, edit report)
+    add_rows(
+      edit rows,
+      feed,
+      settings,
+      download,
+      has_others,
+      meter,
+      group.value,
+      fallback,
+      edit report,
+    )
   }
 
   warn_of_missing_data(feed, edit report)
@@ -92,10 +114,14 @@ pub spec fn has_local_times(rows: [Row]) -> Bool {
   every row in rows { row.offset is not none }
 }
 
-spec fn is_dealt_with(at: Size, feed: Feed, rows: [Row], report: Report) -> Bool {
+spec fn can_be_merged(rows: [Row], feed: Feed, has_others: Bool) -> Bool {
+  not has_others or every row in rows { has_named_meter(feed, row.source.block) }
+}
+
+spec fn is_dealt_with(at: Size, feed: Feed, has_others: Bool, rows: [Row], report: Report) -> Bool {
   has_rows_for(rows, feed, at)
     or (feed.blocks.get(at) is some(block)
-      and chain_of_block(feed, block) is none
+      and (chain_of_block(feed, block) is none or (has_others and not has_named_meter(feed, at)))
       and report.has_error_note())
 }
 
@@ -158,6 +184,7 @@ fn add_rows(
   feed: Feed,
   settings: [Settings],
   download: Size,
+  has_others: Bool,
   header: Header,
   positions: [Size],
   fallback: Clocks,
@@ -167,28 +194,43 @@ fn add_rows(
   proved require every at in positions { is_block_of(at, header, feed) }
   proved require every row in rows { follows_links(row, feed, download, fallback) }
   claim every row in rows { follows_links(row, feed, download, fallback) }
+  claim can_be_merged(rows, feed, has_others) or not can_be_merged(old rows, feed, has_others)
   claim (old rows).is_prefix_of(rows)
   claim has_local_times(rows) or report.has_error_note() or not has_local_times(old rows)
-  claim every at in positions { is_dealt_with(at, feed, rows, report) }
+  claim every at in positions { is_dealt_with(at, feed, has_others, rows, report) }
   claim report.follows(old report, readings_at(positions, feed) - (rows.size - old rows.size))
 
   meter = follow_meter(feed, settings, header) catch dead_end {
-    for done, at in positions {
-      invariant report.follows(old report, readings_at(positions[..done], feed))
+    return leave_out_all(feed, positions, dead_end, edit report)
+  }
 
-      leave_out(feed, feed.blocks[at], dead_end, edit report)
-    }
-
-    return
+  // Downloads are matched by name, so an overlap under an entry with none would go unnoticed.
+  if has_others and meter.unnamed.first() is some(first) {
+    for cause in meter.unnamed { report.add(feed.file, cause.line, :error, cause.message) }
+    return leave_out_all(feed, positions, first, edit report)
   }
 
   for done, at in positions {
-    invariant every earlier in positions[..done] { is_dealt_with(earlier, feed, rows, report) }
+    invariant every earlier in positions[..done] {
+      is_dealt_with(earlier, feed, has_others, rows, report)
+    }
 
     rows.append(of_block(feed, download, at, meter, fallback, edit report) catch dead_end {
       leave_out(feed, feed.blocks[at], dead_end, edit report)
       continue
     })
+  }
+}
+
+fn leave_out_all(feed: Feed, positions: [Size], cause: DeadEnd, edit report: Report) {
+  proved require every at in positions { at < feed.blocks.size }
+  claim report.follows(old report, readings_at(positions, feed))
+  claim positions.is_empty() or report.has_error_note()
+
+  for done, at in positions {
+    invariant report.follows(old report, readings_at(positions[..done], feed))
+
+    leave_out(feed, feed.blocks[at], cause, edit report)
   }
 }
 
@@ -224,6 +266,7 @@ fn follow_settings(feed: Feed, point: Header) -> Settings {
 spec fn Meter.is_end_of(self, feed: Feed, chain: Chain) -> Bool {
   @name == chain.meter.name
     and @point_name == chain.point.name
+    and @unnamed.is_empty() == not (chain.meter.is_named_by_place or chain.point.is_named_by_place)
     and @place == chain.place
     and @settings.is_end_of(feed, chain.point)
     and @reading_type == chain.reading_type
@@ -250,7 +293,14 @@ fn follow_meter(feed: Feed, settings: [Settings], meter: Header) -> Meter {
     settings: settings[point_at],
     reading_type: content_of(feed.reading_types.entries[type_at]),
     type_at,
+    unnamed: if_unnamed(point.header, "UsagePoint") + if_unnamed(meter, "MeterReading"),
   }
+}
+
+fn if_unnamed(entry: Header, kind: Str) -> List<DeadEnd> {
+  if not entry.is_named_by_place { return [] }
+  problem = "this {kind} has no self link or id, so it can't be matched with other files"
+  [DeadEnd { line: entry.line, message: "{problem}, but its file can be converted alone" }]
 }
 
 fn of_block(
@@ -510,17 +560,6 @@ fn warn_of_missing_data(feed: Feed, edit report: Report) {
 
   if feed.blocks.all(block => block.readings.is_empty()) {
     report.add(feed.file, none, :warning, "this feed has no interval readings that can be used")
-  }
-}
-
-// Downloads are matched by name, so an overlap under an entry with none would go unnoticed.
-pub fn warn_of_unnamed<T: Key>(file: Str, catalog: Catalog<T>, edit report: Report) {
-  claim report.follows(old report, 0)
-
-  for entry in catalog.entries {
-    if not entry.header.is_named_by_place { continue }
-    message = "this {catalog.kind} has no self link or id, so it may repeat another file's usage"
-    report.add(file, entry.header.line, :warning, message)
   }
 }
 

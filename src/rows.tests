@@ -7,7 +7,13 @@ import ./samples {
 // Returns a line for each row, sorted, and then the notes.
 fn convert(entries: [Text]) -> List<Text> {
   var report = Report.new()
-  rows = of_feed(feeds.read("f", feed_of(entries), edit report), 0, :unknown, edit report)
+  rows = of_feed(
+    feeds.read("f", feed_of(entries), edit report),
+    0,
+    has_others: false,
+    :unknown,
+    edit report,
+  )
   lines = rows.map(row => {
     source = row.source
     "{source.usage_point} {source.meter_reading} {row.value.written()} {source.measure.unit}"
@@ -149,7 +155,8 @@ fn july_offsets(entries: [Text], points: [Text]) -> (List<Int?>, List<Text>) {
 
   text = feed_of(entries + meters + [reading_type("T", 72, 0)])
   (
-    of_feed(feeds.read("f", text, edit report), 0, :unknown, edit report).map(row => row.offset),
+    of_feed(feeds.read("f", text, edit report), 0, has_others: false, :unknown, edit report)
+      .map(row => row.offset),
     report.lines(),
   )
 }
@@ -189,7 +196,7 @@ fn starts_in_block(duration: Int, readings: [Text]) -> (List<Int>, List<Text>) {
     block("M", [samples.period("interval", 1000, duration)] + readings),
     entry(["self T"], field("ReadingType", field("uom", "72") + field("intervalLength", "900"))),
   ])
-  rows = of_feed(feeds.read("f", text, edit report), 0, :unknown, edit report)
+  rows = of_feed(feeds.read("f", text, edit report), 0, has_others: false, :unknown, edit report)
   (rows.map(row => Int(row.period.start)), report.lines())
 }
 
