@@ -798,6 +798,24 @@ test "no hour of a meter is written twice or lost untold, however each download 
   })
 }
 
+const as_text = "has IntervalReading tags written as text, which aren't read"
+
+test "readings that are written as text are reported, and the proper ones are written"
+    with scenarios {
+  markup = samples.field("IntervalBlock", samples.reading(new_year + 3 * 3600, 8))
+  content = each(
+    "<![CDATA[{markup.replace("<e:", "<").replace("</e:", "</")}]]>",
+    markup.replace("e:Interval", "espi:Interval").replace("<", "&lt;").replace(">", "&gt;"),
+  )
+  with_tool(() => {
+    extra = samples.entry(["up MeterReading/1/IntervalBlock"], content)
+    write_file("a.xml", power_feed("Home", 0, [5, 0, 7]).replace("</feed>", "{extra}\n</feed>"))
+    result = run_command("a.xml")
+    expect columns(result, ["line", "value"]) == ["7 5", "8 0", "9 7"]
+    expect result.stderr == "a.xml:10: error: this entry {as_text}\n" and result.exit_code == 1
+  })
+}
+
 // Only the first two have links that can be followed.
 table Series | unit: Str | zeros: Str {
   power      | "Wh"      | "000"
