@@ -816,6 +816,74 @@ test "readings that are written as text are reported, and the proper ones are wr
   })
 }
 
+table Snippet  | markup: Str                              | has_tag: Bool {
+  bare_tag     | "<IntervalReading>"                      | true
+  prefixed_tag | "<ns-1:IntervalReading>"                 | true
+  attributes   | "<IntervalReading\txmlns='urn:x'>"       | true
+  empty_tag    | "1 << é<e:IntervalReading/>"             | true
+  two_tags     | "<a><IntervalReading><IntervalReading>"  | true
+  bare_word    | "IntervalReading > e:IntervalReading "   | false
+  less_than    | "1 < IntervalReading > 0"                | false
+  end_tags     | "</IntervalReading></e:IntervalReading>" | false
+  longer_names | "<IntervalReadings><MyIntervalReading>"  | false
+  as_prefix    | "<IntervalReading:value>"                | false
+}
+
+type Escaping = cdata | entities | numbers | in_pieces
+
+fn Escaping.apply(self, markup: Str) -> Text {
+  match self {
+    :cdata => "<![CDATA[{markup}]]>"
+    :entities => markup.replace("<", "&lt;").replace(">", "&gt;")
+    :numbers => markup.replace("<", "&#60;").replace("I", "&#x49;")
+    :in_pieces => "<![CDATA[{markup.replace("Interval", "Inter]]><!-- -->v<![CDATA[al")}]]>"
+  }
+}
+
+// A place in a block's entry. The text goes between `open` and `close`, in front of `mark`.
+table Spot       | mark: Str            | open: Str          | close: Str   | is_content: Bool {
+  before_block   | "<e:IntervalBlock>"  | ""                 | ""           | true
+  in_block       | "</e:IntervalBlock>" | ""                 | ""           | true
+  in_reading     | "<e:value>"          | "<e:cost>"         | "</e:cost>"  | true
+  in_extension   | "</content>"         | "<a xmlns='x'><b>" | "</b></a>"   | true
+  second_content | "</entry>"           | "<content>"        | "</content>" | true
+  in_title       | "</entry>"           | "<title>"          | "</title>"   | false
+  in_summary     | "</entry>"           | "<summary>"        | "</summary>" | false
+}
+
+data Insertion { snippet: Snippet, escaping: Escaping, spot: Spot }
+
+test "an entry is reported once if its content has a reading's tag as text, and only then" (
+  insertions: [Insertion?; 2],
+) with scenarios {
+  with_tool(() => {
+    var entry = samples.block("M", ["<!-- <IntervalReading> -->", samples.reading(3600, 2)])
+    var is_reported = false
+    for drawn in insertions {
+      insertion = drawn else continue
+      spot = insertion.spot
+      text = "{spot.open}{insertion.escaping.apply(insertion.snippet.markup)}{spot.close}"
+      entry = entry.replace(spot.mark, text + spot.mark)
+      if spot.is_content and insertion.snippet.has_tag { is_reported = true }
+    }
+
+    result = run_command("-", input: hourly_feed(0, 1).replace("</feed>", "{entry}\n</feed>"))
+    expect column(result, "value") == ["1", "2"]
+    expect result.stderr == if is_reported { "stdin:6: error: this entry {as_text}\n" } else { "" }
+    expect result.exit_code == u8(Int(is_reported))
+  })
+}
+
+test "entries that share a line each get their own error for readings written as text"
+    with scenarios {
+  entry = samples.entry([], "&lt;IntervalReading>")
+  with_tool(() => {
+    result = run_command("-", input: hourly_feed(0, 1).replace("</feed>", "{entry}{entry}</feed>"))
+    expect result.stderr.lines()
+      == ["stdin:6: error: this entry {as_text}", "stdin:6: error: entry 2 on this line {as_text}"]
+  })
+}
+
 // Only the first two have links that can be followed.
 table Series | unit: Str | zeros: Str {
   power      | "Wh"      | "000"
