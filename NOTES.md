@@ -12,9 +12,8 @@
   refuse a block that's merely repeated.
 - What if two downloads of one meter have different time settings? Today each row keeps its own
   file's local time, so the column can jump by hours, and nothing is said. It could be a warning.
-- What if an entry is linked like a block, but its content is escaped text or CDATA? That isn't
-  ESPI, so today it's skipped, and nothing is said if the meter has other blocks. Rule 6 would have
-  an error.
+- Should text be searched for readings beyond an entry's content, or when it's escaped twice or in
+  base64? Today those are skipped with no message, though rule 6 would have an error.
 
 ## Rules that must always hold
 1. Each reading gets the unit and multiplier that its own links lead to, whatever order the entries
@@ -46,6 +45,8 @@
   a block's links lead to it. If both are unnamed, each is reported, and the UsagePoint has the count.
 - Elements in Atom's namespace or in none are read as ESPI's. Those in other namespaces are skipped,
   and any readings in them are reported.
+- A tag that's written as text counts whatever its prefix is bound to, and even if the text puts it
+  in a comment. Its error has no count of readings.
 - An IntervalReading inside another is reported and left out. The outer one is still used.
 - A ReadingType with no `powerOfTenMultiplier` means no scaling.
 - A value may have a decimal point, though the standard only has whole numbers.

@@ -129,6 +129,7 @@ fn Feed.add_entry(edit self, entry: Element, place: Place, base: Str, edit repor
   name = given else place.name_in(@file)
   header = Header { line: entry.line, name, links, is_named_by_place: given is none }
   title = atom_text(entry, "title") else ""
+  @report_readings_in_text(entry, place, edit report)
 
   for at, child in entry.children {
     invariant @accounts_for(
@@ -220,6 +221,19 @@ fn Feed.report_strays(self, skipped: Element, edit report: Report) {
   if count > 0 {
     message = "this {skipped.name} is out of place, or isn't in ESPI's namespace"
     report.leave_out(count, @file, skipped.line, message)
+  }
+}
+
+// Markup that's escaped or in CDATA isn't read, so there's no count of what's lost with it.
+fn Feed.report_readings_in_text(self, entry: Element, place: Place, edit report: Report) {
+  claim report.follows(old report, 0)
+
+  if entry.children.any(
+    child => is_atom(child, "content") and child.has_tag_as_text("IntervalReading")
+  ) {
+    which = if place.nth == 1 { "this entry" } else { "entry {place.nth} on this line" }
+    message = "{which} has IntervalReading tags written as text, which aren't read"
+    report.add(@file, entry.line, :error, message)
   }
 }
 

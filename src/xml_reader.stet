@@ -20,6 +20,20 @@ pub fn Element.attribute(self, name: Str) -> Str? {
   found.value
 }
 
+// Whether its text, or that of any element inside it, spells out a start tag with this name.
+pub fn Element.has_tag_as_text(self, name: Str) -> Bool {
+  spells_start_tag(@text, name) or @children.any(child => child.has_tag_as_text(name))
+}
+
+fn spells_start_tag(text: Str, name: Str) -> Bool {
+  tags = text.cut('<').1 else return false
+  tags.split('<').any(tag => {
+    end = tag.find_in(name_ends) else return false
+    (before, after) = tag[..end].cut(':')
+    (after else before) == name and (spaces.has(tag[end]) or tag[end] is '>' | '/')
+  })
+}
+
 // How many elements have this name, among this one and all that are inside it.
 pub spec fn Element.count_named(self, name: Str) -> Int {
   claim result >= 0
