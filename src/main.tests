@@ -798,6 +798,24 @@ test "no hour of a meter is written twice or lost untold, however each download 
   })
 }
 
+test "downloads with different time settings get a warning, and each row keeps its own"
+    with scenarios {
+  with_tool(() => {
+    write_file("a.xml", power_feed("Home", 0, [5, 0, 7]))
+    write_file("b.xml", power_feed("Home", 3, [1]).replace("-18000", "-28800"))
+    result = run_command("a.xml b.xml")
+    expect columns(result, ["start_local", "value"]) == [
+      "2024-01-01T00:00:00-05:00 5",
+      "2024-01-01T01:00:00-05:00 0",
+      "2024-01-01T02:00:00-05:00 7",
+      "2024-01-01T00:00:00-08:00 1",
+    ]
+    expect result.stderr
+      == "b.xml:3: warning: the time settings of UsagePoint/1 differ from those at a.xml:3, so its local times may jump\n"
+    expect result.exit_code == 0
+  })
+}
+
 const as_text = "has IntervalReading tags written as text, which aren't read"
 
 test "readings that are written as text are reported, and the proper ones are written"
