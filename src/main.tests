@@ -816,6 +816,76 @@ test "downloads with different time settings get a warning, and each row keeps i
   })
 }
 
+// An edit of New York's settings. Those that mean the same have one `meaning`, which is 0 if they
+// can't be used. The offset is July's, under --zone UTC.
+table Setting | from: Str                                     | to: Str    | meaning: Int                         | offset: Str {
+  unchanged   | "-18000"                                      | "-18000"   | 1                                    | "-04:00"
+  respelled   | "360E2000"                                    | "328e2000" | 1                                    | "-04:00"
+  pacific     | "-18000"                                      | "-28800"   | 2                                    | "-07:00"
+  half_hour   | ">3600<"                                      | ">1800<"   | 3                                    | "-04:30"
+  other_start | "360E2000"                                    | "440E2000" | 4                                    | "-04:00"
+  other_end   | "B40E2000"                                    | "AE0E2000" | 5                                    | "-04:00"
+  no_shift    | ">3600<"                                      | ">0<"      | 6                                    | "-05:00"
+  no_dates    | "360E2000</dstStartRule><dstEndRule>B40E2000" | "FFFFFFFF</dstStartRule><dstEndRule>FFFFFFFF" | 6 | "-05:00"
+  unsupported | "360E2000"                                    | "3C0E2000" | 0                                    | "+00:00"
+  no_offset   | "<tzOffset>-18000</tzOffset>"                 | ""         | 0                                    | "+00:00"
+}
+
+// A UsagePoint entry. A file may have several with one address, each with a meter of its own.
+data Point { file: FewFiles, address: FewValues, setting: Setting, has_reading: Bool }
+
+type Points = List<Point> where it.size <= 6
+
+fn Point.entries(self, at: Int) -> Text {
+  links = ["self P{@address}", "related P{@address}-{at}/MeterReading", "related L{at}"]
+  settings = samples.field("LocalTimeParameters", new_york.replace(@setting.from, @setting.to))
+  meter = samples.meter_reading("M{at}", "P{@address}-{at}", ["T"])
+    + samples.block("M{at}", [samples.reading(1_720_000_000, at)])
+  samples.entry(links, samples.field("UsagePoint", ""))
+    + samples.entry(["self L{at}"], settings)
+    + if @has_reading { meter } else { "" }
+}
+
+test "a usage point gets one warning just when two files give it different usable settings" (
+  points: Points,
+) with scenarios {
+  with_tool(() => {
+    for file in 0..=2 {
+      var entries: List<Text> = [samples.reading_type("T", 72, 0)]
+      for at, point in points {
+        if point.file == file { entries.push(point.entries(at)) }
+      }
+
+      write_file("{file}.xml", samples.feed_of(entries))
+    }
+
+    result = run_command("0.xml 1.xml 2.xml --zone UTC")
+    expect result.exit_code == 0
+    for address in 1..=2 {
+      usable = points.filter(point => point.address == address and point.setting.meaning != 0)
+      told = result.stderr.lines().filter(line => line.contains("settings of P{address} differ"))
+      var has_dispute = false, names_dispute = false
+      for a in usable {
+        for b in usable {
+          if a.file == b.file or a.setting.meaning == b.setting.meaning { continue }
+          has_dispute = true
+          if told.any(line => line.starts_with("{a.file}.xml") and line.contains("{b.file}.xml")) {
+            names_dispute = true
+          }
+        }
+      }
+
+      expect told.size == Int(has_dispute) and names_dispute == has_dispute
+    }
+
+    starts = column(result, "start_local")
+    expect starts.size == points.count(point => point.has_reading)
+    for row, value in column(result, "value") {
+      expect starts[row].ends_with(points[value.to_int() else panic("a position")].setting.offset)
+    }
+  })
+}
+
 const as_text = "has IntervalReading tags written as text, which aren't read"
 
 test "readings that are written as text are reported, and the proper ones are written"
