@@ -10,8 +10,6 @@
   equal and in separate blocks, or `--prefer-later` replaces both with one reading, one row stands
   for the two, with a warning and exit code 0. Rule 4 would have a conflict, which would also
   refuse a block that's merely repeated.
-- What if two downloads of one meter have different time settings? Today each row keeps its own
-  file's local time, so the column can jump by hours, and nothing is said. It could be a warning.
 - Should text be searched for readings beyond an entry's content, or when it's escaped twice or in
   base64? Today those are skipped with no message, though rule 6 would have an error.
 
@@ -71,5 +69,8 @@
 - There's no daylight saving if `dstOffset` is 0 or both rules are `FFFFFFFF`. If the rules are just
   absent, local times are unknown.
 - There's a warning if `--zone` is used, and if it disagrees with a feed's settings.
+- Files' time settings are compared by the usage point's address, whatever its title, and even if it
+  has no readings. Unusable settings and `--zone` aren't compared, nor are two in one file. A rule
+  for the last Sunday differs from one for a Sunday on or after a date, even if they always agree.
 - `--zone` refuses `UTC-6`, whose sign POSIX reverses, and a POSIX rule with summer time but no dates.
 - Text that a spreadsheet would run as a formula gets a `'` before it.

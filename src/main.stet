@@ -11,6 +11,7 @@ import ./merge { counts_no_time_twice, is_taken_from, merge }
 import ./output
 import ./report { Report }
 import ./rows { Row, has_local_times }
+import ./time_settings { TimeSettings }
 import ./xml_reader
 
 const exit_incomplete = 1  // The table was printed, but something is missing from it.
@@ -39,6 +40,7 @@ fn read_rows(
   download: Size,
   has_others: Bool,
   fallback: Clocks,
+  edit settings: TimeSettings,
   edit report: Report,
 ) -> List<Row> {
   claim if succeeds {
@@ -60,6 +62,7 @@ fn read_rows(
 
   text = xml_reader.decode(io.reader_or_stdin(file.path()).read_all())
   parsed = feed.read(name_of(file), text, edit report)
+  if has_others { settings.add(parsed) }
   rows.of_feed(parsed, download, has_others, fallback, edit report)
 }
 
@@ -108,13 +111,21 @@ fn main() -> u8 {
 
   has_others = options.files.size > 1
   var report = Report.new(), found = List<Row>(), has_bad_file = false
+  var settings = TimeSettings.new()
   for download, file in options.files {
     invariant read_rows.calls.size == download
     invariant has_bad_file == (read_rows failed _)
     invariant has_bad_file or found.size + report.total() == feed.readings_seen()
     invariant has_bad_file or has_local_times(found) or report.has_error_note()
 
-    found.append(read_rows(file, download, has_others, fallback, edit report) catch failure {
+    made = read_rows(
+      file,
+      download,
+      has_others,
+      fallback,
+      edit settings,
+      edit report,
+    ) catch failure {
       tell(match failure {
         xml_reader.Malformed(e) => "{name_of(file)}:{e.line}: error: {e.message}"
         io.Error(e) => "greenbutton: {e.unquoted()}"
@@ -122,12 +133,15 @@ fn main() -> u8 {
 
       has_bad_file = true
       continue
-    })
+    }
+
+    found.append(made)
   }
 
   // A table without one of the downloads would be too easy to mistake for the whole.
   if has_bad_file { return exit_bad_input }
 
+  settings.warn_of_differences(edit report)
   merged = merge(found, options.prefer_later, edit report)
   present(merged, report)
 }

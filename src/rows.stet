@@ -32,10 +32,10 @@ pub data Row {
 }
 
 // Why a link can't be followed to something usable, and the line that needs mending.
-data DeadEnd { line: Int, message: Text }
+pub data DeadEnd { line: Int, message: Text }
 
 // The time settings that a UsagePoint's links lead to, and their line.
-type Settings = linked(LocalTimeParameters, Int) | unusable(DeadEnd)
+pub type Settings = linked(LocalTimeParameters, Int) | unusable(DeadEnd)
 
 // What a MeterReading's links lead to.
 data Meter {
@@ -252,7 +252,7 @@ spec fn are_settings_of(settings: [Settings], feed: Feed) -> Bool {
     and every at, point in feed.usage_points.entries { settings[at].is_end_of(feed, point.header) }
 }
 
-fn follow_settings(feed: Feed, point: Header) -> Settings {
+pub fn follow_settings(feed: Feed, point: Header) -> Settings {
   claim result.is_end_of(feed, point)
 
   at = child_in(feed.time_parameters, point, "UsagePoint") catch dead_end {
