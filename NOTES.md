@@ -1,15 +1,8 @@
 # Notes
 
 ## Open questions
-- What if the clocks skip the time at which a daily meter is read, such as 02:30 in New York or
-  midnight in Havana? That day's reading starts an hour late, so the next isn't at the same clock
-  time, and the two overlap. Today they're reported and left out, since other overlaps are to stay
-  conflicts. Rule 4 would have both in the table. The same goes for a weekly reading that's stated
-  as 604800 seconds when the clocks go forward.
-- What if a utility stamps both autumn hours alike? In one block they're a conflict. But if they're
-  equal and in separate blocks, or `--prefer-later` replaces both with one reading, one row stands
-  for the two, with a warning and exit code 0. Rule 4 would have a conflict, which would also
-  refuse a block that's merely repeated.
+- Should a title that's written as XHTML be read? Today only the text directly inside `<title>` is,
+  so such a title is empty in the table, and two of them count as the same for rule 7.
 - Should text be searched for readings beyond an entry's content, or when it's escaped twice or in
   base64? Today those are skipped with no message, though rule 6 would have an error.
 
@@ -19,7 +12,11 @@
 2. Scaling is exact. No digit is ever rounded or dropped.
 3. A broken or ambiguous link is reported, and never guessed at.
 4. A clock change never loses or doubles usage, for daily readings as for hourly ones, and I can
-   tell the two autumn hours apart.
+   tell the two autumn hours apart. It has two limits:
+   - A daily reading whose usual time the clocks skip, and a weekly one across the spring change,
+     are reported conflicts.
+   - Two autumn hours with one stamp can't be told from a repeat if they're equal and in separate
+     blocks, and `--prefer-later` may replace both.
 5. Overlapping downloads never make me count the same usage twice. No two rows of one meter share
    any time.
 6. No reading goes missing without my being told.

@@ -316,6 +316,36 @@ test "a daily meter whose time of day is skipped still has a conflict" with scen
   })
 }
 
+test "a weekly reading across the spring change still has a conflict" with scenarios {
+  with_tool(() => {
+    starts = [march_11 + 3600 - 604_800 * 2, march_11 + 3600 - 604_800, march_11]
+    write_file(
+      "gas.xml",
+      gas_feed(new_york, starts.map(start => samples.reading(start, 1, 604_800))),
+    )
+    result = run_command("gas.xml")
+    expect column(result, "line") == ["7"]
+    expect result.stderr == lines_8_and_9_conflict and result.exit_code == 1
+  })
+}
+
+test "two autumn hours with one stamp become one row if they look like a repeat, or are replaced"
+    with scenarios {
+  one_am = 1_730_610_000
+  with_tool(() => {
+    again = samples.block("M", [samples.reading(one_am, 1)])
+    repeated = run_command("-", input: hourly_feed(one_am, 1).replace("</feed>", "{again}</feed>"))
+    expect column(repeated, "value") == ["1"] and repeated.exit_code == 0
+    expect repeated.stderr == "stdin: warning: 1 reading given again later, and written only once\n"
+
+    write_file("a.xml", gas_feed(new_york, [100, 200].map(value => samples.reading(one_am, value))))
+    write_file("b.xml", gas_feed(new_york, [samples.reading(one_am, 300)]))
+    replaced = run_command("--prefer-later a.xml b.xml")
+    expect column(replaced, "value") == ["3"] and replaced.exit_code == 0
+    expect replaced.stderr == "a.xml: warning: 2 readings replaced from a later file\n"
+  })
+}
+
 test "only a daily reading of the same meter and measure, with a local time, shortens another"
     with scenarios {
   (from, to, durations) = each(
