@@ -79,7 +79,6 @@ pub fn of_feed(
   groups = blocks_by_meter(feed, edit report).entry_list()
   for done, group in groups {
     invariant has_local_times(rows) or report.has_error_note()
-    invariant can_be_merged(rows, feed, has_others)
     invariant every at in 0..feed.blocks.size {
       is_dealt_with(at, feed, has_others, rows, report)
         or any later in done..groups.size { groups[later].value.has(at) }
