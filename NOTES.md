@@ -37,7 +37,8 @@
 - An entry with no `self` link is named by its Atom id, or else by its file and line, as in
   `a.xml:7`. The second entry on that line is `a.xml:7#2`.
 - With several files, a UsagePoint or MeterReading with no `self` link and no id is only an error if
-  a block's links lead to it. If both are unnamed, each is reported, and the UsagePoint has the count.
+  a block's links lead to it. If both are unnamed, each is reported, and the UsagePoint has the
+  count.
 - Elements in Atom's namespace or in none are read as ESPI's. Those in other namespaces are skipped,
   and any readings in them are reported.
 - A tag that's written as text counts whatever its prefix is bound to, and even if the text puts it
@@ -69,5 +70,6 @@
 - Files' time settings are compared by the usage point's address, whatever its title, and even if it
   has no readings. Unusable settings and `--zone` aren't compared, nor are two in one file. A rule
   for the last Sunday differs from one for a Sunday on or after a date, even if they always agree.
-- `--zone` refuses `UTC-6`, whose sign POSIX reverses, and a POSIX rule with summer time but no dates.
+- `--zone` refuses `UTC-6`, whose sign POSIX reverses, and a POSIX rule with summer time but no
+  dates.
 - Text that a spreadsheet would run as a formula gets a `'` before it.
