@@ -1,10 +1,8 @@
 # Notes
 
 ## Open questions
-- Should a title that's written as XHTML be read? Today only the text directly inside `<title>` is,
-  so such a title is empty in the table, and two of them count as the same for rule 7.
-- Should text be searched for readings beyond an entry's content, or when it's escaped twice or in
-  base64? Today those are skipped with no message, though rule 6 would have an error.
+- Should a date that the clocks skip altogether, such as 2011-12-30 in Samoa, have a total? Today it
+  has no row, since the calendar never shows it. The other choice is a row of 0 seconds.
 
 ## Rules that must always hold
 1. Each reading gets the unit and multiplier that its own links lead to, whatever order the entries
@@ -19,8 +17,13 @@
      blocks, and `--prefer-later` may replace both.
 5. Overlapping downloads never make me count the same usage twice. No two rows of one meter share
    any time.
-6. No reading goes missing without my being told.
+6. No reading goes missing without my being told. It has one limit: readings that are written as
+   text outside an entry's content, escaped twice or in base64 aren't reported.
 7. A reading is never replaced by, or taken for a repeat of, one with another title or service.
+8. With `--totals`, each row of the interval table is in exactly one total, that of its own series
+   and local date or month, or is reported as left out. Sums never round.
+9. A period shows no missing time only if its series' readings cover all of it, whatever the clocks
+   do.
 
 ## Other rules
 - An entry belongs to another if the parent's `related` link is the child's `self` or `up`, or the
@@ -57,6 +60,8 @@
   if the one that replaces it is then left out.
 - Titles and services are compared as they're read for the table, so white space at a title's ends
   doesn't count. Two empty ones are the same.
+- Tags that are escaped or in CDATA are part of a title's text, even with `type="html"`. Nothing is
+  put in the place of a real tag, so `a<br/>b` is `ab`.
 - A daily reading's successor may have another title or service, so an account can be renamed on
   the day that the clocks go forward.
 - Each copy of a daily reading is shortened by its own local time, and gets its own warning even if
@@ -73,3 +78,11 @@
 - `--zone` refuses `UTC-6`, whose sign POSIX reverses, and a POSIX rule with summer time but no
   dates.
 - Text that a spreadsheet would run as a formula gets a `'` before it.
+- A row that can't be added up is counted under one reason. Its accumulation and unit come before a
+  missing local time, and if both are at fault, both are named. Each accumulation or unit is a
+  reason of its own. The "first" such row is the first in the interval table.
+- If the clocks go back across midnight, a date's period is both stretches of time that show it.
+- A reading of no length is added to the period that it starts in, and covers nothing.
+- A daily reading only covers the time up to the next if both have 86400 as `duration_seconds`, so
+  neither may be a shortened one.
+- A reading that runs past the year 9999 has periods there too, under the same yearly rules.
