@@ -34,7 +34,7 @@ spec fn fields(parent: Element, name: Str) -> [Element] {
 
 // The field is there just once, and holds this whole number.
 spec fn states(parent: Element, name: Str, value: Int) -> Bool {
-  fields(parent, name) is [field] and parsed_int(field.text) == value
+  fields(parent, name) is [field] and parsed_int(field.text()) == value
 }
 
 pub fn read_usage_point(element: Element, title: Str) -> UsagePoint {
@@ -67,7 +67,7 @@ pub fn read_reading_type(element: Element) -> ReadingType {
 pub fn read_interval_reading(element: Element) -> IntervalReading {
   // Its value and its period are the ones that it states.
   claim if succeeds {
-    fields(element, "value") is [field] and Amount.parse(field.text) == result.value
+    fields(element, "value") is [field] and Amount.parse(field.text()) == result.value
   }
 
   claim if succeeds {
@@ -79,7 +79,7 @@ pub fn read_interval_reading(element: Element) -> IntervalReading {
     }
   }
 
-  written = required_child(element, "value").text
+  written = required_child(element, "value").text()
   value = Amount.parse(written) else fail Invalid { reason: "value \"{written}\" isn't a number" }
   IntervalReading { line: element.line, period: optional_period(element, "timePeriod"), value }
 }
@@ -113,14 +113,14 @@ fn read_daylight(element: Element, standard: Offset) -> Daylight {
   :yearly(summer)
 }
 
-fn is_disabled(rule: Element) -> Bool { rule.text.equals_no_case_ascii("FFFFFFFF") }
+fn is_disabled(rule: Element) -> Bool { rule.text().equals_no_case_ascii("FFFFFFFF") }
 
 fn read_rule(field: Element) -> Rule {
-  if field.text.size == 8 and field.text.parse_digits(16) is some(bits) {
+  if field.text().size == 8 and field.text().parse_digits(16) is some(bits) {
     if Rule.unpack(u32(bits)) is some(rule) { return rule }
   }
 
-  fail Invalid { reason: "{field.name} \"{field.text}\" isn't supported" }
+  fail Invalid { reason: "{field.name} \"{field.text()}\" isn't supported" }
 }
 
 fn optional_period(parent: Element, name: Str) -> Period? {
@@ -150,8 +150,8 @@ fn required_child(parent: Element, name: Str) -> read Element {
 }
 
 fn whole_number(field: Element) -> Int {
-  field.text.to_int()
-    else fail Invalid { reason: "{field.name} \"{field.text}\" isn't a whole number" }
+  field.text().to_int()
+    else fail Invalid { reason: "{field.name} \"{field.text()}\" isn't a whole number" }
 }
 
 fn number(parent: Element, name: Str) -> Int? { whole_number(try child(parent, name)) }
@@ -159,7 +159,7 @@ fn number(parent: Element, name: Str) -> Int? { whole_number(try child(parent, n
 // Names the code in a field, or returns "" if the field is missing or empty.
 fn label(parent: Element, name: Str, name_of: fn(Int) -> Str?) -> Text {
   field = child(parent, name) else return ""
-  if field.text.is_empty() { return "" }
+  if field.text().is_empty() { return "" }
   code = whole_number(field)
   name_of(code) else "{name}:{code}"
 }

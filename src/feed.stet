@@ -125,10 +125,10 @@ fn Feed.add_entry(edit self, entry: Element, place: Place, base: Str, edit repor
   }
 
   links = read_links(entry, base)
-  given = links.own.first() else atom_text(entry, "id")
+  given = links.own.first() else id_of(entry)
   name = given else place.name_in(@file)
   header = Header { line: entry.line, name, links, is_named_by_place: given is none }
-  title = atom_text(entry, "title") else ""
+  title = title_of(entry)
   @report_readings_in_text(entry, place, edit report)
 
   for at, child in entry.children {
@@ -309,8 +309,19 @@ fn is_atom(element: Element, name: Str) -> Bool {
     and (element.namespace[..] == espi.atom_namespace or element.namespace.is_empty())
 }
 
-fn atom_text(entry: Element, name: Str) -> Text? {
+fn id_of(entry: Element) -> Text? {
   found =
-    try entry.children.first_where(child => is_atom(child, name) and not child.text.is_empty())
-  found.text
+    try entry.children.first_where(child => is_atom(child, "id") and not child.text().is_empty())
+  found.text()
+}
+
+// A title may have markup inside, such as XHTML.
+fn title_of(entry: Element) -> Text {
+  for child in entry.children {
+    if not is_atom(child, "title") { continue }
+    title = child.all_text()
+    if not title.is_empty() { return title }
+  }
+
+  ""
 }

@@ -564,6 +564,37 @@ test "a renamed account is written where its downloads don't overlap" with scena
   })
 }
 
+test "a title with markup is read as all its text, in order" with scenarios {
+  (written, title) = each(
+    ("<div xmlns='http://www.w3.org/1999/xhtml'> Corner <b>Cafe</b> 2 </div>", "Corner Cafe 2"),
+    (" é<b>b<i> c </i></b> <br/><!-- x -->&amp;<u><![CDATA[<d>]]> </u> ", "éb c  &<d>"),
+    ("&lt;b>Home&lt;/b>", "<b>Home</b>"),
+    ("<div> </div></title><title><b>Second</b>", "Second"),
+    ("<div> <br/> </div>", ""),
+  )
+  with_tool(() => {
+    result = run_command("-", input: power_feed(written, 0, [5]))
+    expect column(result, "title") == [title] and result.stderr == "" and result.exit_code == 0
+  })
+}
+
+test "titles with markup are compared by their text" with scenarios {
+  with_tool(() => {
+    write_file("a.xml", power_feed("<div>Home</div>", 0, [5, 0, 7]))
+    write_file("b.xml", power_feed("<div>Shop</div>", 2, [7, 3]))
+    write_file("c.xml", power_feed("Home", 2, [7, 3]))
+    expect run_command("a.xml b.xml").stderr == accounts_conflict
+    expect column(run_command("a.xml c.xml"), "value") == ["5", "0", "7", "3"]
+  })
+}
+
+test "markup inside an id isn't read" with scenarios {
+  with_tool(() => {
+    text = hourly_feed(0, 1).replace("<link rel='self' href='M'/>", "<id>urn:<b>2</b>1</id>")
+    expect column(run_command("-", input: text), "meter_reading") == ["urn:1"]
+  })
+}
+
 table Account | title: Str | kind: Str {
   house       | "Home"     | "<kind>0</kind>"
   shop        | "Shop"     | "<kind>0</kind>"

@@ -10,8 +10,30 @@ pub data Element {
   name: Str,  // It has no prefix.
   line: Int,
   attributes: List<Attribute>,
-  text: Text = "",  // All the text that's directly inside, without the white space at its ends.
+  untrimmed: Text = "",  // All the text that's directly inside.
+  position: Size = 0,    // How much of its parent's untrimmed text comes before it.
   children: List<Element> = [],
+}
+
+// The text that's directly inside, without the white space at its ends.
+pub fn Element.text(self) -> Str { @untrimmed.trim() }
+
+// The same, but with the text of the elements inside it too, all in order.
+pub fn Element.all_text(self) -> Text {
+  var text = ""
+  @add_text_to(edit text)
+  text.trim()
+}
+
+fn Element.add_text_to(self, edit text: Text) {
+  var done: Size = 0
+  for child in @children {
+    text.add(@untrimmed[done..child.position])
+    child.add_text_to(edit text)
+    done = child.position
+  }
+
+  text.add(@untrimmed[done..])
 }
 
 // Looks an attribute up by its name as it's written, such as "href" or "xml:base".
@@ -22,7 +44,7 @@ pub fn Element.attribute(self, name: Str) -> Str? {
 
 // Whether its text, or that of any element inside it, spells out a start tag with this name.
 pub fn Element.has_tag_as_text(self, name: Str) -> Bool {
-  spells_start_tag(@text, name) or @children.any(child => child.has_tag_as_text(name))
+  spells_start_tag(@text(), name) or @children.any(child => child.has_tag_as_text(name))
 }
 
 fn spells_start_tag(text: Str, name: Str) -> Bool {
@@ -133,10 +155,14 @@ fn Reader.element(edit self) -> Element {
   depth = @open.size
   var element = @start_tag(), text = ""
   if @open.size > depth {
-    while @advance_to_child(edit text) { element.children.push(@element()) }
+    while @advance_to_child(edit text) {
+      var child = @element()
+      child.position = text.size
+      element.children.push(child)
+    }
   }
 
-  element.text = text.trim()
+  element.untrimmed = text
   element
 }
 

@@ -1,7 +1,7 @@
 fn outline(element: Element) -> Text {
   namespace = if element.namespace.is_empty() { "" } else { "{element.namespace[..]}|" }
   attributes = element.attributes.map(attribute => " {attribute.name}={attribute.value}").join("")
-  "({namespace}{element.name}{attributes}:{element.text}{element.children.map(outline).join("")})"
+  "({namespace}{element.name}{attributes}:{element.text()}{element.children.map(outline).join("")})"
 }
 
 // Outlines the root's children.
