@@ -78,3 +78,50 @@ pub fn Amount.written(self) -> Text {
     "{sign}{@digits}{"0".repeat(@point - @digits.size)}"
   }
 }
+
+// Adds as on paper, a column at a time, so no number is too long and nothing is rounded.
+pub fn Amount.sum(amounts: [Amount]) -> Amount {
+  var low = 0, high = 0
+  for amount in amounts {
+    low = min(low, amount.point - amount.digits.size)
+    high = max(high, amount.point)
+  }
+
+  var columns = List.filled(high - low, 0)
+  for amount in amounts { amount.add_to(edit columns, low) }
+
+  if carried(columns, is_negative: false) is some(digits) {
+    return Amount.of_digits(digits, low, is_negative: false)
+  }
+
+  digits = carried(columns, is_negative: true) else panic("a sum has one sign or the other")
+  Amount.of_digits(digits, low, is_negative: true)
+}
+
+// The first column is that of the place `low`.
+fn Amount.add_to(self, edit columns: [Int], low: Int) {
+  for at, digit in @digits.bytes {
+    value = Int(digit) - '0'
+    columns[@point - 1 - at - low] += if @is_negative { -value } else { value }
+  }
+}
+
+// Returns the digits that the columns come to, lowest first, or none if they have the other sign.
+fn carried(columns: [Int], is_negative: Bool) -> List<u8>? {
+  var digits = List<u8>(), carry = 0
+  while digits.size < columns.size or carry > 0 {
+    column = columns.get(digits.size) else 0
+    carry += if is_negative { -column } else { column }
+    digits.push(u8('0' + carry.floor_mod(10)))
+    carry = carry.floor_div(10)
+  }
+
+  if carry == 0 { digits } else { none }
+}
+
+fn Amount.of_digits(lowest_first: [u8], low: Int, is_negative: Bool) -> Amount {
+  written = lowest_first.reversed().into_text() else panic("digits are text")
+  first = written.bytes.find_where(byte => byte != '0')
+    else return Amount { is_negative: false, digits: "", point: 0 }
+  Amount { is_negative, digits: written.trim_chars("0"), point: low + written.size - first }
+}

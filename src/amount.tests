@@ -1,3 +1,5 @@
+import big
+
 fn scale(text: Str, power: Power) -> Text? { Amount.parse(text)?.scaled(power).written() }
 
 test "scaling moves the point" {
@@ -35,4 +37,34 @@ test "scaling agrees with integer arithmetic" (value: i32, power: SmallPower) {
 
   expect scale("{value}", power) == expected
   expect Amount.parse("{value}")?.scaled(power) == Amount.parse(expected)
+}
+
+fn number(text: Str) -> Amount { Amount.parse(text) else panic("a number") }
+
+fn sum_of(texts: Str) -> Text { Amount.sum(texts.words().map(number)).written() }
+
+test "a sum carries, borrows and changes sign" {
+  expect sum_of("") == "0"
+  expect sum_of("0.1 0.2") == "0.3"
+  expect sum_of("999.99 0.01") == "1000"
+  expect sum_of("1000 -0.001") == "999.999"
+  expect sum_of("4000 -4000.5") == "-0.5"
+  expect sum_of("-5 -5") == "-10"
+  expect sum_of("-0.25 0 0.25") == "0"
+  expect sum_of("9007199254740993 2000") == "9007199254742993"
+}
+
+test "a sum keeps the digits of the largest and the smallest multiplier" {
+  extremes = [number("1").scaled(32_767), number("-1").scaled(-32_768)]
+  expect Amount.sum(extremes).written() == "{"9".repeat(32_767)}.{"9".repeat(32_768)}"
+}
+
+test "sums agree with big integers" (terms: List<(Int, SmallPower)>) {
+  var billionths = big.Integer.from_int(0)
+  for (value, power) in terms {
+    billionths = billionths.add(big.Integer.from_int(value).mul_int(10.pow(power + 9)))
+  }
+
+  expect Amount.sum(terms.map(((value, power)) => number("{value}").scaled(power)))
+    == number("{billionths}").scaled(-9)
 }
