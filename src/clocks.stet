@@ -1,7 +1,7 @@
 // What sets the clocks at a usage point: the feed's own settings, or a zone that the analyst names.
 import tzdata
 import zone { OffsetSeconds, Zone }
-import ./daylight { Instant, Offset, Summer }
+import ./daylight { Instant, Offset, Summer, end_of_instants }
 
 pub type Clocks = unknown | steady(Offset) | seasonal(Offset, Summer) | supplied(Frozen<Zone>)
 
@@ -34,6 +34,18 @@ pub fn Clocks.offset_at(self, instant: Instant) -> OffsetSeconds? {
     :steady(offset) => offset
     :seasonal(standard, summer) => summer.offset_at(standard, instant)
     :supplied(rules) => rules.offset_at(Moment.from_seconds(instant)).seconds
+  }
+}
+
+// Returns a later time before which the offset stays as it is.
+pub fn Clocks.steady_until(self, instant: Instant) -> Int {
+  match self {
+    :unknown | :steady(_) => end_of_instants
+    :seasonal(standard, summer) => summer.steady_until(standard, instant)
+    :supplied(rules) => {
+      change = rules.next_change(Moment.from_seconds(instant)) else return end_of_instants
+      change.seconds()
+    }
   }
 }
 

@@ -5,7 +5,10 @@ import time
 pub type Offset = Int where -86_400 < it < 86_400
 
 // Seconds since 1970 in UTC, in the years 1000 to 9998. A local year then has four digits too.
-pub type Instant = Int where -30_610_224_000 <= it < 253_370_764_800
+pub type Instant = Int where first_instant <= it < end_of_instants
+
+pub const first_instant = -30_610_224_000
+pub const end_of_instants = 253_370_764_800
 
 type Weekday = Int where 1 <= it <= 7  // Monday is 1.
 type SecondOfDay = Int where 0 <= it < 86_400
@@ -77,6 +80,24 @@ fn Rule.latest(self, instant: Instant, offset: Offset) -> Int {
   }
 
   panic("the change of two years ago has happened")
+}
+
+// Returns a later time before which the clocks don't change. It's their next change, or else the
+// end of the year in UTC.
+pub fn Summer.steady_until(self, standard: Offset, instant: Instant) -> Int {
+  min(@start.next_in_year(instant, standard), @end.next_in_year(instant, @offset))
+}
+
+// Returns when this change next happens after `instant`, or the end of the year if that's sooner.
+fn Rule.next_in_year(self, instant: Instant, offset: Offset) -> Int {
+  this_year = time.date(Moment.from_seconds(instant)).year
+  year_end = time.Date { year: this_year + 1, month: 1, day: 1 }.day_number() * 86_400
+  for year in this_year - 1..=this_year + 1 {
+    change = @day_in(year) * 86_400 + @second - offset
+    if change > instant { return min(change, year_end) }
+  }
+
+  year_end
 }
 
 // Returns the day of the change, counted from 1 January 1970.
