@@ -30,6 +30,7 @@ fn rows_of(given: [Given]) -> List<Row> {
       place: UsagePoint { title: each.title.name, service: "" },
       meter_reading: "M",
       measure: Measure { unit: each.unit.name, flow: "", accumulation: "" },
+      clocks: :unknown,
     }
 
     Row {

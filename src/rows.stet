@@ -21,6 +21,7 @@ pub data Source {
   place: UsagePoint,
   meter_reading: Text,
   measure: Measure,
+  clocks: Clocks,
 }
 
 pub data Row {
@@ -332,16 +333,6 @@ fn of_block(
     fail DeadEnd { line: block.header.line, message }
   }
 
-  source = Frozen.of(Source {
-    file: feed.file,
-    download,
-    block: at,
-    usage_point: meter.point_name,
-    place: meter.place,
-    meter_reading: meter.name,
-    measure: meter.reading_type.measure,
-  })
-
   timed = with_periods(block, meter.reading_type.interval_length)
   if timed.size < block.readings.size {
     message = "a timePeriod is missing, and the block's interval and intervalLength don't settle it"
@@ -350,6 +341,17 @@ fn of_block(
 
   starts = timed.map(((_, period)) => period.start)
   local = choose_clocks(feed.file, meter.settings, starts, fallback, edit report)
+  source = Frozen.of(Source {
+    file: feed.file,
+    download,
+    block: at,
+    usage_point: meter.point_name,
+    place: meter.place,
+    meter_reading: meter.name,
+    measure: meter.reading_type.measure,
+    clocks: local,
+  })
+
   timed.map(((reading, period)) => Row {
     source,
     line: reading.line,
