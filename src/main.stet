@@ -1,9 +1,10 @@
-// greenbutton [--zone ZONE] [--prefer-later] FILE...
+// greenbutton [--zone ZONE] [--prefer-later] [--totals day|month] FILE...
 //
-// Reads Green Button feeds, and prints their interval readings as one CSV table.
+// Reads Green Button feeds, and prints their interval readings, or their totals, as one CSV table.
 import cli
 import io
 import system
+import ./calendar
 import ./chains { has_named_meter }
 import ./clocks { Clocks }
 import ./feed
@@ -11,6 +12,7 @@ import ./merge { counts_no_time_twice, is_taken_from, merge }
 import ./output
 import ./report { Report }
 import ./rows { Row, has_local_times }
+import ./series
 import ./time_settings { TimeSettings }
 import ./xml_reader
 
@@ -24,12 +26,15 @@ data Options {
   // the time zone to use where a feed has no usable rules, such as America/Chicago or
   // CST6CDT,M3.2.0,M11.1.0
   zone: Text?,
-  prefer_later: Bool,  // where files give the same interval, use the one that's named last
+  prefer_later: Bool,      // where files give the same interval, use the one that's named last
+  totals: calendar.Span?,  // print totals by local day or month, in place of the intervals
 }
 
 type Files = List<cli.FileOrDash> where it.size > 0
 
-Options is cli.Cli { files as "FILE", zone as "--zone ZONE" }
+Options is cli.Cli {
+  files as "FILE", zone as "--zone ZONE", totals as "--totals PERIOD"
+}
 
 fn name_of(file: cli.FileOrDash) -> Text {
   if file.file() is none { "stdin" } else { file.text() }
@@ -73,7 +78,7 @@ fn main() -> u8 {
   // There's only a table once every file has been read, and then `present` decides the exit code.
   claim never uses output.write except [present]
   claim present.calls.size <= 1
-  claim before present(_, _) {
+  claim before present(_, _, _) {
     read_rows never failed and any cli.read<Options>(_, _, _, _, _) returned options {
       read_rows.calls.size == options.files.size
     }
@@ -81,18 +86,18 @@ fn main() -> u8 {
 
   claim if read_rows failed _ { result == 2 }
   claim read_rows never called or read_rows failed _ or present called
-  claim every present(_, _) returned code { result == code }
+  claim every present(_, _, _) returned code { result == code }
   claim result != 0 or cli.read<Options> failed _ or present called  // It "fails" for --help.
 
   // Each IntervalReading tag in the files has a row, or is counted in a message.
-  claim before present(merged, report) { merged.size + report.total() == feed.readings_seen() }
+  claim before present(merged, _, report) { merged.size + report.total() == feed.readings_seen() }
 
   // A local time that's missing is an error too.
-  claim before present(merged, report) { has_local_times(merged) or report.has_error_note() }
+  claim before present(merged, _, report) { has_local_times(merged) or report.has_error_note() }
 
   // The table counts no time twice, and only has rows that were made by following links.
-  claim before present(merged, _) { counts_no_time_twice(merged) }
-  claim before present(merged, _) {
+  claim before present(merged, _, _) { counts_no_time_twice(merged) }
+  claim before present(merged, _, _) {
     every row in merged {
       any rows.of_feed(_, _, _, _, _) returned made { is_taken_from(row, made) }
     }
@@ -143,25 +148,29 @@ fn main() -> u8 {
 
   settings.warn_of_differences(edit report)
   merged = merge(found, options.prefer_later, edit report)
-  present(merged, report)
+  present(merged, options.totals, edit report)
 }
 
 // Prints the messages and the table, and returns the exit code.
-fn present(merged: [Row], report: Report) -> u8 {
+fn present(merged: [Row], totals: calendar.Span?, edit report: Report) -> u8 {
   // Every message is told, and the whole table is written.
   claim every line in report.lines() { tell(line) called }
   claim before output.write(written, _) { written == merged }
-  claim result == exit_output_lost or output.write returned _
+  claim if totals is none { result == exit_output_lost or output.write returned _ }
 
   // A reading that's left out makes the exit code 1, unless the table couldn't be written at all.
   claim result == exit_output_lost or result == Int(report.has_error_note())
   claim if report.count(:error) > 0 { result == 1 or result == 3 }
   claim if result == 3 { io.with_stdout failed _ }
 
+  gathered = if totals is none { [] } else { series.gather(merged, edit report) }
   lines = report.lines()
   for line in lines { tell(line) }
 
-  io.with_stdout(add => output.write(merged, add)) catch e {
+  io.with_stdout(add => match totals {
+    none => output.write(merged, add)
+    some(span) => output.write_totals(gathered, span, add)
+  }) catch e {
     return io.report(exit_output_lost, "greenbutton: the table is incomplete: {e}")
   }
 

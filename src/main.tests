@@ -1194,3 +1194,123 @@ test "a reader that goes away ends the tool with 141" with scenarios {
     expect process.wait_for_exit(1m) == 141
   })
 }
+
+const totals_heading = "usage_point,title,service,meter_reading,period,value,unit,flow,readings,period_seconds,missing_seconds,outside_seconds"
+
+// Like a `power_feed`, but with any readings.
+fn home_feed(readings: [Text], power: Int = 0) -> Text {
+  gas_feed(new_york, readings)
+    .replace("<kind>1", "<kind>0")
+    .replace("Multiplier>-2", "Multiplier>{power}")
+    .replace("<uom>169", "<uom>72")
+}
+
+// Each row is given from its period on.
+fn totals_table(
+  table_rows: [Text],
+  series_cells: Str = "UsagePoint/1,Home,electricity,MeterReading/1",
+) -> Text {
+  "{totals_heading}\n{table_rows.map(cells => "{series_cells},{cells}\n").join("")}"
+}
+
+test "daily totals have the long autumn day, and tell a day of no readings from one of 0"
+    with scenarios {
+  hours = List.filled_by(25, hour => samples.reading(1_730_606_400 + 3600 * hour, 1))
+  readings = [samples.reading(1_730_602_800, 7), samples.reading(1_730_782_800, 0, 43_200)]
+  with_tool(() => {
+    write_file("a.xml", home_feed(hours + readings, power: -1))
+    expect run_command("--totals day a.xml") == CommandResult {
+      stdout: totals_table([
+        "2024-11-02,0.7,Wh,forward,1,86400,82800,0",
+        "2024-11-03,2.5,Wh,forward,25,90000,0,0",
+        "2024-11-04,,Wh,forward,0,86400,86400,0",
+        "2024-11-05,0,Wh,forward,1,86400,43200,0",
+      ]),
+    }
+  })
+}
+
+test "monthly totals are exact across multipliers, and a disputed hour is missing" with scenarios {
+  a = [(0, 9_007_199_254_740_993), (1, 2000), (2, 3000), (3, 4000)]
+  b = [(1, 2), (2, 9), (4, -40_005), (1441, 1)]
+  with_tool(() => {
+    for (file, values, power) in [("a.xml", a, 0), ("b.xml", b, 3)] {
+      readings = values.map(((hour, value)) => samples.reading(1_706_756_400 + 3600 * hour, value))
+      write_file(file, home_feed(readings, power).replace("-40005", "-4.0005"))
+    }
+
+    expect run_command("--totals month a.xml b.xml") == CommandResult {
+      exit_code: 1,
+      stdout: totals_table([
+        "2024-01,9007199254742993,Wh,forward,2,2678400,2671200,0",
+        "2024-02,-0.5,Wh,forward,2,2505600,2498400,0",
+        "2024-03,,Wh,forward,0,2674800,2674800,0",
+        "2024-04,1000,Wh,forward,1,2592000,2588400,0",
+      ]),
+      stderr: run_command("a.xml b.xml").stderr,
+    }
+  })
+}
+
+test "a daily meter has no false gap in autumn, and its time past midnight is outside"
+    with scenarios {
+  days = [
+    daily(1_730_469_600, 110),
+    daily(1_730_556_000, 220),
+    daily(1_730_646_000, 330),
+    daily(1_730_818_800, 440),
+  ]
+  with_tool(() => {
+    write_file("gas.xml", gas_feed("", days))
+    result = run_command("--totals day --zone America/Chicago gas.xml")
+    expected: List<Text> = [
+      "2024-11-01,1.1,therm,forward,1,86400,32400,32400",
+      "2024-11-02,2.2,therm,forward,1,86400,0,36000",
+      "2024-11-03,3.3,therm,forward,1,90000,0,32400",
+      "2024-11-04,,therm,forward,0,86400,54000,0",
+      "2024-11-05,4.4,therm,forward,1,86400,32400,32400",
+      "2024-11-06,,therm,forward,0,86400,54000,0",
+    ]
+    expect result.stdout == totals_table(expected, "UsagePoint/1,Home,gas,MeterReading/1")
+    expect result.exit_code == 0
+  })
+}
+
+test "totals go by replaced and shortened readings, and never split a long one" with scenarios {
+  with_tool(() => {
+    write_file("a.xml", home_feed([daily(march_9, 10), daily(march_10, 20)]))
+    long = samples.reading(march_12, 90, 259_200)
+    write_file("b.xml", home_feed([daily(march_10, 21), daily(march_11, 30), long]))
+    expect run_command("--totals day --prefer-later a.xml b.xml") == CommandResult {
+      stdout: totals_table([
+        "2024-03-09,10,Wh,forward,1,86400,0,0",
+        "2024-03-10,21,Wh,forward,1,82800,0,0",
+        "2024-03-11,30,Wh,forward,1,86400,0,0",
+        "2024-03-12,90,Wh,forward,1,86400,0,172800",
+        "2024-03-13,,Wh,forward,0,86400,0,0",
+        "2024-03-14,,Wh,forward,0,86400,0,0",
+      ]),
+      stderr: run_command("--prefer-later a.xml b.xml").stderr,
+    }
+  })
+}
+
+test "totals guard the feed's text against formulas, as the interval table does" with scenarios {
+  (from, heading) =
+    each(("Home", "title"), ("UsagePoint/1", "usage_point"), ("MeterReading/1", "meter_reading"))
+  text = each("=1", "@a", "a;-b", "a,b&quot;", "-5", "a&#10;+b")
+  with_tool(() => {
+    write_file("a.xml", home_feed([samples.reading(new_year, -5)]).replace(from, text))
+    result = run_command("--totals day a.xml")
+    expect column(result, heading) == column(run_command("a.xml"), heading)
+    expect column(result, "value") == ["-5"]
+  })
+}
+
+test "--totals takes day or month, and nothing else" with scenarios {
+  with_tool(() => {
+    result = run_command("home.xml --totals={each("week", "", "Day", "d", "months")}")
+    expect result.exit_code == 2 and result.stdout == ""
+    expect result.stderr.contains("day") and result.stderr.contains("month")
+  })
+}

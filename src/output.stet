@@ -1,10 +1,14 @@
-// Lays rows out as CSV.
+// Lays rows, or their totals, out as CSV.
 import csv
 import time
 import zone { OffsetSeconds }
+import ./calendar { Span }
 import ./daylight { Instant }
-import ./rows { Row }
+import ./espi { Measure, UsagePoint }
+import ./rows { Row, Source }
+import ./series { Series }
 import ./stamps { instant_in, offset_in, wall_time_in }
+import ./totals { Total }
 
 type Column =
   | file
@@ -20,6 +24,20 @@ type Column =
   | unit
   | flow
   | accumulation
+
+type TotalColumn =
+  | usage_point
+  | title
+  | service
+  | meter_reading
+  | period
+  | value
+  | unit
+  | flow
+  | readings
+  | period_seconds
+  | missing_seconds
+  | outside_seconds
 
 const chunk_bytes = 1 << 16
 
@@ -90,6 +108,53 @@ fn cell(row: Row, column: Column) -> Text {
     :unit => source.measure.unit
     :flow => source.measure.flow
     :accumulation => source.measure.accumulation
+  }
+}
+
+// Like `write`. A series can have millions of periods, so only one's totals are held at a time.
+pub fn write_totals<E>(gathered: [Series], span: Span, add: fn([u8]) fails E) {
+  var writer = csv.Writer.for_programs(',', line_ending: :lf)
+  writer.write_row(TotalColumn.all.map(column => "{column.name}"))
+  for series in gathered {
+    add(writer.take_text())
+    source = series.rows[0].source
+    writer = writer_for(source)
+    for total in totals.of_series(series, span) {
+      writer.write_row(TotalColumn.all.map(column => total_cell(source, span, total, column)))
+      if writer.pending_bytes() >= chunk_bytes { add(writer.take_text()) }
+    }
+  }
+
+  add(writer.take_text())
+}
+
+// The writer that guards against formulas also quotes the whole row of a negative total. So it's
+// only used for a series whose own text needs it.
+fn writer_for(source: Source) -> csv.Writer {
+  UsagePoint { title, service } = source.place
+  Measure { unit, flow, .. } = source.measure
+  texts = [source.usage_point, title, service, source.meter_reading, unit, flow]
+  var guarded = csv.Writer.for_people(',', line_ending: :lf)
+  var plain = csv.Writer.for_programs(',', line_ending: :lf)
+  guarded.write_row(texts)
+  plain.write_row(texts)
+  if guarded.take_text() == plain.take_text() { plain } else { guarded }
+}
+
+fn total_cell(source: Source, span: Span, total: Total, column: TotalColumn) -> Text {
+  match column {
+    :usage_point => source.usage_point
+    :title => source.place.title
+    :service => source.place.service
+    :meter_reading => source.meter_reading
+    :period => span.label(total.period)
+    :value => if total.value is some(value) { value.written() } else { "" }
+    :unit => source.measure.unit
+    :flow => source.measure.flow
+    :readings => "{total.readings}"
+    :period_seconds => "{total.period_seconds}"
+    :missing_seconds => "{total.missing_seconds}"
+    :outside_seconds => "{total.outside_seconds}"
   }
 }
 
