@@ -1,5 +1,6 @@
 // Exact decimal numbers. They're kept as their digits, so scaling only moves the decimal point, and
 // can't round or overflow.
+part proofs/amount
 
 // A power of ten. ESPI gives it as a 16-bit integer.
 pub type Power = Int where -32_768 <= it <= 32_767
@@ -79,28 +80,80 @@ pub fn Amount.written(self) -> Text {
   }
 }
 
+// The digit at a place, with the number's sign.
+spec fn Amount.signed_digit_at(self, place: Int) -> Int {
+  if @is_negative { '0' - @digit_at(place) } else { @digit_at(place) - '0' }
+}
+
+// The whole number that its sign and its digits at the places `low..high` make.
+spec fn Amount.number_at(self, low: Int, high: Int) -> Int {
+  decreases high - low
+
+  if low >= high { 0 } else { @signed_digit_at(low) + 10 * @number_at(low + 1, high) }
+}
+
+spec fn Amount.lies_in(self, low: Int, high: Int) -> Bool {
+  every place: Int { low <= place < high or @digit_at(place) == '0' }
+}
+
+// They add up as whole numbers, in a unit that's small enough to leave no digit out.
+pub spec fn Amount.is_sum_of(self, amounts: [Amount]) -> Bool {
+  opaque
+
+  any low: Int {
+    any high: Int { @is_sum_in(amounts, low, high) }
+  }
+}
+
+spec fn Amount.is_sum_in(self, amounts: [Amount], low: Int, high: Int) -> Bool {
+  @lies_in(low, high)
+    and (every amount in amounts { amount.lies_in(low, high) })
+    and @number_at(low, high) == amounts.sum(amount => amount.number_at(low, high))
+}
+
 // Adds as on paper, a column at a time, so no number is too long and nothing is rounded.
 pub fn Amount.sum(amounts: [Amount]) -> Amount {
+  claim result.is_sum_of(amounts)
+
   var low = 0, high = 0
-  for amount in amounts {
+  for at, amount in amounts {
+    invariant low <= high and every done in amounts[..at] { done.has_columns(low, high - low) }
+
     low = min(low, amount.point - amount.digits.size)
     high = max(high, amount.point)
   }
 
   var columns = List.filled(high - low, 0)
-  for amount in amounts { amount.add_to(edit columns, low) }
+  for at, amount in amounts {
+    invariant columns.size == high - low
+    invariant every i in 0..columns.size { columns[i] == column_at(amounts[..at], low + i) }
 
-  if carried(columns, is_negative: false) is some(digits) {
-    return Amount.of_digits(digits, low, is_negative: false)
+    amount.add_to(edit columns, low)
   }
 
-  digits = carried(columns, is_negative: true) else panic("a sum has one sign or the other")
-  Amount.of_digits(digits, low, is_negative: true)
+  (digits, is_negative) = match carried(columns, is_negative: false) {
+    some(found) => (found, false)
+    none =>
+      (carried(columns, is_negative: true) else panic("a sum has one sign or the other"), true)
+  }
+
+  total = Amount.of_digits(digits, low, is_negative)
+  proof carrying_adds(total, amounts, columns, is_negative, low, digits)
+  total
 }
 
 // The first column is that of the place `low`.
 fn Amount.add_to(self, edit columns: [Int], low: Int) {
+  proved require @has_columns(low, columns.size)
+  claim columns.size == old columns.size
+  claim every i in 0..columns.size { columns[i] == (old columns)[i] + @signed_digit_at(low + i) }
+
   for at, digit in @digits.bytes {
+    invariant every i in 0..columns.size {
+      columns[i]
+        == (old columns)[i] + if low + i >= @point - at { @signed_digit_at(low + i) } else { 0 }
+    }
+
     value = Int(digit) - '0'
     columns[@point - 1 - at - low] += if @is_negative { -value } else { value }
   }
@@ -108,8 +161,15 @@ fn Amount.add_to(self, edit columns: [Int], low: Int) {
 
 // Returns the digits that the columns come to, lowest first, or none if they have the other sign.
 fn carried(columns: [Int], is_negative: Bool) -> List<u8>? {
+  claim if result is some(digits) { is_carried(digits, columns, is_negative) }
+
   var digits = List<u8>(), carry = 0
   while digits.size < columns.size or carry > 0 {
+    invariant carry == carry_into(digits.size, columns, is_negative)
+    invariant every i in 0..digits.size {
+      digits[i] == '0' + with_carry(i, columns, is_negative).floor_mod(10)
+    }
+
     column = columns.get(digits.size) else 0
     carry += if is_negative { -column } else { column }
     digits.push(u8('0' + carry.floor_mod(10)))
@@ -120,6 +180,9 @@ fn carried(columns: [Int], is_negative: Bool) -> List<u8>? {
 }
 
 fn Amount.of_digits(lowest_first: [u8], low: Int, is_negative: Bool) -> Amount {
+  proved require every digit in lowest_first { '0' <= digit <= '9' }
+  claim result.is_made_of(lowest_first, low, is_negative)
+
   written = lowest_first.reversed().into_text() else panic("digits are text")
   first = written.bytes.find_where(byte => byte != '0')
     else return Amount { is_negative: false, digits: "", point: 0 }
