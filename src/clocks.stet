@@ -19,6 +19,20 @@ pub fn parse_zone(text: Str) -> Clocks? {
   :supplied(Frozen.of(parsed))
 }
 
+// The same as `offset_at`, for proofs about times that the program never looks up.
+pub spec fn Clocks.offset_of(self, instant: Instant) -> Int? {
+  match self {
+    :unknown => none
+    :steady(offset) => offset
+    :seasonal(standard, summer) => if summer.is_on(standard, instant) {
+      summer.offset
+    } else {
+      standard
+    }
+    :supplied(rules) => rules.offset_at(Moment.from_seconds(instant)).seconds
+  }
+}
+
 // Returns how many seconds local time is ahead of UTC.
 pub fn Clocks.offset_at(self, instant: Instant) -> OffsetSeconds? {
   claim match self {
@@ -28,6 +42,8 @@ pub fn Clocks.offset_at(self, instant: Instant) -> OffsetSeconds? {
       == if summer.is_on(standard, instant) { summer.offset } else { standard }
     :supplied(_) => result is not none
   }
+
+  claim result == @offset_of(instant)
 
   match self {
     :unknown => none
@@ -39,12 +55,17 @@ pub fn Clocks.offset_at(self, instant: Instant) -> OffsetSeconds? {
 
 // Returns a later time before which the offset stays as it is.
 pub fn Clocks.steady_until(self, instant: Instant) -> Int {
+  claim result > instant
+  claim every later: Instant {
+    if instant <= later < result { @offset_of(later) == @offset_of(instant) }
+  }
+
   match self {
     :unknown | :steady(_) => end_of_instants
     :seasonal(standard, summer) => summer.steady_until(standard, instant)
     :supplied(rules) => {
       change = rules.next_change(Moment.from_seconds(instant)) else return end_of_instants
-      change.seconds()
+      change.micros().ceil_div(1_000_000)
     }
   }
 }

@@ -85,11 +85,19 @@ fn Rule.latest(self, instant: Instant, offset: Offset) -> Int {
 // Returns a later time before which the clocks don't change. It's their next change, or else the
 // end of the year in UTC.
 pub fn Summer.steady_until(self, standard: Offset, instant: Instant) -> Int {
+  claim result > instant
+  claim every later: Instant {
+    if instant <= later < result { @is_on(standard, later) == @is_on(standard, instant) }
+  }
+
   min(@start.next_in_year(instant, standard), @end.next_in_year(instant, @offset))
 }
 
 // Returns when this change next happens after `instant`, or the end of the year if that's sooner.
 fn Rule.next_in_year(self, instant: Instant, offset: Offset) -> Int {
+  claim result > instant
+  claim every year: time.Year { not instant < @change_in(year, offset) < result }
+
   this_year = time.date(Moment.from_seconds(instant)).year
   year_end = time.Date { year: this_year + 1, month: 1, day: 1 }.day_number() * 86_400
   for year in this_year - 1..=this_year + 1 {
