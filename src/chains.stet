@@ -20,6 +20,7 @@ pub spec fn follows_links(row: Row, feed: Feed, download: Size, fallback: Clocks
     and source.place == chain.place
     and source.meter_reading == chain.meter.name
     and source.measure == chain.reading_type.measure
+    and identical(source.clocks, clocks_of(feed, chain.point, fallback))
     and row.offset == clocks_of(feed, chain.point, fallback).offset_at(row.period.start)
     and any at, reading in block.readings {
       row.line == reading.line

@@ -8,7 +8,7 @@ import ./calendar
 import ./chains { has_named_meter }
 import ./clocks { Clocks }
 import ./feed
-import ./merge { counts_no_time_twice, is_taken_from, merge }
+import ./merge { counts_no_time_twice, is_sorted, is_taken_from, merge }
 import ./output
 import ./report { Report }
 import ./rows { Row, has_local_times }
@@ -77,6 +77,7 @@ fn tell(message: Str) { Log.line("{system.unquoted_line(message)}") }
 fn main() -> u8 {
   // There's only a table once every file has been read, and then `present` decides the exit code.
   claim never uses output.write except [present]
+  claim never uses output.write_totals except [present]
   claim present.calls.size <= 1
   claim before present(_, _, _) {
     read_rows never failed and any cli.read<Options>(_, _, _, _, _) returned options {
@@ -153,10 +154,25 @@ fn main() -> u8 {
 
 // Prints the messages and the table, and returns the exit code.
 fn present(merged: [Row], totals: calendar.Span?, edit report: Report) -> u8 {
+  proved require is_sorted(merged) and counts_no_time_twice(merged)
+
   // Every message is told, and the whole table is written.
   claim every line in report.lines() { tell(line) called }
   claim before output.write(written, _) { written == merged }
   claim if totals is none { result == exit_output_lost or output.write returned _ }
+  claim if totals is not none { result == exit_output_lost or output.write_totals returned _ }
+  claim if totals is none { output.write_totals never called } else { output.write never called }
+
+  // Totals are made from the same rows, and each row that's in no series is counted in an error.
+  claim before output.write_totals(written, span, _) {
+    totals == span
+      and any series.gather(given, _) returned made { given == merged and made == written }
+  }
+
+  claim if totals is none { identical(report, old report) }
+  claim every series.gather(_, _) returned made {
+    report.follows(old report, merged.size - made.sum(each => each.rows.size))
+  }
 
   // A reading that's left out makes the exit code 1, unless the table couldn't be written at all.
   claim result == exit_output_lost or result == Int(report.has_error_note())

@@ -44,7 +44,7 @@ pub spec fn counts_no_time_twice(rows: [Row]) -> Bool {
   }
 }
 
-spec fn is_sorted(rows: [Row]) -> Bool {
+pub spec fn is_sorted(rows: [Row]) -> Bool {
   every i in 0..rows.size {
     every j in 0..i {
       meter_of(rows[j]) < meter_of(rows[i])
