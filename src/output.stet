@@ -142,6 +142,16 @@ fn writer_for(source: Source) -> csv.Writer {
 }
 
 fn total_cell(source: Source, span: Span, total: Total, column: TotalColumn) -> Text {
+  // The sum keeps every digit, and a period with no readings is never shown as 0.
+  claim if column == :value {
+    if total.value is some(sum) { sum.is_written_as(result) } else { result.is_empty() }
+  }
+
+  claim if column == :readings { parsed_int(result) == total.readings }
+  claim if column == :period_seconds { parsed_int(result) == total.period_seconds }
+  claim if column == :missing_seconds { parsed_int(result) == total.missing_seconds }
+  claim if column == :outside_seconds { parsed_int(result) == total.outside_seconds }
+
   match column {
     :usage_point => source.usage_point
     :title => source.place.title
