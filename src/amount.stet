@@ -116,16 +116,13 @@ pub fn Amount.sum(amounts: [Amount]) -> Amount {
   claim result.is_sum_of(amounts)
 
   var low = 0, high = 0
-  for at, amount in amounts {
-    invariant low <= high and every done in amounts[..at] { done.has_columns(low, high - low) }
-
+  for amount in amounts {
     low = min(low, amount.point - amount.digits.size)
     high = max(high, amount.point)
   }
 
   var columns = List.filled(high - low, 0)
   for at, amount in amounts {
-    invariant columns.size == high - low
     invariant every i in 0..columns.size { columns[i] == column_at(amounts[..at], low + i) }
 
     amount.add_to(edit columns, low)
@@ -149,11 +146,6 @@ fn Amount.add_to(self, edit columns: [Int], low: Int) {
   claim every i in 0..columns.size { columns[i] == (old columns)[i] + @signed_digit_at(low + i) }
 
   for at, digit in @digits.bytes {
-    invariant every i in 0..columns.size {
-      columns[i]
-        == (old columns)[i] + if low + i >= @point - at { @signed_digit_at(low + i) } else { 0 }
-    }
-
     value = Int(digit) - '0'
     columns[@point - 1 - at - low] += if @is_negative { -value } else { value }
   }
@@ -166,9 +158,6 @@ fn carried(columns: [Int], is_negative: Bool) -> List<u8>? {
   var digits = List<u8>(), carry = 0
   while digits.size < columns.size or carry > 0 {
     invariant carry == carry_into(digits.size, columns, is_negative)
-    invariant every i in 0..digits.size {
-      digits[i] == '0' + with_carry(i, columns, is_negative).floor_mod(10)
-    }
 
     column = columns.get(digits.size) else 0
     carry += if is_negative { -column } else { column }

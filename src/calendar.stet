@@ -111,8 +111,6 @@ pub fn Calendar.count_seconds(self, from: Int, to: Int, edit counts: Map<FirstDa
     prove every period: FirstDay {
       @seconds_in(period, from, end)
         == @seconds_in(period, from, done) + @span.seconds_in(period, done + offset, end + offset)
-    } by {
-      adds_a_stretch(self, period, from, done, end, offset)
     }
 
     @span.count_seconds(done + offset, end + offset, edit counts)
@@ -182,7 +180,6 @@ fn Span.count_seconds(self, from: Int, to: Int, edit counts: Map<FirstDay, Int>)
 
   var done = from
   while done < to {
-    invariant from <= done <= max(from, to)
     invariant every each: FirstDay {
       has_gained(counts, old counts, each, @seconds_in(each, from, done))
     }

@@ -55,10 +55,7 @@ proof fn carrying_adds(
   require is_carried(digits, columns, is_negative), total.is_made_of(digits, low, is_negative)
   claim total.is_sum_of(amounts)
 
-  prove every at in 0..digits.size { (columns.get(at) else 0) == column_at(amounts, low + at) }
-
   adds_from(0, total, amounts, columns, is_negative, low, digits)
-  prove total.is_sum_in(amounts, low, low + digits.size)
 }
 
 // From any column up, the total is the amounts' sum and what's carried in.
@@ -82,8 +79,6 @@ proof fn adds_from(
   if at < digits.size {
     adds_from(at + 1, total, amounts, columns, is_negative, low, digits)
     splits_off_column(amounts, low + at, low + digits.size)
-    prove total.signed_digit_at(low + at)
-      == signed(with_carry(at, columns, is_negative).floor_mod(10), is_negative)
   }
 }
 

@@ -6,25 +6,6 @@ spec fn Span.seconds_in(self, period: Int, from: Int, to: Int) -> Int {
   range_list(from, to).count(local => @period_showing(local) == period)
 }
 
-proof fn adds_a_stretch(
-  calendar: Calendar,
-  period: Int,
-  from: Int,
-  done: Int,
-  end: Int,
-  offset: Int,
-) {
-  require from <= done <= end, every second in done..end { calendar.offset_of(second) == offset }
-  decreases end - done
-  claim calendar.seconds_in(period, from, end)
-    == calendar.seconds_in(period, from, done)
-      + calendar.span.seconds_in(period, done + offset, end + offset)
-
-  if done < end {
-    adds_a_stretch(calendar, period, from, done, end - 1, offset)
-  }
-}
-
 proof fn adds_a_period(span: Span, period: Int, from: Int, done: Int, end: Int, shown: Int) {
   require from <= done <= end, every local in done..end { span.period_showing(local) == shown }
   decreases end - done
@@ -44,8 +25,6 @@ proof fn a_wider_window_adds_nothing(calendar: Calendar, period: Int, from: Int,
 
   range_list_join(from, window_start(period), to)
   range_list_join(window_start(period), window_end(period), to)
-  prove calendar.seconds_in(period, from, window_start(period)) == 0
-  prove calendar.seconds_in(period, window_end(period), to) == 0
 }
 
 spec fn has_date(day: Int) -> Bool { -719_528 <= day <= last_date + cycle_days }
@@ -57,6 +36,5 @@ proof fn counts_through_the_month(day: Int, later: Int) {
 
   claim calendar_date(later).day == date.day + later - day
 
-  time.date_round_trip_from_day(if day > last_date { day - cycle_days } else { day })
   time.epoch_day_round_trip(time.Date { ..date, day: date.day + later - day })
 }

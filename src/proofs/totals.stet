@@ -40,7 +40,6 @@ proof fn has_time(row: Row, series: Series, calendar: Calendar) {
   claim calendar.length_of(calendar.shown_at(row.period.start)) > 0
 
   spec period = calendar.shown_at(row.period.start)
-  stays_in_window(calendar, row.period.start)
   prove range_list(window_start(period), window_end(period))[row.period.start
       - window_start(period)]
     == row.period.start
@@ -50,7 +49,6 @@ proof fn no_gap_is_hidden(second: Int, rows: [Row], calendar: Calendar) {
   claim is_covered(second, rows) or missing_in(calendar.shown_at(second), rows, calendar) > 0
 
   spec period = calendar.shown_at(second)
-  stays_in_window(calendar, second)
   prove range_list(window_start(period), window_end(period))[second - window_start(period)]
     == second
 }
@@ -61,11 +59,6 @@ proof fn missing_is_the_rest(period: Int, rows: [Row], calendar: Calendar) {
     == calendar.length_of(period) - covered_by(rows.size, period, rows, calendar)
 
   each_cover_comes_off(rows.size, period, rows, calendar)
-  count_same(
-    range_list(window_start(period), window_end(period)),
-    second => calendar.shown_at(second) == period and not is_covered(second, rows),
-    second => is_left(second, rows.size, period, rows, calendar),
-  )
 }
 
 // The second is in the period, and the first `done` readings don't cover it.
@@ -93,15 +86,11 @@ proof fn each_cover_comes_off(done: Int, period: Int, rows: [Row], calendar: Cal
 
   if done > 0 {
     each_cover_comes_off(done - 1, period, rows, calendar)
+
+    // Even a daily reading's longer cover stops at the next reading, so no second comes off twice.
     prove every at in 0..done - 1 { cover_end(rows, at) <= cover_start(rows, done - 1) }
     one_cover_comes_off(done - 1, period, rows, calendar, window_start(period), window_end(period))
     clipping_loses_nothing(period, cover_start(rows, done - 1), cover_end(rows, done - 1), calendar)
-  } else {
-    count_same(
-      range_list(window_start(period), window_end(period)),
-      second => calendar.shown_at(second) == period,
-      second => is_left(second, 0, period, rows, calendar),
-    )
   }
 }
 
