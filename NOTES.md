@@ -1,8 +1,10 @@
 # Notes
 
 ## Open questions
-- Should a date that the clocks skip altogether, such as 2011-12-30 in Samoa, have a total? Today it
-  has no row, since the calendar never shows it. The other choice is a row of 0 seconds.
+- Should `--kilo` round a value that has a fraction of a Wh? The ticket asks for three decimal
+  places, but 512.25 Wh is 0.51225 kWh, and rule 2 says that no digit is ever rounded or dropped.
+  Today rule 2 wins, so such a value has more places, and doesn't line up. To write 0.512 instead,
+  rule 2 needs an exception, and the rows would no longer add up to their totals.
 
 ## Rules that must always hold
 1. Each reading gets the unit and multiplier that its own links lead to, whatever order the entries
@@ -24,6 +26,8 @@
    and local date or month, or is reported as left out. Sums never round.
 9. A period shows no missing time only if its series' readings cover all of it, whatever the clocks
    do.
+10. With `--kilo`, a table has the same rows in the same order, and only `value` and `unit` differ.
+11. A value is divided by 1000 just when its unit gains the `k`, and only once.
 
 ## Other rules
 - An entry belongs to another if the parent's `related` link is the child's `self` or `up`, or the
@@ -82,7 +86,11 @@
   missing local time, and if both are at fault, both are named. Each accumulation or unit is a
   reason of its own. The "first" such row is the first in the interval table.
 - If the clocks go back across midnight, a date's period is both stretches of time that show it.
+- A date that the clocks skip altogether, such as 2011-12-30 in Samoa, has no total.
 - A reading of no length is added to the period that it starts in, and covers nothing.
 - A daily reading only covers the time up to the next if both have 86400 as `duration_seconds`, so
   neither may be a shortened one.
 - A reading that runs past the year 9999 has periods there too, under the same yearly rules.
+- `--kilo` shows Wh, VAh, VArh, W, VA and VAr in thousands, with three decimal places, or as many
+  more as it takes to keep every digit. Each value has its own number of places, so one long value
+  doesn't lengthen the rest of its column.
