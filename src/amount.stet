@@ -80,6 +80,16 @@ pub fn Amount.written(self) -> Text {
   }
 }
 
+// Like `written`, but adds zeros if that has fewer decimal places. It never takes any away.
+pub fn Amount.padded_to(self, places: Size) -> Text {
+  claim @is_written_as(result)
+
+  text = @written()
+  own_places = max(@digits.size - @point, 0)
+  if own_places >= places { return text }
+  "{text}{if own_places == 0 { "." } else { "" }}{"0".repeat(places - own_places)}"
+}
+
 // The digit at a place, with the number's sign.
 spec fn Amount.signed_digit_at(self, place: Int) -> Int {
   if @is_negative { '0' - @digit_at(place) } else { @digit_at(place) - '0' }

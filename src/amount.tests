@@ -41,6 +41,18 @@ test "scaling agrees with integer arithmetic" (value: i32, power: SmallPower) {
 
 fn number(text: Str) -> Amount { Amount.parse(text) else panic("a number") }
 
+test "padding adds zeros, and never rounds" {
+  expect number("0").padded_to(3) == "0.000"
+  expect number("-0.0").padded_to(3) == "0.000"
+  expect number("1200").padded_to(3) == "1200.000"
+  expect number("0.43").padded_to(3) == "0.430"
+  expect number("-0.007").padded_to(3) == "-0.007"
+  expect number("1.50000").padded_to(3) == "1.500"
+  expect number("0.9995").padded_to(3) == "0.9995"
+  expect number("-0.00001").padded_to(3) == "-0.00001"
+  expect number("5").padded_to(0) == "5"
+}
+
 fn sum_of(texts: Str) -> Text { Amount.sum(texts.words().map(number)).written() }
 
 test "a sum carries, borrows and changes sign" {
