@@ -1,4 +1,4 @@
-// greenbutton [--zone ZONE] [--prefer-later] [--totals day|month] FILE...
+// greenbutton [--zone ZONE] [--prefer-later] [--totals day|month] [--kilo] FILE...
 //
 // Reads Green Button feeds, and prints their interval readings, or their totals, as one CSV table.
 import cli
@@ -28,6 +28,7 @@ data Options {
   zone: Text?,
   prefer_later: Bool,      // where files give the same interval, use the one that's named last
   totals: calendar.Span?,  // print totals by local day or month, in place of the intervals
+  kilo: Bool,              // show Wh, VAh, VArh, W, VA and VAr in thousands, as kWh and so on
 }
 
 type Files = List<cli.FileOrDash> where it.size > 0
@@ -79,7 +80,7 @@ fn main() -> u8 {
   claim never uses output.write except [present]
   claim never uses output.write_totals except [present]
   claim present.calls.size <= 1
-  claim before present(_, _, _) {
+  claim before present(_, _, _, _) {
     read_rows never failed and any cli.read<Options>(_, _, _, _, _) returned options {
       read_rows.calls.size == options.files.size
     }
@@ -87,18 +88,20 @@ fn main() -> u8 {
 
   claim if read_rows failed _ { result == 2 }
   claim read_rows never called or read_rows failed _ or present called
-  claim every present(_, _, _) returned code { result == code }
+  claim every present(_, _, _, _) returned code { result == code }
   claim result != 0 or cli.read<Options> failed _ or present called  // It "fails" for --help.
 
   // Each IntervalReading tag in the files has a row, or is counted in a message.
-  claim before present(merged, _, report) { merged.size + report.total() == feed.readings_seen() }
+  claim before present(merged, _, _, report) {
+    merged.size + report.total() == feed.readings_seen()
+  }
 
   // A local time that's missing is an error too.
-  claim before present(merged, _, report) { has_local_times(merged) or report.has_error_note() }
+  claim before present(merged, _, _, report) { has_local_times(merged) or report.has_error_note() }
 
   // The table counts no time twice, and only has rows that were made by following links.
-  claim before present(merged, _, _) { counts_no_time_twice(merged) }
-  claim before present(merged, _, _) {
+  claim before present(merged, _, _, _) { counts_no_time_twice(merged) }
+  claim before present(merged, _, _, _) {
     every row in merged {
       any rows.of_feed(_, _, _, _, _) returned made { is_taken_from(row, made) }
     }
@@ -149,22 +152,22 @@ fn main() -> u8 {
 
   settings.warn_of_differences(edit report)
   merged = merge(found, options.prefer_later, edit report)
-  present(merged, options.totals, edit report)
+  present(merged, options.totals, options.kilo, edit report)
 }
 
 // Prints the messages and the table, and returns the exit code.
-fn present(merged: [Row], totals: calendar.Span?, edit report: Report) -> u8 {
+fn present(merged: [Row], totals: calendar.Span?, kilo: Bool, edit report: Report) -> u8 {
   proved require is_sorted(merged) and counts_no_time_twice(merged)
 
   // Every message is told, and the whole table is written.
   claim every line in report.lines() { tell(line) called }
-  claim before output.write(written, _) { written == merged }
+  claim before output.write(written, _, _) { written == merged }
   claim if totals is none { result == exit_output_lost or output.write returned _ }
   claim if totals is not none { result == exit_output_lost or output.write_totals returned _ }
   claim if totals is none { output.write_totals never called } else { output.write never called }
 
   // Totals are made from the same rows, and each row that's in no series is counted in an error.
-  claim before output.write_totals(written, span, _) {
+  claim before output.write_totals(written, span, _, _) {
     totals == span
       and any series.gather(given, _) returned made { given == merged and made == written }
   }
@@ -184,8 +187,8 @@ fn present(merged: [Row], totals: calendar.Span?, edit report: Report) -> u8 {
   for line in lines { tell(line) }
 
   io.with_stdout(add => match totals {
-    none => output.write(merged, add)
-    some(span) => output.write_totals(gathered, span, add)
+    none => output.write(merged, kilo, add)
+    some(span) => output.write_totals(gathered, span, kilo, add)
   }) catch e {
     return io.report(exit_output_lost, "greenbutton: the table is incomplete: {e}")
   }

@@ -1570,3 +1570,66 @@ test "a daily reading only covers the extra hour if the next is daily too, at th
     expect column(result, "missing_seconds")[0] == missing
   })
 }
+
+// A `home_feed` with a reading for each hour from `first_hour` on June 1.
+fn june_feed(values: [Int], power: Int = 0, first_hour: Int = 0) -> Text {
+  readings = List.filled_by(
+    values.size,
+    at => samples.reading(june_1 + 3600 * (first_hour + at), values[at]),
+  )
+  home_feed(readings, power)
+}
+
+test "--kilo shows Wh as kWh, with three places" with scenarios {
+  with_tool(() => {
+    write_file("a.xml", june_feed([430, 5000, 1_234_567, 0, 7]))
+    meter = "UsagePoint/1,Home,electricity,MeterReading/1"
+    expect run_command("--kilo a.xml") == CommandResult {
+      stdout: """
+        {home_table.lines()[0]}
+        a.xml,7,{meter},2024-06-01T04:00:00Z,2024-06-01T00:00:00-04:00,3600,0.430,kWh,forward,deltaData
+        a.xml,8,{meter},2024-06-01T05:00:00Z,2024-06-01T01:00:00-04:00,3600,5.000,kWh,forward,deltaData
+        a.xml,9,{meter},2024-06-01T06:00:00Z,2024-06-01T02:00:00-04:00,3600,1234.567,kWh,forward,deltaData
+        a.xml,10,{meter},2024-06-01T07:00:00Z,2024-06-01T03:00:00-04:00,3600,0.000,kWh,forward,deltaData
+        a.xml,11,{meter},2024-06-01T08:00:00Z,2024-06-01T04:00:00-04:00,3600,0.007,kWh,forward,deltaData
+
+        """,
+    }
+  })
+}
+
+test "--kilo totals are in kWh, even for a day with no readings" with scenarios {
+  readings = [(0, 600), (1, 400), (48, 250), (49, -257)].map(
+    ((hour, value)) => samples.reading(june_1 + 3600 * hour, value)
+  )
+  with_tool(() => {
+    write_file("a.xml", home_feed(readings).replace("<flowDirection>1", "<flowDirection>4"))
+    expect run_command("--kilo --totals day a.xml") == CommandResult {
+      stdout: totals_table([
+        "2024-06-01,1.000,kWh,net,2,86400,79200,0",
+        "2024-06-02,,kWh,net,0,86400,86400,0",
+        "2024-06-03,-0.007,kWh,net,2,86400,79200,0",
+      ]),
+    }
+  })
+}
+
+test "--kilo never rounds a fraction of a Wh, in a row or in a total" with scenarios {
+  with_tool(() => {
+    expect column(run_command("--kilo home.xml"), "value")
+      == ["0.51225", "0.430", "0.398001", "0.4015"]
+    expect column(run_command("--kilo --totals day home.xml"), "value") == ["1.741751"]
+
+    write_file("a.xml", june_feed([4, -4, -70, 9995, 5], power: -1))
+    expect column(run_command("--kilo a.xml"), "value")
+      == ["0.0004", "-0.0004", "-0.007", "0.9995", "0.0005"]
+    expect column(run_command("--kilo --totals day a.xml"), "value") == ["0.993"]
+  })
+}
+
+test "--kilo takes no value" with scenarios {
+  with_tool(() => {
+    result = run_command("home.xml --kilo={each("3", "kWh", "")}")
+    expect result.exit_code == 2 and result.stdout == ""
+  })
+}

@@ -9,6 +9,7 @@ import ./rows { Row, Source }
 import ./series { Series }
 import ./stamps { instant_in, offset_in, wall_time_in }
 import ./totals { Total }
+import ./units
 
 type Column =
   | file
@@ -42,7 +43,7 @@ type TotalColumn =
 const chunk_bytes = 1 << 16
 
 // Passes the table to `add` a piece at a time.
-pub fn write<E>(rows: [Row], add: fn([u8]) fails E) {
+pub fn write<E>(rows: [Row], kilo: Bool, add: fn([u8]) fails E) {
   // The CSV writer gets the headings, and then each row's cells, once and in order.
   claim if succeeds { csv.Writer.write_row.calls.size == rows.size + 1 }
   claim before csv.Writer.write_row(_, cells) {
@@ -51,7 +52,7 @@ pub fn write<E>(rows: [Row], add: fn([u8]) fails E) {
       if at < 0 {
         cells[position] == column.name
       } else {
-        at < rows.size and cells[position] == cell(rows[at], column)
+        at < rows.size and cells[position] == cell(rows[at], column, kilo)
       }
     }
   }
@@ -62,14 +63,14 @@ pub fn write<E>(rows: [Row], add: fn([u8]) fails E) {
   for at, row in rows {
     invariant csv.Writer.write_row.calls.size == at + 1
 
-    writer.write_row(Column.all.map(column => cell(row, column)))
+    writer.write_row(Column.all.map(column => cell(row, column, kilo)))
     if writer.pending_bytes() >= chunk_bytes { add(writer.take_text()) }
   }
 
   add(writer.take_text())
 }
 
-fn cell(row: Row, column: Column) -> Text {
+fn cell(row: Row, column: Column, kilo: Bool) -> Text {
   // Both starts name the reading's own instant, and the local one shows the row's offset.
   claim if column == :start_utc {
     instant_in(result) == row.period.start and result.ends_with("Z")
@@ -83,8 +84,8 @@ fn cell(row: Row, column: Column) -> Text {
   }
 
   // The value keeps every digit, and comes with the row's own meter, unit and length.
-  claim if column == :value { row.value.is_written_as(result) }
-  claim if column == :unit { result == row.source.measure.unit }
+  claim if column == :value and not kilo { row.value.is_written_as(result) }
+  claim if column == :unit and not kilo { result == row.source.measure.unit }
   claim if column == :usage_point { result == row.source.usage_point }
   claim if column == :meter_reading { result == row.source.meter_reading }
   claim if column == :duration_seconds { parsed_int(result) == Int(row.period.duration) }
@@ -104,15 +105,15 @@ fn cell(row: Row, column: Column) -> Text {
       ""
     }
     :duration_seconds => "{row.period.duration}"
-    :value => row.value.written()
-    :unit => source.measure.unit
+    :value => units.value_text(row.value, source.measure.unit, kilo)
+    :unit => units.unit_text(source.measure.unit, kilo)
     :flow => source.measure.flow
     :accumulation => source.measure.accumulation
   }
 }
 
 // Like `write`. A series can have millions of periods, so only one's totals are held at a time.
-pub fn write_totals<E>(gathered: [Series], span: Span, add: fn([u8]) fails E) {
+pub fn write_totals<E>(gathered: [Series], span: Span, kilo: Bool, add: fn([u8]) fails E) {
   var writer = csv.Writer.for_programs(',', line_ending: :lf)
   writer.write_row(TotalColumn.all.map(column => "{column.name}"))
   for series in gathered {
@@ -120,7 +121,7 @@ pub fn write_totals<E>(gathered: [Series], span: Span, add: fn([u8]) fails E) {
     source = series.rows[0].source
     writer = writer_for(source)
     for total in totals.of_series(series, span) {
-      writer.write_row(TotalColumn.all.map(column => total_cell(source, span, total, column)))
+      writer.write_row(TotalColumn.all.map(column => total_cell(source, span, total, column, kilo)))
       if writer.pending_bytes() >= chunk_bytes { add(writer.take_text()) }
     }
   }
@@ -141,9 +142,9 @@ fn writer_for(source: Source) -> csv.Writer {
   if guarded.take_text() == plain.take_text() { plain } else { guarded }
 }
 
-fn total_cell(source: Source, span: Span, total: Total, column: TotalColumn) -> Text {
+fn total_cell(source: Source, span: Span, total: Total, column: TotalColumn, kilo: Bool) -> Text {
   // The sum keeps every digit, and a period with no readings is never shown as 0.
-  claim if column == :value {
+  claim if column == :value and not kilo {
     if total.value is some(sum) { sum.is_written_as(result) } else { result.is_empty() }
   }
 
@@ -158,8 +159,12 @@ fn total_cell(source: Source, span: Span, total: Total, column: TotalColumn) -> 
     :service => source.place.service
     :meter_reading => source.meter_reading
     :period => span.label(total.period)
-    :value => if total.value is some(value) { value.written() } else { "" }
-    :unit => source.measure.unit
+    :value => if total.value is some(value) {
+      units.value_text(value, source.measure.unit, kilo)
+    } else {
+      ""
+    }
+    :unit => units.unit_text(source.measure.unit, kilo)
     :flow => source.measure.flow
     :readings => "{total.readings}"
     :period_seconds => "{total.period_seconds}"
@@ -207,9 +212,10 @@ fn date_and_time(seconds: Int) -> Text {
 }
 
 // However the clocks change, two rows with different starts never show the same local time.
-pub proof fn local_times_differ(a: Row, b: Row) {
+pub proof fn local_times_differ(a: Row, b: Row, kilo: Bool) {
   require a.offset is not none, a.period.start != b.period.start
-  claim if cell(a, :start_local) returns first and cell(b, :start_local) returns second {
+  claim if cell(a, :start_local, kilo) returns first
+      and cell(b, :start_local, kilo) returns second {
     first != second
   }
 }
