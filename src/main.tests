@@ -1633,3 +1633,188 @@ test "--kilo takes no value" with scenarios {
     expect result.exit_code == 2 and result.stdout == ""
   })
 }
+
+// A ReadingType's codes, and the values that are read under it from `june_1` on.
+data Meter { uom: Int, accumulation: Int = 4, flow: Int = 1, power: Int = 0, values: List<Int> }
+
+// The meters are called M0, M1 and so on, and all belong to one usage point.
+fn meters_feed(meters: [Meter], start: Int = june_1, duration: Int = 3600) -> Text {
+  var entries: List<Text> = [samples.usage_point("P")]
+  for number, meter in meters {
+    fields = samples.field("accumulationBehaviour", "{meter.accumulation}")
+      + samples.field("flowDirection", "{meter.flow}")
+      + samples.field("powerOfTenMultiplier", "{meter.power}")
+      + samples.field("uom", "{meter.uom}")
+    readings = List.filled_by(
+      meter.values.size,
+      at => samples.reading(start + duration * at, meter.values[at], duration),
+    )
+    entries.push(samples.entry(["self T{number}"], samples.field("ReadingType", fields)))
+    entries.push(samples.meter_reading("M{number}", "P", ["T{number}"]))
+    entries.push(samples.block("M{number}", readings))
+  }
+
+  samples.feed_of(entries)
+}
+
+test "--kilo comes after the feed's multiplier, and leaves therms alone" with scenarios {
+  text = meters_feed([
+    Meter { uom: 72, power: 3, values: [5, 120] },
+    Meter { uom: 72, flow: 19, power: -3, values: [430_000, 1_500_000] },
+    Meter { uom: 169, power: -2, values: [150, 200] },
+  ])
+  with_tool(() => {
+    result = run_command("--kilo -", input: text)
+    expect columns(result, ["value", "unit", "flow"]) == [
+      "5.000 kWh forward",
+      "120.000 kWh forward",
+      "0.430 kWh reverse",
+      "1.500 kWh reverse",
+      "1.5 therm forward",
+      "2 therm forward",
+    ]
+    expect result.stderr == "" and result.exit_code == 0
+  })
+}
+
+test "--kilo goes by the unit alone, whatever the accumulation" with scenarios {
+  text = meters_feed([
+    Meter { uom: 71, values: [1200] },
+    Meter { uom: 73, values: [310] },
+    Meter { uom: 38, accumulation: 12, values: [0] },
+    Meter { uom: 61, accumulation: 12, values: [4500] },
+    Meter { uom: 63, accumulation: 12, power: 1, values: [25] },
+    Meter { uom: 29, accumulation: 12, values: [240] },
+    Meter { uom: 106, values: [2000] },
+    Meter { uom: 999, values: [3000] },
+    Meter { uom: 72, accumulation: 1, values: [48_211_000] },
+  ])
+  with_tool(() => {
+    result = run_command("--kilo -", input: text)
+    expect columns(result, ["value", "unit", "accumulation"]) == [
+      "1.200 kVAh deltaData",
+      "0.310 kVArh deltaData",
+      "0.000 kW instantaneous",
+      "4.500 kVA instantaneous",
+      "0.250 kVAr instantaneous",
+      "240 V instantaneous",
+      "2000 Ah deltaData",
+      "3000 uom:999 deltaData",
+      "48211.000 kWh bulkQuantity",
+    ]
+    expect result.stderr == "" and result.exit_code == 0
+  })
+}
+
+test "--kilo totals leave out the same rows, and the error names the feed's unit" with scenarios {
+  meters = [
+    Meter { uom: 72, values: [21_500, 19_040, 22_000] },
+    Meter { uom: 38, values: [3200] },
+    Meter { uom: 169, power: -1, values: [12, 8, 15] },
+  ]
+  with_tool(() => {
+    text = meters_feed(meters, june_1 - 2 * 86_400, 86_400)
+    expect run_command("--kilo --totals month -", input: text) == CommandResult {
+      exit_code: 1,
+      stdout: totals_table(
+        [
+          "M0,2024-05,40.540,kWh,forward,2,2678400,2505600,0",
+          "M0,2024-06,22.000,kWh,forward,1,2592000,2505600,0",
+          "M2,2024-05,2,therm,forward,2,2678400,2505600,0",
+          "M2,2024-06,1.5,therm,forward,1,2592000,2505600,0",
+        ],
+        "P,,",
+      ),
+      stderr: "stdin:8: error: M1 of P has readings that can't be totaled, since their unit is W (1 reading left out)\n",
+    }
+  })
+}
+
+test "--kilo divides a replaced reading once, whatever its file's multiplier" with scenarios {
+  with_tool(() => {
+    write_file("a.xml", june_feed([1000, 2000]))
+    write_file("b.xml", june_feed([3, 4], power: 3, first_hour: 1))
+    result = run_command("--kilo --prefer-later a.xml b.xml")
+    expect columns(result, ["file", "line", "value", "unit"])
+      == ["a.xml 7 1.000 kWh", "b.xml 7 3.000 kWh", "b.xml 8 4.000 kWh"]
+    expect result.stderr == run_command("--prefer-later a.xml b.xml").stderr
+    expect result.exit_code == 0
+  })
+}
+
+// The ticket's rule, by moving the point in a value as it's written without --kilo.
+fn plain_thousandth(value: Str) -> Text {
+  if value.is_empty() { return "" }
+  sign = if value.starts_with("-") { "-" } else { "" }
+  (whole, fraction) = value.trim_prefix("-").cut('.')
+  digits = whole.pad_start(4, '0')
+  "{sign}{digits[..digits.size - 3]}.{digits[digits.size - 3..]}{fraction else ""}"
+}
+
+// Runs a command with and without --kilo, and compares all that the two runs print.
+fn expect_only_kilo_differs(command: Str) {
+  (usual, kilo) = (run_command(command), run_command("--kilo {command}"))
+  var expected = csv.rows(usual.stdout, ',')
+  value_at = expected[0].find("value") else panic("no such column")
+  for edit row in expected {
+    if row[value_at + 1] is "Wh" | "VAh" | "VArh" | "W" | "VA" | "VAr" {
+      row[value_at] = plain_thousandth(row[value_at])
+      row[value_at + 1] = "k{row[value_at + 1]}"
+    }
+  }
+
+  expect csv.rows(kilo.stdout, ',') == expected
+  expect kilo.stderr == usual.stderr and kilo.exit_code == usual.exit_code
+}
+
+test "--kilo changes six units and no other, even for a gas service" with scenarios {
+  meters = List.filled_by(200, uom => Meter { uom, values: [1500] })
+  point = samples.field("UsagePoint", samples.field("ServiceCategory", samples.field("kind", "1")))
+  with_tool(() => {
+    write_file("a.xml", meters_feed(meters).replace(samples.field("UsagePoint", ""), point))
+    expect Set.of(column(run_command("a.xml"), "service")).keys() == ["gas"]
+    expect_only_kilo_differs("a.xml")
+    expect_only_kilo_differs("--totals day a.xml")
+  })
+}
+
+test "--kilo keeps every digit at the largest and the smallest multiplier" with scenarios {
+  with_tool(() => {
+    write_file("a.xml", june_feed([-12, 0, 7], power: each(-32_768, 32_767)))
+    expect_only_kilo_differs("a.xml")
+    expect_only_kilo_differs("--totals day a.xml")
+  })
+}
+
+table DrawnUnit | uom: Int {
+  wh            | 72
+  varh          | 73
+  watt          | 38
+  therm         | 169
+}
+
+type DrawnPower = Int where -7 <= it <= 7
+type DrawnValues = List<i32> where it.size <= 4
+
+data DrawnMeter { unit: DrawnUnit, is_dial: Bool, power: DrawnPower, values: DrawnValues }
+
+type DrawnMeters = List<DrawnMeter> where it.size <= 3
+
+fn DrawnMeter.meter(self) -> Meter {
+  accumulation = if @is_dial { 1 } else { 4 }
+  Meter { uom: @unit.uom, accumulation, power: @power, values: @values.map(value => Int(value)) }
+}
+
+// Each reading lasts two days, so there are days with none. The downloads may overlap.
+test "--kilo only changes values and units, whatever repeats, conflicts or is left out" (
+  a: DrawnMeters,
+  b: DrawnMeters,
+  lag: FewHours,
+) with scenarios {
+  options = each("", "--prefer-later", "--totals day", "--totals month --prefer-later")
+  with_tool(() => {
+    write_file("a.xml", meters_feed(a.map(drawn => drawn.meter()), june_1, 172_800))
+    write_file("b.xml", meters_feed(b.map(drawn => drawn.meter()), june_1 + lag * 172_800, 172_800))
+    expect_only_kilo_differs("{options} a.xml b.xml a.xml")
+  })
+}
