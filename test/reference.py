@@ -1,6 +1,7 @@
 #!/usr/bin/env python3
 """Converts two large, shuffled, overlapping downloads, and checks every row against Python's own
-decimals and time zones. An argument sets how many days of 15-minute readings each meter has."""
+decimals and time zones, with and without --kilo. An argument sets how many days of 15-minute
+readings each meter has."""
 import csv
 import os
 import random
@@ -70,11 +71,21 @@ for name, days in [("early.xml", range(DAYS * 2 // 3)), ("late.xml", range(DAYS 
     with open(name, "w") as file:
         file.write(f'<feed xmlns="http://www.w3.org/2005/Atom">\n{"".join(entries)}</feed>\n')
 
-command = [os.environ["PROGRAM"], "--zone", "America/Halifax", "late.xml", "early.xml"]
-table = subprocess.run(command, stdout=subprocess.PIPE, text=True, check=True).stdout
-columns = ["meter_reading", "start_utc", "start_local", "duration_seconds", "value", "unit"]
-found = [tuple(row[column] for column in columns) for row in csv.DictReader(table.splitlines())]
 
-assert len(found) == len(expected), (len(found), len(expected))
-for row, expected_row in zip(found, expected):
-    assert row == expected_row, (row, expected_row)
+def in_kilo(row):
+    *others, value, unit = row
+    if unit != "Wh":
+        return row
+    thousands = (Decimal(value) / 1000).normalize()
+    return (*others, f"{thousands:.{max(3, -thousands.as_tuple().exponent)}f}", "kWh")
+
+
+for options, expected_rows in [([], expected), (["--kilo"], [in_kilo(row) for row in expected])]:
+    command = [os.environ["PROGRAM"], *options, "--zone", "America/Halifax", "late.xml", "early.xml"]
+    table = subprocess.run(command, stdout=subprocess.PIPE, text=True, check=True).stdout
+    columns = ["meter_reading", "start_utc", "start_local", "duration_seconds", "value", "unit"]
+    found = [tuple(row[column] for column in columns) for row in csv.DictReader(table.splitlines())]
+
+    assert len(found) == len(expected_rows), (len(found), len(expected_rows))
+    for row, expected_row in zip(found, expected_rows):
+        assert row == expected_row, (row, expected_row)
