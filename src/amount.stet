@@ -12,6 +12,7 @@ pub type Amount {
   point: Int,  // How many digits come before the point. It may be negative, or past their end.
 }
   claim every digit in @digits.bytes { '0' <= digit <= '9' }
+  claim if @digits.is_empty() { @point == 0 } else { not @digits.ends_with("0") }
 
 // The digit that counts tens to the power of `place`, so 0 is the units and -1 is the tenths.
 spec fn Amount.digit_at(self, place: Int) -> u8 { @digits.bytes.get(@point - 1 - place) else '0' }
@@ -64,6 +65,12 @@ pub spec fn Amount.is_written_as(self, text: [u8]) -> Bool {
     and every place: Int { written_digit_at(text, place) == @digit_at(place) }
 }
 
+// The same, but every digit is written three places lower.
+pub spec fn Amount.is_written_in_thousands_as(self, text: [u8]) -> Bool {
+  text.starts_with("-") == (@is_negative and not @digits.is_empty())
+    and every place: Int { written_digit_at(text, place) == @digit_at(place + 3) }
+}
+
 // Writes the number in full, with no exponent and no needless zeros.
 pub fn Amount.written(self) -> Text {
   claim @is_written_as(result)
@@ -80,9 +87,15 @@ pub fn Amount.written(self) -> Text {
   }
 }
 
+// It has just so many decimal places, unless more are needed for a digit other than 0.
+pub spec fn is_padded_to(text: [u8], places: Int) -> Bool {
+  own_places = if text.find('.') is some(point) { text.size - point - 1 } else { 0 }
+  own_places == places or (own_places > places and not text.ends_with("0"))
+}
+
 // Like `written`, but adds zeros if that has fewer decimal places. It never takes any away.
 pub fn Amount.padded_to(self, places: Size) -> Text {
-  claim @is_written_as(result)
+  claim @is_written_as(result) and is_padded_to(result, places)
 
   text = @written()
   own_places = max(@digits.size - @point, 0)

@@ -107,6 +107,11 @@ fn main() -> u8 {
     }
   }
 
+  // Values are only shown in thousands if that was asked for.
+  claim before present(_, _, kilo, _) {
+    any cli.read<Options>(_, _, _, _, _) returned options { kilo == options.kilo }
+  }
+
   options = cli.read<Options>("greenbutton") catch e { return cli.report(e) }
   fallback: Clocks = match options.zone {
     none => :unknown
@@ -161,14 +166,15 @@ fn present(merged: [Row], totals: calendar.Span?, kilo: Bool, edit report: Repor
 
   // Every message is told, and the whole table is written.
   claim every line in report.lines() { tell(line) called }
-  claim before output.write(written, _, _) { written == merged }
+  claim before output.write(written, in_kilo, _) { written == merged and in_kilo == kilo }
   claim if totals is none { result == exit_output_lost or output.write returned _ }
   claim if totals is not none { result == exit_output_lost or output.write_totals returned _ }
   claim if totals is none { output.write_totals never called } else { output.write never called }
 
   // Totals are made from the same rows, and each row that's in no series is counted in an error.
-  claim before output.write_totals(written, span, _, _) {
+  claim before output.write_totals(written, span, in_kilo, _) {
     totals == span
+      and in_kilo == kilo
       and any series.gather(given, _) returned made { given == merged and made == written }
   }
 

@@ -2,6 +2,7 @@
 import csv
 import time
 import zone { OffsetSeconds }
+import ./amount { Amount }
 import ./calendar { Span }
 import ./daylight { Instant }
 import ./espi { Measure, UsagePoint }
@@ -9,7 +10,7 @@ import ./rows { Row, Source }
 import ./series { Series }
 import ./stamps { instant_in, offset_in, wall_time_in }
 import ./totals { Total }
-import ./units
+import ./units { shows_unit, shows_value }
 
 type Column =
   | file
@@ -84,8 +85,11 @@ fn cell(row: Row, column: Column, kilo: Bool) -> Text {
   }
 
   // The value keeps every digit, and comes with the row's own meter, unit and length.
-  claim if column == :value and not kilo { row.value.is_written_as(result) }
-  claim if column == :unit and not kilo { result == row.source.measure.unit }
+  claim if column == :value {
+    shows_value(result, row.value, row.source.measure.unit, kilo)
+  }
+
+  claim if column == :unit { shows_unit(result, row.source.measure.unit, kilo) }
   claim if column == :usage_point { result == row.source.usage_point }
   claim if column == :meter_reading { result == row.source.meter_reading }
   claim if column == :duration_seconds { parsed_int(result) == Int(row.period.duration) }
@@ -144,10 +148,15 @@ fn writer_for(source: Source) -> csv.Writer {
 
 fn total_cell(source: Source, span: Span, total: Total, column: TotalColumn, kilo: Bool) -> Text {
   // The sum keeps every digit, and a period with no readings is never shown as 0.
-  claim if column == :value and not kilo {
-    if total.value is some(sum) { sum.is_written_as(result) } else { result.is_empty() }
+  claim if column == :value {
+    if total.value is some(sum) {
+      shows_value(result, sum, source.measure.unit, kilo)
+    } else {
+      result.is_empty()
+    }
   }
 
+  claim if column == :unit { shows_unit(result, source.measure.unit, kilo) }
   claim if column == :readings { parsed_int(result) == total.readings }
   claim if column == :period_seconds { parsed_int(result) == total.period_seconds }
   claim if column == :missing_seconds { parsed_int(result) == total.missing_seconds }
@@ -217,6 +226,49 @@ pub proof fn local_times_differ(a: Row, b: Row, kilo: Bool) {
   claim if cell(a, :start_local, kilo) returns first
       and cell(b, :start_local, kilo) returns second {
     first != second
+  }
+}
+
+// Whichever units --kilo applies to, a value that's read with the unit beside it is never wrong.
+pub proof fn value_goes_with_unit(row: Row, kilo: Bool) {
+  claim if cell(row, :value, kilo) returns value and cell(row, :unit, kilo) returns unit {
+    are_same_quantity(value, unit, row.value, row.source.measure.unit)
+  }
+}
+
+pub proof fn total_goes_with_unit(source: Source, span: Span, total: Total, kilo: Bool) {
+  claim if total.value is some(sum)
+      and total_cell(source, span, total, :value, kilo) returns value
+      and total_cell(source, span, total, :unit, kilo) returns unit {
+    are_same_quantity(value, unit, sum, source.measure.unit)
+  }
+}
+
+spec fn are_same_quantity(value: Str, unit: Str, amount: Amount, feed_unit: Str) -> Bool {
+  (unit == feed_unit and amount.is_written_as(value))
+    or (unit.starts_with("k")
+      and unit[1..] == feed_unit
+      and amount.is_written_in_thousands_as(value))
+}
+
+// In either table, --kilo changes no other cell.
+pub proof fn other_cells_stay(row: Row) {
+  claim every column: Column {
+    if column is not :value | :unit
+        and cell(row, column, false) returns usual
+        and cell(row, column, true) returns with_kilo {
+      with_kilo == usual
+    }
+  }
+}
+
+pub proof fn other_total_cells_stay(source: Source, span: Span, total: Total) {
+  claim every column: TotalColumn {
+    if column is not :value | :unit
+        and total_cell(source, span, total, column, false) returns usual
+        and total_cell(source, span, total, column, true) returns with_kilo {
+      with_kilo == usual
+    }
   }
 }
 
