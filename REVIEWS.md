@@ -84,3 +84,89 @@ Two more that no page mentions:
 - `--zone` refuses `UTC-6` for its reversed sign, but takes `CST-6`, `Etc/GMT-6` and
   `UTC-6CDT,M3.2.0,M11.1.0` as six hours ahead of UTC. That's right by POSIX, but is the same trap.
 - `<value>1<b>2</b>3</value>` isn't valid ESPI, but is read as 13 with no message.
+
+## 2027-01-06, second review, at 4178448
+
+The code hasn't changed, so the three bugs above are still open. I read it all but the proofs in
+src/proofs/, and ran the built program on what the first review didn't try:
+
+- 599 zone names, 37 POSIX rules and 200 drawn pairs of feed rules, with every supported operator.
+  Local times matched Python's, but for Tijuana in the 1970s, where the two tz databases are of
+  different versions. The rules' day lengths were right too.
+- 2,000 rewritings of one feed, with other prefixes, encodings, escapes, comments and orders. All
+  gave the same rows. Of 15,000 feeds with random damage, each that Python could parse and the
+  program accepted gave the same rows once Python had rewritten it.
+- a full or closed output, a slow or non-blocking pipe, and signals while writing. No cut table
+  came with exit 0.
+- 10,000 files, 1,500 overlapping downloads, 2 million readings in one block, a million errors, and
+  4.4 GB through a pipe. None took over 7 seconds.
+
+I saw no panic and no hang, and no wrong row from a sound feed with its own time rules.
+
+### Bugs, worst first
+
+**1. A `--zone` with no summer time isn't reported as disagreeing with a feed that has it.**
+
+    sed /dstStartRule/d examples/home.xml | tmp/main --zone EST --totals day -
+
+- Right: a warning that the zone doesn't fit. The feed still says `dstOffset` 3600 and when summer
+  ends, and `EST`, which is a natural thing to type for Eastern time, never changes its clocks.
+  NOTES.md promises a warning if `--zone` "disagrees with a feed's settings".
+- Seen: exit 0, and only "dstStartRule is missing, so --zone is used", just as for America/New_York.
+  Summer's local times are an hour early, so 512.25 Wh moves to 2 November, and 3 November lasts
+  86400 seconds. It's the same if the rule is there but unsupported, such as `3C0E2000`. Unlike in
+  the first review's bug 1, the zone's standard offset is right.
+
+**2. Of an entry's links down to data that's missing, only one is reported.**
+
+    sed '30a <link rel="related" href="IntervalBlock/feb"/><link rel="related" href="IntervalBlock/mar"/>' \
+      examples/home.xml | tmp/main -
+
+- Right: both links are reported, as SPEC.md and rule 3 say of a broken link. These warnings are the
+  interval table's only sign that a download lacks whole blocks or meters.
+- Seen: exit 0, and one warning, which names `IntervalBlock/feb` and gives no count. So the analyst
+  fetches February, and doesn't know that March is missing too. Likewise, a UsagePoint that links to
+  a missing `MeterReading/gas` and `MeterReading/solar` is only warned of the gas.
+
+**3. A link that leads to two different MeterReadings isn't reported, and they're added together.**
+
+    { sed '$d; 7s|UsagePoint/1/MeterReading|MeterReading/1|; 29d' examples/home.xml
+      sed -n '27,58{29d; s|1/IntervalBlock|2/IntervalBlock|; s/>17306/>17307/; p}' examples/home.xml
+      echo '</feed>'; } | tmp/main --totals month -
+
+Two entries have the `self` address `MeterReading/1`, each with its own blocks, and the UsagePoint
+links to that address.
+
+- Right: a report that the link is ambiguous, by rule 3. NOTES.md says that two entries "that differ
+  are ambiguous if a link leads to both".
+- Seen: no message, exit 0, and one total of 3483.502 Wh from both. It's the same if they lead to
+  ReadingTypes with different multipliers, though each reading does get its own.
+
+### For the owner to decide
+
+With exit 0 and no message:
+
+- **Rows with a negative value have every cell in quotes,** in the interval table, and other rows
+  don't. It's valid CSV, but `awk -F,` reads `"-512.25"` as 0. With home.xml's first value negated,
+  its sum is 1229.501 in place of 717.251, so a solar customer's exports drop out.
+- **A misspelled tag is skipped,** as README.md leaves out checking against the schema. An
+  `<intervalReading>` among proper ones is lost, which isn't among rule 6's limits, and
+  `<PowerOfTenMultiplier>` turns 512.25 Wh into 512250 Wh.
+- **Offsets in the wrong unit are believed.** A `tzOffset` of -5 gives local times at `-00:00:05`,
+  and a `dstOffset` of 60 gives `-04:59`.
+- **A second `self` link can double usage.** If a later download's MeterReading keeps its address
+  but gains another that sorts first, such as `Archive/7`, it's taken for another meter.
+- **One entry with many blocks and as many links** takes memory by the square. With 2,000 of each
+  it's 460 MB, and with 4,000, in a file of 0.8 MB, it's 1.8 GB. I know of no utility that does so.
+
+Reported, with exit 1, but no option brings the readings back:
+
+- **The spring change costs daily readings in two more cases than rule 4's limits name.** README.md's
+  "other overlaps are still conflicts" covers both.
+  - A download ends partway through 11 March 2024, so that 86400 seconds from 1710046800 are followed
+    by 43200 from 1710129600. Both readings are left out.
+  - Daily readings have no `timePeriod`, in monthly blocks that start at local midnight. If March is
+    stated as 31 days of 86400 seconds, 31 March and 1 April conflict. (If it's stated at its real
+    length, all of March is left out, as NOTES.md says.)
+- **A reading of no length** in the middle of an hourly one conflicts with it, so the hour is left
+  out, though NOTES.md says that it "covers nothing". At the hour's start, both are kept.
