@@ -1818,3 +1818,19 @@ test "--kilo only changes values and units, whatever repeats, conflicts or is le
     expect_only_kilo_differs("{options} a.xml b.xml a.xml")
   })
 }
+
+test "a multiplier in a skipped namespace is an error, unless a proper one is beside it"
+    with scenarios {
+  proper = "<powerOfTenMultiplier>-3</powerOfTenMultiplier>"
+  skipped = "<powerOfTenMultiplier xmlns='http://naesb.org/espi/'>-3</powerOfTenMultiplier>"
+  with_tool(() => {
+    write_file("home.xml", home.replace(proper, skipped))
+    result = run_command("home.xml")
+    expect column(result, "value") == [] and result.exit_code == 1
+    expect result.stderr
+      == "home.xml:59: error: powerOfTenMultiplier isn't in ESPI's namespace (4 readings left out)\n"
+
+    write_file("home.xml", home.replace(proper, skipped + proper))
+    expect run_command("home.xml") == CommandResult { stdout: home_table }
+  })
+}
