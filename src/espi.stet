@@ -43,10 +43,11 @@ pub fn read_usage_point(element: Element, title: Str) -> UsagePoint {
 }
 
 pub fn read_reading_type(element: Element) -> ReadingType {
-  // The multiplier is the one that's stated, and is only taken as 0 if there's none.
+  // The multiplier is the one that's stated, and is only taken as 0 if no namespace has one.
   claim if succeeds {
     states(element, "powerOfTenMultiplier", result.power)
-      or (fields(element, "powerOfTenMultiplier").is_empty() and result.power == 0)
+      or (result.power == 0
+        and every field in element.children { field.name != "powerOfTenMultiplier" })
   }
 
   measure = Measure {
