@@ -51,7 +51,8 @@
 - A tag that's written as text counts whatever its prefix is bound to, and even if the text puts it
   in a comment. Its error has no count of readings.
 - An IntervalReading inside another is reported and left out. The outer one is still used.
-- A ReadingType with no `powerOfTenMultiplier` means no scaling.
+- A ReadingType with no `powerOfTenMultiplier` means no scaling. If its only one is in a skipped
+  namespace, it's invalid.
 - A value may have a decimal point, though the standard only has whole numbers.
 - A start has to be in the years 1000 to 9998, so one in milliseconds is reported.
 - Readings with no `timePeriod` follow one another from the block's start, but only if none in the

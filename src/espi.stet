@@ -57,12 +57,25 @@ pub fn read_reading_type(element: Element) -> ReadingType {
   }
 
   if measure.unit.is_empty() { fail Invalid { reason: "uom is missing" } }
-  multiplier = number(element, "powerOfTenMultiplier") else 0
-  power = Power.of(multiplier) else fail out_of_range("powerOfTenMultiplier", multiplier)
+  power = read_power(element)
 
   // Few readings need it, and those that do are reported if it's unusable.
   interval_length = number(element, "intervalLength") catch _ { none }
   ReadingType { measure, power, interval_length }
+}
+
+// Having no multiplier means no scaling, so skipping the only one would change every value.
+fn read_power(element: Element) -> Power {
+  name = "powerOfTenMultiplier"
+  if number(element, name) is some(stated) {
+    return Power.of(stated) else fail out_of_range(name, stated)
+  }
+
+  if element.children.any(field => field.name == name) {
+    fail Invalid { reason: "{name} isn't in ESPI's namespace" }
+  }
+
+  0
 }
 
 pub fn read_interval_reading(element: Element) -> IntervalReading {
