@@ -1834,3 +1834,21 @@ test "a multiplier in a skipped namespace is an error, unless a proper one is be
     expect run_command("home.xml") == CommandResult { stdout: home_table }
   })
 }
+
+test "a number may have comments and CDATA inside, but no element" with scenarios {
+  text = home_feed([
+    samples.reading(new_year, 1).replace(">1<", ">1<b>2</b>3<"),
+    samples.reading(new_year + 3600, 4).replace(">4<", ">4<!-- checked -->5<![CDATA[6]]><"),
+    samples.reading(new_year + 7200, 8).replace(">3600<", ">36<b>0</b>0<"),
+    samples.reading(new_year + 10_800, 9),
+  ])
+  with_tool(() => {
+    result = run_command("-", input: text)
+    expect columns(result, ["line", "duration_seconds", "value"]) == ["8 3600 456", "10 3600 9"]
+    expect result.exit_code == 1
+    expect result.stderr.lines() == [
+      "stdin:7: error: value with an element inside isn't a number (1 reading left out)",
+      "stdin:9: error: duration with an element inside isn't a whole number (1 reading left out)",
+    ]
+  })
+}
