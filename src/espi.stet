@@ -32,9 +32,11 @@ spec fn fields(parent: Element, name: Str) -> [Element] {
   parent.children.filter(each => each.name == name and is_espi(each))
 }
 
-// The field is there just once, and holds this whole number.
+// The field is there just once, and holds this whole number and no element.
 spec fn states(parent: Element, name: Str, value: Int) -> Bool {
-  fields(parent, name) is [field] and parsed_int(field.text()) == value
+  fields(parent, name) is [field]
+    and field.children.is_empty()
+    and parsed_int(field.text()) == value
 }
 
 pub fn read_usage_point(element: Element, title: Str) -> UsagePoint {
@@ -81,7 +83,9 @@ fn read_power(element: Element) -> Power {
 pub fn read_interval_reading(element: Element) -> IntervalReading {
   // Its value and its period are the ones that it states.
   claim if succeeds {
-    fields(element, "value") is [field] and Amount.parse(field.text()) == result.value
+    fields(element, "value") is [field]
+      and field.children.is_empty()
+      and Amount.parse(field.text()) == result.value
   }
 
   claim if succeeds {

@@ -1852,3 +1852,40 @@ test "a number may have comments and CDATA inside, but no element" with scenario
     ]
   })
 }
+
+// Returns each number or daylight-saving rule in a feed, between all that's before and after it.
+fn numbers_in(text: Str) -> List<(Text, Text, Text)> {
+  var found = List<(Text, Text, Text)>()
+  for at, byte in text.bytes {
+    if byte != '>' { continue }
+    number = text[at + 1..].cut('<').0
+    if number.trim_prefix("-").parse_digits(16) is none { continue }
+    found.push((text[..at + 1], number, text[at + 1 + number.size..]))
+  }
+
+  found
+}
+
+test "any number or rule with an element inside is treated as x would be there" with scenarios {
+  // Some fields only matter if readings have no timePeriod, or if there's no summer time.
+  whole = home.utf8_lossy()
+  text = each(
+    whole,
+    whole.replace("timePeriod", "other"),
+    whole.replace("<dstOffset>3600", "<dstOffset>0"),
+    whole.replace("360E2000", "FFFFFFFF").replace("B40E2000", "FFFFFFFF"),
+  )
+  (before, number, after) = each(numbers_in(text))
+  with_tool(() => {
+    expected = run_command("-", input: "{before}x{after}")
+    for marked in [
+      "{number[..1]}<b>2</b>{number[1..]}",
+      "<b>{number}</b>",
+      "{number}<b xmlns='urn:other'/>",
+    ] {
+      result = run_command("-", input: "{before}{marked}{after}")
+      expect result.stdout == expected.stdout and result.exit_code == expected.exit_code
+      expect result.stderr == expected.stderr.replace(`"x"`, "with an element inside")
+    }
+  })
+}
