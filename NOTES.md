@@ -28,6 +28,7 @@
    do.
 10. With `--kilo`, a table has the same rows in the same order, and only `value` and `unit` differ.
 11. A value is divided by 1000 just when its unit gains the `k`, and only once.
+12. A number is read whole or reported, and a multiplier is never lost silently for its namespace.
 
 ## Other rules
 - An entry belongs to another if the parent's `related` link is the child's `self` or `up`, or the
@@ -53,6 +54,9 @@
 - An IntervalReading inside another is reported and left out. The outer one is still used.
 - A ReadingType with no `powerOfTenMultiplier` means no scaling. If its only one is in a skipped
   namespace, it's invalid.
+- A number or a daylight-saving rule with an element inside is treated as `x` would be there. So
+  it's only reported where it's needed, which an `intervalLength` seldom is. Comments and CDATA are
+  allowed.
 - A value may have a decimal point, though the standard only has whole numbers.
 - A start has to be in the years 1000 to 9998, so one in milliseconds is reported.
 - Readings with no `timePeriod` follow one another from the block's start, but only if none in the

@@ -97,8 +97,7 @@ pub fn read_interval_reading(element: Element) -> IntervalReading {
     }
   }
 
-  written = required_child(element, "value").text()
-  value = Amount.parse(written) else fail Invalid { reason: "value \"{written}\" isn't a number" }
+  value = parse(required_child(element, "value"), "a number", Amount.parse)
   IntervalReading { line: element.line, period: optional_period(element, "timePeriod"), value }
 }
 
@@ -131,14 +130,14 @@ fn read_daylight(element: Element, standard: Offset) -> Daylight {
   :yearly(summer)
 }
 
-fn is_disabled(rule: Element) -> Bool { rule.text().equals_no_case_ascii("FFFFFFFF") }
+fn is_disabled(rule: Element) -> Bool {
+  rule.plain_text() is some(text) and text.equals_no_case_ascii("FFFFFFFF")
+}
 
 fn read_rule(field: Element) -> Rule {
-  if field.text().size == 8 and field.text().parse_digits(16) is some(bits) {
-    if Rule.unpack(u32(bits)) is some(rule) { return rule }
-  }
-
-  fail Invalid { reason: "{field.name} \"{field.text()}\" isn't supported" }
+  parse(field, "supported", text => {
+    if text.size == 8 { Rule.unpack(u32(try text.parse_digits(16))) } else { none }
+  })
 }
 
 fn optional_period(parent: Element, name: Str) -> Period? {
@@ -167,17 +166,21 @@ fn required_child(parent: Element, name: Str) -> read Element {
   child(parent, name) else fail Invalid { reason: "{name} is missing" }
 }
 
-fn whole_number(field: Element) -> Int {
-  field.text().to_int()
-    else fail Invalid { reason: "{field.name} \"{field.text()}\" isn't a whole number" }
+// Every number and rule is read here, so that none is taken from just a part of its field.
+fn parse<T: Owned>(field: Element, expected: Str, from_text: fn(Str) -> T?) -> T {
+  text = field.plain_text()
+    else fail Invalid { reason: "{field.name} with an element inside isn't {expected}" }
+  from_text(text) else fail Invalid { reason: "{field.name} \"{text}\" isn't {expected}" }
 }
+
+fn whole_number(field: Element) -> Int { parse(field, "a whole number", text => text.to_int()) }
 
 fn number(parent: Element, name: Str) -> Int? { whole_number(try child(parent, name)) }
 
 // Names the code in a field, or returns "" if the field is missing or empty.
 fn label(parent: Element, name: Str, name_of: fn(Int) -> Str?) -> Text {
   field = child(parent, name) else return ""
-  if field.text().is_empty() { return "" }
+  if field.plain_text() == "" { return "" }
   code = whole_number(field)
   name_of(code) else "{name}:{code}"
 }

@@ -18,7 +18,12 @@ pub data Element {
 // The text that's directly inside, without the white space at its ends.
 pub fn Element.text(self) -> Str { @untrimmed.trim() }
 
-// The same, but with the text of the elements inside it too, all in order.
+// The same, but none if there's an element inside, since the text would then be only a part.
+pub fn Element.plain_text(self) -> Str? {
+  if @children.is_empty() { @text() } else { none }
+}
+
+// Like `text`, but with the text of the elements inside it too, all in order.
 pub fn Element.all_text(self) -> Text {
   var text = ""
   @add_text_to(edit text)
