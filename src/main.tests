@@ -1889,3 +1889,26 @@ test "any number or rule with an element inside is treated as x would be there" 
     }
   })
 }
+
+test "a --zone that doesn't fit a feed's offsets gets a warning, and is still used" with scenarios {
+  is_used = "a.xml:3: warning: dstStartRule is missing, so --zone is used\n"
+  with_tool(() => {
+    winter = home_feed([samples.reading(new_year, 5)])
+    write_file("a.xml", winter.replace(new_york, "<tzOffset>-18000</tzOffset>"))
+    chicago = run_command("--zone America/Chicago a.xml")
+    expect column(chicago, "start_local") == ["2023-12-31T23:00:00-06:00"]
+    expect chicago.stderr == "a.xml:3: warning: tzOffset -18000 doesn't fit --zone\n{is_used}"
+    expect chicago.exit_code == 0
+    expect run_command("--zone America/New_York a.xml").stderr == is_used
+
+    summer = home_feed([samples.reading(1_719_806_400, 5)])
+    write_file("a.xml", summer.replace("<dstStartRule>360E2000</dstStartRule>", ""))
+    expect run_command("--zone {each("EST", "America/Chicago")} --totals day a.xml")
+      == CommandResult {
+        stdout: totals_table(["2024-06-30,5,Wh,forward,1,86400,82800,0"]),
+        stderr: "a.xml:3: warning: tzOffset -18000 with dstOffset 3600 doesn't fit --zone\n{is_used}",
+      }
+
+    expect run_command("--zone America/New_York a.xml").stderr == is_used
+  })
+}
