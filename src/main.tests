@@ -1912,3 +1912,54 @@ test "a --zone that doesn't fit a feed's offsets gets a warning, and is still us
     expect run_command("--zone America/New_York a.xml").stderr == is_used
   })
 }
+
+// Offsets in January of 2022 and 2023, and in each July. Mexico gave up summer time between them.
+table Region | zone_name: Str           | january: Int | july_2022: Int | july_2023: Int {
+  chicago    | "America/Chicago"        | -21_600      | -18_000        | -18_000
+  by_rule    | "EST5EDT,M3.2.0,M11.1.0" | -18_000      | -14_400        | -14_400
+  steady     | "EST"                    | -18_000      | -18_000        | -18_000
+  sydney     | "Australia/Sydney"       | 39_600       | 36_000         | 36_000
+  lord_howe  | "Australia/Lord_Howe"    | 39_600       | 37_800         | 37_800
+  mexico     | "America/Mexico_City"    | -21_600      | -18_000        | -21_600
+}
+
+const start_of_2023 = 1_672_531_200  // In UTC.
+
+test "without usable rules, there's a warning just when --zone doesn't fit in some reading's year"
+    with scenarios {
+  region = each(Region.all)
+  standard = each(region.january, region.july_2022, region.january - 3600)
+  (written, shift) = each(
+    ("<dstOffset>3600</dstOffset>", some(3600)),
+    ("<dstOffset>-3600</dstOffset>", some(-3600)),
+    ("<dstOffset>1800</dstOffset>", some(1800)),
+    ("<dstOffset>360000</dstOffset>", none),
+    ("<dstOffset>x</dstOffset>", none),
+    ("", none),
+  )
+  with_tool(() => {
+    for starts in [
+      List.filled(1, start_of_2023 - 1),
+      [start_of_2023],
+      [start_of_2023 - 1, start_of_2023],
+    ] {
+      is_fit = starts.all(start => {
+        july = if start < start_of_2023 { region.july_2022 } else { region.july_2023 }
+        found = [region.january, july].sorted()
+        if shift is some(seconds) {
+          found == [standard, standard + seconds].sorted()
+        } else {
+          found[0] == standard
+        }
+      })
+
+      for rules in ["", "<dstStartRule>3C0E2000</dstStartRule><dstEndRule>B40E2000</dstEndRule>"] {
+        settings = "<tzOffset>{standard}</tzOffset>{written}{rules}"
+        text = gas_feed(settings, starts.map(start => samples.reading(start, 1, duration: 1)))
+        result = run_command("- --zone {region.zone_name}", input: text)
+        expect result.stderr.count("doesn't fit --zone") == Int(not is_fit)
+        expect result.exit_code == 0
+      }
+    }
+  })
+}
