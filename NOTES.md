@@ -81,6 +81,9 @@
 - There's no daylight saving if `dstOffset` is 0 or both rules are `FFFFFFFF`. If the rules are just
   absent, local times are unknown.
 - There's a warning if `--zone` is used, and if it disagrees with a feed's settings.
+- A `dstOffset` is usable if it's there once, is a whole number, and leaves summer time less than a
+  day from UTC. `--zone` is checked against each usage point's offsets in the years of its own
+  readings, even ones that then conflict, but not ones that are damaged or badly linked.
 - Files' time settings are compared by the usage point's address, whatever its title, and even if it
   has no readings. Unusable settings and `--zone` aren't compared, nor are two in one file. A rule
   for the last Sunday differs from one for a Sunday on or after a date, even if they always agree.

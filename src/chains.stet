@@ -89,7 +89,7 @@ pub spec fn clocks_under(parameters: LocalTimeParameters, fallback: Clocks) -> C
   match parameters.daylight {
     :unused => :steady(parameters.standard)
     :yearly(summer) => :seasonal(parameters.standard, summer)
-    :unknown(_) => fallback
+    :unknown(_, _) => fallback
   }
 }
 

@@ -1,4 +1,5 @@
 // What sets the clocks at a usage point: the feed's own settings, or a zone that the analyst names.
+import time
 import tzdata
 import zone { OffsetSeconds, Zone }
 import ./daylight { Instant, Offset, Summer, end_of_instants }
@@ -70,14 +71,17 @@ pub fn Clocks.steady_until(self, instant: Instant) -> Int {
   }
 }
 
-// Whether the clocks are at `offset` in some month of the year up to an instant.
-pub fn Clocks.is_ever_at(self, offset: Offset, instant: Instant) -> Bool {
-  for month in 0..12 {
-    earlier = Instant.of(instant - month * 30 * 86_400) else break
-    if @offset_at(earlier) == offset { return true }
-  }
+// Whether the clocks show a feed's offsets in one year. Either half of the year may be summer.
+pub fn Clocks.fit(self, standard: Offset, summer: Offset?, year: time.Year) -> Bool {
+  january = @offset_at(middle_of(year, month: 1)) else return false
+  july = @offset_at(middle_of(year, month: 7)) else return false
+  other = summer else return min(january, july) == standard
+  (january == standard and july == other) or (january == other and july == standard)
+}
 
-  false
+// Noon in UTC, on the 15th.
+fn middle_of(year: time.Year, month: time.Month) -> Instant {
+  time.Date { year, month, day: 15 }.day_number() * 86_400 + 12 * 3600
 }
 
 test "a zone is an IANA name or a POSIX rule" {

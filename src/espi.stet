@@ -20,7 +20,8 @@ pub data ReadingType { measure: Measure, power: Power, interval_length: Int? }
 pub data IntervalReading { line: Int, period: Period?, value: Amount }
 pub data LocalTimeParameters { standard: Offset, daylight: Daylight }
 
-pub type Daylight = unused | yearly(Summer) | unknown(Invalid)
+// Summer's offset may be stated even if its dates aren't known.
+pub type Daylight = unused | yearly(Summer) | unknown(Invalid, summer: Offset?)
 
 // Some utilities forget to declare ESPI's namespace, which leaves its elements in Atom's or in
 // none. Any other namespace is somebody's extension.
@@ -109,7 +110,10 @@ pub fn read_block_interval(element: Element) -> Period? {
 pub fn read_local_time_parameters(element: Element) -> LocalTimeParameters {
   seconds = whole_number(required_child(element, "tzOffset"))
   standard = Offset.of(seconds) else fail out_of_range("tzOffset", seconds)
-  daylight = read_daylight(element, standard) catch invalid { :unknown(invalid) }
+  daylight = read_daylight(element, standard) catch invalid {
+    :unknown(invalid, some(summer_offset(element, standard)) catch _ { none })
+  }
+
   LocalTimeParameters { standard, daylight }
 }
 
@@ -120,14 +124,19 @@ fn read_daylight(element: Element, standard: Offset) -> Daylight {
   end = required_child(element, "dstEndRule")
   if is_disabled(start) and is_disabled(end) { return :unused }
 
-  shift = whole_number(required_child(element, "dstOffset"))
-  if not -86_400 - standard < shift < 86_400 - standard { fail out_of_range("dstOffset", shift) }
-  summer = Summer { offset: standard + shift, start: read_rule(start), end: read_rule(end) }
+  offset = summer_offset(element, standard)
+  summer = Summer { offset, start: read_rule(start), end: read_rule(end) }
   if summer.start == summer.end {
     fail Invalid { reason: "dstStartRule and dstEndRule are the same" }
   }
 
   :yearly(summer)
+}
+
+fn summer_offset(element: Element, standard: Offset) -> Offset {
+  shift = whole_number(required_child(element, "dstOffset"))
+  if not -86_400 - standard < shift < 86_400 - standard { fail out_of_range("dstOffset", shift) }
+  standard + shift
 }
 
 fn is_disabled(rule: Element) -> Bool {

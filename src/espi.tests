@@ -77,9 +77,9 @@ test "daylight saving is unused only if the feed says so" {
   expect daylight_of("3600", "360e2000", "B40E2000") is :yearly(Summer { offset: -14_400, .. })
   expect daylight_of("0", "00000000", none) == :unused
   expect daylight_of(none, "FFFFFFFF", "ffffffff") == :unused
-  expect daylight_of(none, none, none) is :unknown(_)
-  expect daylight_of(none, "360E2000", "B40E2000") is :unknown(_)
-  expect daylight_of("9223372036854775807", "360E2000", "B40E2000") is :unknown(_)
+  expect daylight_of(none, none, none) is :unknown(_, _)
+  expect daylight_of(none, "360E2000", "B40E2000") is :unknown(_, _)
+  expect daylight_of("9223372036854775807", "360E2000", "B40E2000") is :unknown(_, _)
   expect daylight_of("3600", each("FFFFFFFF", "00000000", "B40E2000", "1360E2000", ""), "B40E2000")
-    is :unknown(_)
+    is :unknown(_, _)
 }

@@ -100,7 +100,7 @@ test "--zone doesn't override a feed's rules, and a disagreement is reported" wi
     }
 
     expect run_command("- --zone Europe/Paris", input: home.replace("360E2000", "")).stderr
-      .contains("stdin:16: warning: tzOffset -18000 doesn't fit --zone\n")
+      .contains("stdin:16: warning: tzOffset -18000 with dstOffset 3600 doesn't fit --zone\n")
     expect run_command("home.xml --zone Mars/Olympus").exit_code == 2
   })
 }

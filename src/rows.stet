@@ -1,4 +1,5 @@
 // Follows each block's links to its meter, place and unit, and makes a row for each reading.
+import time
 import zone { OffsetSeconds }
 import ./amount { Amount }
 import ./chains {
@@ -6,7 +7,7 @@ import ./chains {
   is_period_of, only_child, only_parent,
 }
 import ./clocks { Clocks }
-import ./daylight { Instant }
+import ./daylight { Instant, Offset }
 import ./espi { IntervalReading, LocalTimeParameters, Measure, Period, ReadingType, UsagePoint }
 import ./feed { Block, Catalog, Entry, Feed, Header }
 import ./links { Index, Links, Target, belongs_to }
@@ -444,9 +445,10 @@ fn choose_clocks(
   own: Clocks = match parameters.daylight {
     :unused => :steady(parameters.standard)
     :yearly(summer) => :seasonal(parameters.standard, summer)
-    :unknown(invalid) => {
-      if is_supplied and starts.any(start => not fallback.is_ever_at(parameters.standard, start)) {
-        report.add(file, line, :warning, "tzOffset {parameters.standard} doesn't fit --zone")
+    :unknown(invalid, summer) => {
+      years = Set.of(starts.map(start => time.date(Moment.from_seconds(start)).year))
+      if is_supplied and years.any(year => not fallback.fit(parameters.standard, summer, year)) {
+        report.add(file, line, :warning, misfit_message(parameters.standard, summer))
       }
 
       return fall_back(file, DeadEnd { line, message: invalid.reason }, fallback, edit report)
@@ -458,6 +460,11 @@ fn choose_clocks(
   }
 
   own
+}
+
+fn misfit_message(standard: Offset, summer: Offset?) -> Text {
+  shift = if summer is some(offset) { " with dstOffset {offset - standard}" } else { "" }
+  "tzOffset {standard}{shift} doesn't fit --zone"
 }
 
 fn fall_back(file: Str, cause: DeadEnd, fallback: Clocks, edit report: Report) -> Clocks {

@@ -15,7 +15,7 @@ pub fn TimeSettings.new() -> TimeSettings { TimeSettings { by_usage_point: Map()
 pub fn TimeSettings.add(edit self, feed: Feed) {
   for point in feed.usage_points.entries {
     :linked(parameters, line) = rows.follow_settings(feed, point.header) else continue
-    if parameters.daylight is :unknown(_) { continue }
+    if parameters.daylight is :unknown(_, _) { continue }
     given = Given { file: feed.file, line, parameters }
     @by_usage_point.get_or_insert(point.header.name, []).push(given)
   }
