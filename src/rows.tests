@@ -132,6 +132,21 @@ test "a broken link up to a meter reading or a usage point is an error, even bes
   ]
 }
 
+test "a usage point's link to two different meter readings is ambiguous, but not to a repeated one" {
+  meters = [(1, 1), (1, 2), (3, 3), (3, 3)].map(
+    ((own, blocks)) => entry(
+      ["self MeterReading/{own}", "related MeterReading/{blocks}/IntervalBlock", "related A"],
+      field("MeterReading", ""),
+    )
+  )
+  blocks = [1, 2, 3].map(at => block("MeterReading/{at}", [reading(3600 * at, at)]))
+  point = usage_point("P", ["MeterReading/1", "MeterReading/3"])
+  expect convert([point] + meters + blocks + [reading_type("A", 72, 0)]) == [
+    "P MeterReading/3 3 Wh",
+    "f:2: error: this UsagePoint links to MeterReading/1, which is more than one MeterReading, on lines 3 and 4 (2 readings left out)",
+  ]
+}
+
 test "links down to data that isn't there get a warning" {
   expect convert([
     usage_point("P", ["MeterReading/9"]),
