@@ -72,10 +72,17 @@ pub spec fn chain_of_block(feed: Feed, block: Block) -> Chain? {
 
 pub spec fn chain_of_meter(feed: Feed, meter: Header) -> Chain? {
   point = try only_parent(feed.usage_points, meter.links)
+  if any href in meter.links.own { leads_to_several_meters(feed, href) } { return none }
   typed = try only_child(feed.reading_types, meter.links)
   :valid(place) = point.content else return none
   :valid(reading_type) = typed.content else return none
   Chain { meter, point: point.header, place, reading_type }
+}
+
+// A usage point links to this address, and it's the own address of more than one meter reading.
+pub spec fn leads_to_several_meters(feed: Feed, href: Text) -> Bool {
+  (any point in feed.usage_points.entries { point.header.links.related.has(href) })
+    and feed.meter_readings.entries.filter(meter => meter.header.links.own.has(href)).size > 1
 }
 
 // They're the usage point's own, if it has one set of settings and all of that is usable.

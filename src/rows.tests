@@ -147,6 +147,34 @@ test "a usage point's link to two different meter readings is ambiguous, but not
   ]
 }
 
+test "meter readings that share a linked address are ambiguous, whatever their other links" (
+  seed: u32,
+) {
+  (is_shared, is_linked) = (each(true, false), each(true, false))
+  other_link = each("up P", "related P", "self Archive/7", "self Z")
+  var entries: List<Text> = [
+    usage_point("P", [if is_linked { "M" } else { "other" }]),
+    reading_type("A", 72, 0),
+  ]
+  for at, links in [
+    ["self M", other_link],
+    [if is_shared { "self M" } else { "self N" }, "related B"],
+  ] {
+    common = ["up P/MeterReading", "related {at}/IntervalBlock", "related A"]
+    entries.push(entry(common + links.map(link => "{link}"), field("MeterReading", "")))
+    entries.push(block("{at}", [reading(3600 * at, at)]))
+  }
+
+  var rng = random.new(seed)
+  rng.shuffle(edit entries)
+  lines = convert(entries)
+  if is_shared and is_linked {
+    expect lines.size == 1 and lines[0].ends_with("(2 readings left out)")
+  } else {
+    expect lines.size == 2 and lines.all(line => line.ends_with(" Wh"))
+  }
+}
+
 test "links down to data that isn't there get a warning" {
   expect convert([
     usage_point("P", ["MeterReading/9"]),
