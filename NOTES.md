@@ -42,6 +42,9 @@
 - A usage point or meter reading that leads down to no data gets a warning, as does an empty feed.
 - An entry that's repeated with the same links and meaning counts once. Two that differ are
   ambiguous if a link leads to both.
+- Two MeterReadings that differ are both ambiguous if a UsagePoint links to a `self` that they
+  share, whatever their other links. The error is on the UsagePoint's line, and is only given if
+  one of them has a block. They may share an `up`.
 - An entry with no `self` link is named by its Atom id, or else by its file and line, as in
   `a.xml:7`. The second entry on that line is `a.xml:7#2`.
 - With several files, a UsagePoint or MeterReading with no `self` link and no id is only an error if

@@ -153,6 +153,16 @@ pub proof fn entry_order_is_ignored(a: Feed, b: Feed, block: Block) {
     same_targets(a.reading_types, b.reading_types, meter.header.links)
     same_targets(a.reading_types, b.reading_types, block.header.links)
     permutation_has_same_items(a.reading_types.entries, b.reading_types.entries)
+    prove every href in meter.header.links.own {
+      leads_to_several_meters(a, href) == leads_to_several_meters(b, href)
+    } by {
+      permutation_has_same_items(a.usage_points.entries, b.usage_points.entries)
+      permutation_filter(
+        a.meter_readings.entries,
+        b.meter_readings.entries,
+        other => other.header.links.own.has(href),
+      )
+    }
   }
 }
 

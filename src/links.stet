@@ -114,6 +114,28 @@ pub fn Index.child_of(self, parent: Links) -> Target {
   target_among(found)
 }
 
+// Finds the entry whose own address this is.
+pub fn Index.at_address(self, href: Str) -> Target {
+  claim match result {
+    :missing => every entry in @entries { not entry.own.has(href) }
+    :one(found) => found < @entries.size
+      and every at, entry in @entries { entry.own.has(href) == (at == found) }
+    :several(first, second) => first != second
+      and first < @entries.size
+      and second < @entries.size
+      and @entries[first].own.has(href)
+      and @entries[second].own.has(href)
+  }
+
+  target_among(@own.get(href) else return :missing)
+}
+
+pub fn Index.has_related_link(self, href: Str) -> Bool {
+  claim result == any entry in @entries { entry.related.has(href) }
+
+  @related.has(href)
+}
+
 // Finds a link of `parent` that has the form …/KIND/ID, but leads to no entry. It may be the one
 // that was meant, even if another link does lead somewhere. The form is only a reason to refuse.
 pub fn Index.dangling_link(self, parent: Links, kind: Str) -> Text? {

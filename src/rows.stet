@@ -286,6 +286,7 @@ fn follow_meter(feed: Feed, settings: [Settings], meter: Header) -> Meter {
 
   point_at = parent_in(feed.usage_points, meter, "MeterReading")
   point = feed.usage_points.entries[point_at]
+  for href in meter.links.own { refuse_if_ambiguous(feed, point.header, href) }
   type_at = child_in(feed.reading_types, meter, "MeterReading")
   Meter {
     name: meter.name,
@@ -295,6 +296,19 @@ fn follow_meter(feed: Feed, settings: [Settings], meter: Header) -> Meter {
     reading_type: content_of(feed.reading_types.entries[type_at]),
     type_at,
     unnamed: if_unnamed(point.header, "UsagePoint") + if_unnamed(meter, "MeterReading"),
+  }
+}
+
+// A usage point's link to a collection may lead to many meter readings, but not its link to one.
+fn refuse_if_ambiguous(feed: Feed, point: Header, href: Text) {
+  claim fails == chains.leads_to_several_meters(feed, href)
+
+  meters = feed.meter_readings
+  proof only_match(meters.entries, meter => meter.header.links.own.has(href))
+  if meters.index.at_address(href) is :several(first, second)
+      and feed.usage_points.index.has_related_link(href) {
+    message = "this UsagePoint links to {href}, which is {more_than_one(meters, first, second)}"
+    fail DeadEnd { line: point.line, message }
   }
 }
 
@@ -532,13 +546,15 @@ fn position_of<T: Key>(catalog: Catalog<T>, target: Target, from: Header, kind: 
   message = match target {
     :one(at) => return at
     :missing => unlinked_message(kind, catalog.kind)
-    :several(first, second) => {
-      lines = [first, second].map(at => catalog.entries[at].header.line).sorted()
-      "this {kind} is linked to more than one {catalog.kind}, on lines {lines[0]} and {lines[1]}"
-    }
+    :several(first, second) => "this {kind} is linked to {more_than_one(catalog, first, second)}"
   }
 
   fail DeadEnd { line: from.line, message }
+}
+
+fn more_than_one<T: Key>(catalog: Catalog<T>, first: Size, second: Size) -> Text {
+  lines = [first, second].map(at => catalog.entries[at].header.line).sorted()
+  "more than one {catalog.kind}, on lines {lines[0]} and {lines[1]}"
 }
 
 fn content_of<T: Copy>(entry: Entry<T>) -> T {
