@@ -175,6 +175,20 @@ test "meter readings that share a linked address are ambiguous, whatever their o
   }
 }
 
+test "a block's link up to a missing collection is broken, unless it's under its own meter reading" {
+  blocks = [1, 9].map(
+    id => entry(
+      ["up MeterReading/{id}/IntervalBlock", "related MeterReading/1"],
+      field("IntervalBlock", reading(3600 * id, id)),
+    )
+  )
+  meter = entry(["self MeterReading/1", "up P", "related A"], field("MeterReading", ""))
+  expect convert([usage_point("P"), meter] + blocks + [reading_type("A", 72, 0)]) == [
+    "P MeterReading/1 1 Wh",
+    "f:5: error: this IntervalBlock links to MeterReading/9/IntervalBlock, which isn't in the feed (1 reading left out)",
+  ]
+}
+
 test "links down to data that isn't there get a warning" {
   expect convert([
     usage_point("P", ["MeterReading/9"]),
