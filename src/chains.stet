@@ -3,7 +3,7 @@
 import ./clocks { Clocks }
 import ./espi { LocalTimeParameters, Period, ReadingType, UsagePoint }
 import ./feed { Block, Catalog, Entry, Feed, Header }
-import ./links { Links, belongs_to, has_form_of }
+import ./links { Links, belongs_to, has_form_of, owner_in }
 import ./rows { Row }
 
 // What a MeterReading's links lead to.
@@ -67,6 +67,7 @@ pub spec fn is_period_of(period: Period, block: Block, at: Int, interval_length:
 pub spec fn chain_of_block(feed: Feed, block: Block) -> Chain? {
   meter = try only_parent(feed.meter_readings, block.header.links)
   chain = try chain_of_meter(feed, meter.header)
+  if any href in block.header.links.up { is_broken_collection(feed, href, meter.header.links.own) } { return none }
   if contradicts(feed.reading_types, block.header.links, meter.header.links) { none } else { chain }
 }
 
@@ -77,6 +78,13 @@ pub spec fn chain_of_meter(feed: Feed, meter: Header) -> Chain? {
   :valid(place) = point.content else return none
   :valid(reading_type) = typed.content else return none
   Chain { meter, point: point.header, place, reading_type }
+}
+
+// It names the blocks of a meter reading that has none of these addresses, and leads nowhere.
+pub spec fn is_broken_collection(feed: Feed, href: Text, addresses: [Text]) -> Bool {
+  owner_in("MeterReading", "IntervalBlock", href) is some(owner)
+    and not addresses.has(owner)
+    and every meter in feed.meter_readings.entries { not belongs_to(Links { up: [href] }, meter.header.links) }
 }
 
 // A usage point links to this address, and it's the own address of more than one meter reading.

@@ -171,6 +171,12 @@ pub fn has_form_of(kind: Str, href: Str) -> Bool {
   id is some(name) and not name.is_empty() and (inner else outer) == kind
 }
 
+// Returns …/KIND/ID, if an address has the form …/KIND/ID/COLLECTION.
+pub fn owner_in(kind: Str, collection: Str, href: Str) -> Str? {
+  (owner, name) = href.cut_last('/')
+  if name == collection and has_form_of(kind, owner) { owner } else { none }
+}
+
 fn record(edit holders: Holders, hrefs: [Text], position: Size) {
   claim every href: Text {
     every at: Size {

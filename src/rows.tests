@@ -189,6 +189,30 @@ test "a block's link up to a missing collection is broken, unless it's under its
   ]
 }
 
+test "a meter never gets a block that's filed under another's address, unless it links there" {
+  root = each("", "https://u.example/UsagePoint/1/")
+  nine = "{root}MeterReading/9"
+  (link, is_kept) = each(
+    ("related {nine}/IntervalBlock", true),
+    ("self {nine}", true),
+    ("self other/{nine}", false),
+    ("self {nine}0", false),
+    ("related {nine}", false),
+  )
+  lines = convert([
+    usage_point("P"),
+    reading_type("A", 72, 0),
+    entry(["self M", "up P", "related A", link], field("MeterReading", "")),
+    entry(["self {each(nine, "N")}", "up P", "related A"], field("MeterReading", "")),
+    entry(
+      ["up {nine}/IntervalBlock", "{each("up", "related")} M"],
+      field("IntervalBlock", reading(0, 1)),
+    ),
+  ])
+  expect lines.has("P M 1 Wh") == is_kept
+  expect lines.count(line => line.ends_with("(1 reading left out)")) == Int(not is_kept)
+}
+
 test "links down to data that isn't there get a warning" {
   expect convert([
     usage_point("P", ["MeterReading/9"]),
