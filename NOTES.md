@@ -37,6 +37,8 @@
 - A link of the form `…/KIND/ID` that leads nowhere is an error even if another link works. That
   goes for a block's link to a MeterReading or ReadingType, a MeterReading's to a UsagePoint or
   ReadingType, and a UsagePoint's to LocalTimeParameters. With `--zone`, the last is a warning.
+- A block's `up` of the form `…/MeterReading/ID/IntervalBlock` that leads nowhere is an error too,
+  unless `…/MeterReading/ID` is a `self` of the block's own meter.
 - Links between other kinds of entry, such as a block's to a UsagePoint, are ignored.
 - A block that links to a ReadingType other than its MeterReading's is left out.
 - A usage point or meter reading that leads down to no data gets a warning, as does an empty feed.

@@ -67,7 +67,12 @@ pub spec fn is_period_of(period: Period, block: Block, at: Int, interval_length:
 pub spec fn chain_of_block(feed: Feed, block: Block) -> Chain? {
   meter = try only_parent(feed.meter_readings, block.header.links)
   chain = try chain_of_meter(feed, meter.header)
-  if any href in block.header.links.up { is_broken_collection(feed, href, meter.header.links.own) } { return none }
+  if any href in block.header.links.up {
+    is_broken_collection(feed, href, meter.header.links.own)
+  } {
+    return none
+  }
+
   if contradicts(feed.reading_types, block.header.links, meter.header.links) { none } else { chain }
 }
 
@@ -84,7 +89,9 @@ pub spec fn chain_of_meter(feed: Feed, meter: Header) -> Chain? {
 pub spec fn is_broken_collection(feed: Feed, href: Text, addresses: [Text]) -> Bool {
   owner_in("MeterReading", "IntervalBlock", href) is some(owner)
     and not addresses.has(owner)
-    and every meter in feed.meter_readings.entries { not belongs_to(Links { up: [href] }, meter.header.links) }
+    and every meter in feed.meter_readings.entries {
+      not belongs_to(Links { up: [href] }, meter.header.links)
+    }
 }
 
 // A usage point links to this address, and it's the own address of more than one meter reading.

@@ -52,12 +52,12 @@ test has_form_of {
 }
 
 test owner_in {
-  "Meter", "Block", "Meter/9/Block" => "Meter/9"
+  "Meter", "Block", "Meter/9/Block"                     => "Meter/9"
   "Meter", "Block", "https://u.example/a/Meter/9/Block" => "https://u.example/a/Meter/9"
-  "Meter", "Block", "OtherMeter/9/Block" => none
-  "Meter", "Block", "Meter/9/OtherBlock" => none
-  "Meter", "Block", "Meter/9/Block/1" => none
-  "Meter", "Block", "Meter/9/Block/" => none
-  "Meter", "Block", "Meter//Block" => none
-  "Meter", "Block", "Block" => none
+  "Meter", "Block", "OtherMeter/9/Block"                => none
+  "Meter", "Block", "Meter/9/OtherBlock"                => none
+  "Meter", "Block", "Meter/9/Block/1"                   => none
+  "Meter", "Block", "Meter/9/Block/"                    => none
+  "Meter", "Block", "Meter//Block"                      => none
+  "Meter", "Block", "Block"                             => none
 }

@@ -10,7 +10,7 @@ import ./clocks { Clocks }
 import ./daylight { Instant, Offset }
 import ./espi { IntervalReading, LocalTimeParameters, Measure, Period, ReadingType, UsagePoint }
 import ./feed { Block, Catalog, Entry, Feed, Header }
-import ./links { Index, Links, Target, belongs_to }
+import ./links { Index, Links, Target, belongs_to, owner_in }
 import ./report { Report }
 
 // What all the rows of one block share.
@@ -42,6 +42,7 @@ pub type Settings = linked(LocalTimeParameters, Int) | unusable(DeadEnd)
 // What a MeterReading's links lead to.
 data Meter {
   name: Text,
+  addresses: List<Text>,
   point_name: Text,
   place: UsagePoint,
   settings: Settings,
@@ -266,6 +267,7 @@ pub fn follow_settings(feed: Feed, point: Header) -> Settings {
 
 spec fn Meter.is_end_of(self, feed: Feed, chain: Chain) -> Bool {
   @name == chain.meter.name
+    and @addresses == chain.meter.links.own
     and @point_name == chain.point.name
     and @unnamed.is_empty() == not (chain.meter.is_named_by_place or chain.point.is_named_by_place)
     and @place == chain.place
@@ -290,6 +292,7 @@ fn follow_meter(feed: Feed, settings: [Settings], meter: Header) -> Meter {
   type_at = child_in(feed.reading_types, meter, "MeterReading")
   Meter {
     name: meter.name,
+    addresses: meter.links.own,
     point_name: point.header.name,
     place: content_of(point),
     settings: settings[point_at],
@@ -343,6 +346,10 @@ fn of_block(
   )
 
   block = feed.blocks[at]
+  if broken_collection(feed, block.header.links, meter.addresses) is some(href) {
+    fail DeadEnd { line: block.header.line, message: dangling_message("IntervalBlock", href) }
+  }
+
   if names_other_type(feed.reading_types, block.header.links, meter.type_at) {
     message = "this IntervalBlock links to a ReadingType that isn't its MeterReading's"
     fail DeadEnd { line: block.header.line, message }
@@ -373,6 +380,19 @@ fn of_block(
     period,
     offset: local.offset_at(period.start),
     value: reading.value.scaled(meter.reading_type.power),
+  })
+}
+
+// A meter reading needn't link to the collection under its own address. But a block's link up to
+// any other that leads nowhere may be the one that was meant.
+fn broken_collection(feed: Feed, block: Links, addresses: [Text]) -> Text? {
+  claim (result is not none)
+    == any href in block.up { chains.is_broken_collection(feed, href, addresses) }
+
+  block.up.first_where(href => {
+    owner_in("MeterReading", "IntervalBlock", href) is some(owner)
+      and not addresses.has(owner)
+      and feed.meter_readings.index.parent_of(Links { up: [href] }) is :missing
   })
 }
 
