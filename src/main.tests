@@ -188,6 +188,11 @@ fn gas_table(table_rows: [(Text, Text)]) -> Text {
   "{home_table.lines()[0]}\n{lines.join("")}"
 }
 
+// How a message names a reading.
+fn named(start: Str, point: Str = "UsagePoint/1", meter: Str = "MeterReading/1") -> Text {
+  "usage_point \"{point}\", meter_reading \"{meter}\", start_utc {start}"
+}
+
 fn shortened_at(place: Str) -> Text {
   "{place}: warning: the clocks go forward, so this daily reading is shortened to 82800 seconds\n"
 }
@@ -1961,5 +1966,34 @@ test "without usable rules, there's a warning just when --zone doesn't fit in so
         expect result.exit_code == 0
       }
     }
+  })
+}
+
+test "each disputed hour has its own error, in feeds that are all on one line" with scenarios {
+  with_tool(() => {
+    write_file("a.xml", power_feed("Home", 0, [1, 2, 3, 4]).replace("\n", ""))
+    write_file("b.xml", power_feed("Home", 0, [1, 20, 3, 40]).replace("\n", ""))
+    result = run_command("a.xml b.xml")
+    expect columns(result, ["file", "line", "value"]) == ["b.xml 1 1", "b.xml 1 3"]
+    expect result.exit_code == 1
+    expect result.stderr == """
+      a.xml: warning: 2 readings given again later, and written only once
+      a.xml:1: error: {named("2024-01-01T06:00:00Z")}: this reading conflicts with the one at b.xml:1 (1 reading left out)
+      a.xml:1: error: {named("2024-01-01T08:00:00Z")}: this reading conflicts with the one at b.xml:1 (1 reading left out)
+      b.xml:1: error: {named("2024-01-01T06:00:00Z")}: this reading conflicts with the one at a.xml:1 (1 reading left out)
+      b.xml:1: error: {named("2024-01-01T08:00:00Z")}: this reading conflicts with the one at a.xml:1 (1 reading left out)
+
+      """
+  })
+}
+
+test "each shortened day has its own warning, in a feed that's all on one line" with scenarios {
+  days = [1_678_597_200, 1_678_680_000, march_10, march_11].map(start => daily(start, 1))
+  with_tool(() => {
+    expect run_command("-", input: gas_feed(new_york, days).replace("\n", "")).stderr == """
+      stdin:1: warning: {named("2023-03-12T05:00:00Z")}: the clocks go forward, so this daily reading is shortened to 82800 seconds
+      stdin:1: warning: {named("2024-03-10T05:00:00Z")}: the clocks go forward, so this daily reading is shortened to 82800 seconds
+
+      """
   })
 }
