@@ -1997,3 +1997,59 @@ test "each shortened day has its own warning, in a feed that's all on one line" 
       """
   })
 }
+
+// The last two would read alike if their quotes weren't doubled, as they are in the table.
+const meter_names: List<(Text, Text)> = [
+  ("P", "M"),
+  ("P", "N"),
+  ("Q", "O"),
+  (`P", meter_reading "M`, "R"),
+  ("P", `M", meter_reading "R`),
+]
+
+// What befalls one meter's reading on the day that the clocks go forward.
+data SpringDay { is_shortened: Bool, is_disputed: Bool, begins_line: Bool }
+
+test "each reading that conflicts or is shortened is named, however the feeds are laid out" (
+  meters: [[SpringDay; 2]; 5],
+) with scenarios {
+  var a = samples.reading_type("T", 72, 0), b = samples.reading_type("T", 72, 0)
+  var expected = List<Text>()
+  for at, (point, meter) in meter_names {
+    entries = samples.usage_point(point) + samples.meter_reading(meter, point, ["T"])
+    a.add(entries)
+    b.add(entries)
+    for year, (start, stamp) in [
+      (1_678_597_200, "2023-03-12T05:00:00Z"),
+      (march_10, "2024-03-10T05:00:00Z"),
+    ] {
+      day = meters[at][year]
+      name = named(stamp, point.replace(`"`, `""`), meter.replace(`"`, `""`))
+      if day.begins_line { a.add("\n") }
+      a.add(samples.block(meter, [daily(start, 1)]))
+      if day.is_shortened {
+        a.add(samples.block(meter, [daily(start + 82_800, 1)]))
+        expected.push("a.xml warning {name}")
+      }
+
+      if day.is_disputed {
+        b.add(samples.block(meter, [samples.reading(start, 2)]))
+        expected.extend(["a.xml error {name}", "b.xml error {name}"])
+      }
+    }
+  }
+
+  with_tool(() => {
+    write_file("a.xml", samples.feed_of([a]))
+    write_file("b.xml", samples.feed_of([b]))
+    told = run_command("a.xml b.xml").stderr
+      .lines()
+      .filter(line => line.contains("conflicts") or line.contains("shortened"))
+      .map(line => {
+        parts = line.split_text(": ").list()
+        "{parts[0].cut(':').0} {parts[1]} {parts[2]}"
+      })
+
+    expect told.sorted() == expected.sorted()
+  })
+}
