@@ -29,6 +29,8 @@
 10. With `--kilo`, a table has the same rows in the same order, and only `value` and `unit` differ.
 11. A value is divided by 1000 just when its unit gains the `k`, and only once.
 12. A number is read whole or reported, and a multiplier is never lost silently for its namespace.
+13. I can tell the meter and start of every reading that conflicts or is shortened, however the feed
+    is laid out.
 
 ## Other rules
 - An entry belongs to another if the parent's `related` link is the child's `self` or `up`, or the
@@ -80,6 +82,8 @@
   the day that the clocks go forward.
 - Each copy of a daily reading is shortened by its own local time, and gets its own warning even if
   it's then repeated, replaced or left out. A copy with no local time keeps 86400, and so conflicts.
+- Readings with the same meter and start, on one line of one file, share a message if it says the
+  same of each. An error then has their count.
 - If files disagree about the clocks, so that several readings could end a short day, the earliest
   does. One that starts no later than the day itself never does.
 - A feed's daylight-saving rule names the time on the wall just before the change.

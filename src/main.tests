@@ -126,8 +126,8 @@ test "downloads that disagree lose just that hour, and both places are reported"
     expect result.exit_code == 1
     expect result.stderr == """
       home.xml: warning: 3 readings given again later, and written only once
-      home.xml:44: error: this reading conflicts with the one at new.xml:44 (1 reading left out)
-      new.xml:44: error: this reading conflicts with the one at home.xml:44 (1 reading left out)
+      home.xml:44: error: {named("2024-11-03T05:00:00Z")}: this reading conflicts with the one at new.xml:44 (1 reading left out)
+      new.xml:44: error: {named("2024-11-03T05:00:00Z")}: this reading conflicts with the one at home.xml:44 (1 reading left out)
 
       """
   })
@@ -142,10 +142,10 @@ test "every copy of a disputed reading is reported as left out, and none as writ
     expect column(result, "value") == ["512.25", "398.001", "401.5"]
     expect result.stderr == """
       again.xml: warning: 3 readings given again later, and written only once
-      again.xml:44: error: this reading conflicts with the one at new.xml:44 (1 reading left out)
+      again.xml:44: error: {named("2024-11-03T05:00:00Z")}: this reading conflicts with the one at new.xml:44 (1 reading left out)
       home.xml: warning: 3 readings given again later, and written only once
-      home.xml:44: error: this reading conflicts with the one at new.xml:44 (1 reading left out)
-      new.xml:44: error: this reading conflicts with the one at again.xml:44 (1 reading left out)
+      home.xml:44: error: {named("2024-11-03T05:00:00Z")}: this reading conflicts with the one at new.xml:44 (1 reading left out)
+      new.xml:44: error: {named("2024-11-03T05:00:00Z")}: this reading conflicts with the one at again.xml:44 (1 reading left out)
 
       """
   })
@@ -193,8 +193,8 @@ fn named(start: Str, point: Str = "UsagePoint/1", meter: Str = "MeterReading/1")
   "usage_point \"{point}\", meter_reading \"{meter}\", start_utc {start}"
 }
 
-fn shortened_at(place: Str) -> Text {
-  "{place}: warning: the clocks go forward, so this daily reading is shortened to 82800 seconds\n"
+fn shortened_at(place: Str, name: Str = named("2024-03-10T05:00:00Z")) -> Text {
+  "{place}: warning: {name}: the clocks go forward, so this daily reading is shortened to 82800 seconds\n"
 }
 
 test "a daily reading ends where the next begins when the clocks go forward" with scenarios {
@@ -242,7 +242,7 @@ test "a short day may be known from --zone, and needn't start at midnight" with 
         ("gas.xml,8", "2024-03-31T05:00:00Z,2024-03-31T06:00:00+01:00,86400,3.77"),
       ]),
       stderr: "gas.xml:3: warning: dstStartRule is missing, so --zone is used\n"
-        + shortened_at("gas.xml:7"),
+        + shortened_at("gas.xml:7", named("2024-03-30T06:00:00Z")),
     }
   })
 }
@@ -277,11 +277,13 @@ test "a meter that's read every 24 hours keeps 86400, and so does the autumn day
   })
 }
 
-const lines_8_and_9_conflict = """
-  gas.xml:8: error: this reading conflicts with the one at gas.xml:9 (1 reading left out)
-  gas.xml:9: error: this reading conflicts with the one at gas.xml:8 (1 reading left out)
-
+fn lines_8_and_9_conflict(first_start: Str, second_start: Str) -> Text {
   """
+    gas.xml:8: error: {named(first_start)}: this reading conflicts with the one at gas.xml:9 (1 reading left out)
+    gas.xml:9: error: {named(second_start)}: this reading conflicts with the one at gas.xml:8 (1 reading left out)
+
+    """
+}
 
 test "daily readings 23 hours apart conflict if the clocks haven't changed" with scenarios {
   with_tool(() => {
@@ -292,7 +294,7 @@ test "daily readings 23 hours apart conflict if the clocks haven't changed" with
       stdout: gas_table([
         ("gas.xml,7", "2024-06-09T04:00:00Z,2024-06-09T00:00:00-04:00,86400,0.31"),
       ]),
-      stderr: lines_8_and_9_conflict,
+      stderr: lines_8_and_9_conflict("2024-06-10T04:00:00Z", "2024-06-11T03:00:00Z"),
     }
   })
 }
@@ -305,7 +307,7 @@ test "daily readings 23 hours apart conflict if their local times are unknown" w
       exit_code: 1,
       stdout: gas_table([("gas.xml,7", "2024-03-29T06:00:00Z,,86400,3.98")]),
       stderr: "gas.xml:3: error: dstStartRule is missing, so local times need --zone\n"
-        + lines_8_and_9_conflict,
+        + lines_8_and_9_conflict("2024-03-30T06:00:00Z", "2024-03-31T05:00:00Z"),
     }
   })
 }
@@ -317,7 +319,8 @@ test "a daily meter whose time of day is skipped still has a conflict" with scen
     write_file("gas.xml", gas_feed(new_york, days))
     result = run_command("gas.xml")
     expect column(result, "value") == ["3.1"]
-    expect result.stderr == lines_8_and_9_conflict and result.exit_code == 1
+    expect result.stderr == lines_8_and_9_conflict("2024-03-10T07:30:00Z", "2024-03-11T06:30:00Z")
+    expect result.exit_code == 1
   })
 }
 
@@ -330,7 +333,8 @@ test "a weekly reading across the spring change still has a conflict" with scena
     )
     result = run_command("gas.xml")
     expect column(result, "line") == ["7"]
-    expect result.stderr == lines_8_and_9_conflict and result.exit_code == 1
+    expect result.stderr == lines_8_and_9_conflict("2024-03-04T05:00:00Z", "2024-03-11T04:00:00Z")
+    expect result.exit_code == 1
   })
 }
 
@@ -386,7 +390,8 @@ test "a short day's successor may be in another block, even an earlier one" with
     ])
     result = run_command("-", input: text)
     expect column(result, "duration_seconds") == ["82800", "86400"]
-    expect result.stderr == shortened_at("stdin:6") and result.exit_code == 0
+    expect result.stderr == shortened_at("stdin:6", named("2024-03-10T05:00:00Z", "P", "M"))
+    expect result.exit_code == 0
   })
 }
 
@@ -525,8 +530,8 @@ fn columns(result: CommandResult, headings: [Text]) -> List<Text> {
 }
 
 const accounts_conflict = """
-  a.xml:9: error: this reading conflicts with the one at b.xml:7, and their titles or services differ (1 reading left out)
-  b.xml:7: error: this reading conflicts with the one at a.xml:9, and their titles or services differ (1 reading left out)
+  a.xml:9: error: {named("2024-01-01T07:00:00Z")}: this reading conflicts with the one at b.xml:7, and their titles or services differ (1 reading left out)
+  b.xml:7: error: {named("2024-01-01T07:00:00Z")}: this reading conflicts with the one at a.xml:9, and their titles or services differ (1 reading left out)
 
   """
 
@@ -1990,11 +1995,8 @@ test "each disputed hour has its own error, in feeds that are all on one line" w
 test "each shortened day has its own warning, in a feed that's all on one line" with scenarios {
   days = [1_678_597_200, 1_678_680_000, march_10, march_11].map(start => daily(start, 1))
   with_tool(() => {
-    expect run_command("-", input: gas_feed(new_york, days).replace("\n", "")).stderr == """
-      stdin:1: warning: {named("2023-03-12T05:00:00Z")}: the clocks go forward, so this daily reading is shortened to 82800 seconds
-      stdin:1: warning: {named("2024-03-10T05:00:00Z")}: the clocks go forward, so this daily reading is shortened to 82800 seconds
-
-      """
+    expect run_command("-", input: gas_feed(new_york, days).replace("\n", "")).stderr
+      == shortened_at("stdin:1", named("2023-03-12T05:00:00Z")) + shortened_at("stdin:1")
   })
 }
 

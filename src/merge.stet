@@ -2,6 +2,7 @@
 part proofs/merge
 
 import ./espi { Measure, Period, UsagePoint }
+import ./output
 import ./overlaps { Conflict, clash, is_in_order, is_undisputed, same_usage }
 import ./report { Report }
 import ./rows { Row }
@@ -249,7 +250,8 @@ fn conflict_message(conflict: Conflict) -> Text {
   other = conflict.other
   is_same_account = other.source.place == conflict.row.source.place
   reason = if is_same_account { "" } else { ", and their titles or services differ" }
-  "this reading conflicts with the one at {other.source.file}:{other.line}{reason}"
+  problem = "this reading conflicts with the one at {other.source.file}:{other.line}{reason}"
+  "{output.name_of(conflict.row)}: {problem}"
 }
 
 // Only a reading with the very same slot replaces another, so no time is left uncovered, and no
@@ -318,7 +320,7 @@ fn latest_downloads(readings: [Row]) -> Map<Slot, Size> {
 }
 
 fn warn_of_short_day(row: Row, edit report: Report) {
-  message =
+  problem =
     "the clocks go forward, so this daily reading is shortened to {row.period.duration} seconds"
-  report.add(row.source.file, row.line, :warning, message)
+  report.add(row.source.file, row.line, :warning, "{output.name_of(row)}: {problem}")
 }

@@ -116,6 +116,15 @@ fn cell(row: Row, column: Column, kilo: Bool) -> Text {
   }
 }
 
+// Names a reading in a message, by its cells. A line won't do, since a whole feed may be on one.
+pub fn name_of(row: Row) -> Text {
+  (point, meter) = (quoted(row.source.usage_point), quoted(row.source.meter_reading))
+  "usage_point {point}, meter_reading {meter}, start_utc {utc_time(row.period.start)}"
+}
+
+// Quotes are doubled, as in the table, so that no address can pass for two.
+fn quoted(address: Str) -> Text { `"` + address.replace(`"`, `""`) + `"` }
+
 // Like `write`. A series can have millions of periods, so only one's totals are held at a time.
 pub fn write_totals<E>(gathered: [Series], span: Span, kilo: Bool, add: fn([u8]) fails E) {
   var writer = csv.Writer.for_programs(',', line_ending: :lf)
