@@ -2055,3 +2055,16 @@ test "each reading that conflicts or is shortened is named, however the feeds ar
     expect told.sorted() == expected.sorted()
   })
 }
+
+test "a download is a repeat of its copies with CR LF and with lone CRs" with scenarios {
+  text = power_feed("12 Elm St\nSpringfield", 0, [1, 2])
+  with_tool(() => {
+    write_file("a.xml", text)
+    write_file("b.xml", text.replace("\n", "\r\n"))
+    write_file("c.xml", text.replace("\n", "\r"))
+    result = run_command("a.xml b.xml c.xml")
+    expect columns(result, ["file", "line", "title", "value"])
+      == ["c.xml 8 12 Elm St\nSpringfield 1", "c.xml 9 12 Elm St\nSpringfield 2"]
+    expect readings_told(result, "given again") == 4 and result.exit_code == 0
+  })
+}
