@@ -63,6 +63,11 @@ test "bytes are read as UTF-8, or as Latin-1 if the file says so" {
   expect decode(['\n', 3]) fails Malformed { line: 2, .. }
 }
 
+test "CR LF and a lone CR are each one LF, but a CR that's given by its number stays" {
+  expect decode("\ra\r\nb\r\r\n\n\rc\r".bytes) == "\na\nb\n\n\n\nc\n"
+  expect read(decode("<r><a>1&#13;\n2</a></r>".bytes)) == "(a:1\r\n2)"
+}
+
 test "ISO-8859-15 isn't read as Latin-1" {
   euro_sign = concat(["<?xml version='1.0' encoding='ISO-8859-15'?>", [0xa4]])
   expect decode(euro_sign) fails Malformed { message: "it isn't UTF-8", .. }
