@@ -31,6 +31,7 @@
 12. A number is read whole or reported, and a multiplier is never lost silently for its namespace.
 13. I can tell the meter and start of every reading that conflicts or is shortened, however the feed
     is laid out.
+14. A feed's line endings never change the table, the messages or the exit code.
 
 ## Other rules
 - An entry belongs to another if the parent's `related` link is the child's `self` or `up`, or the
@@ -76,6 +77,7 @@
   if the one that replaces it is then left out.
 - Titles and services are compared as they're read for the table, so white space at a title's ends
   doesn't count. Two empty ones are the same.
+- A CR that's written as `&#13;` is no line ending, and stays a CR.
 - Tags that are escaped or in CDATA are part of a title's text, even with `type="html"`. Nothing is
   put in the place of a real tag, so `a<br/>b` is `ab`.
 - A daily reading's successor may have another title or service, so an account can be renamed on

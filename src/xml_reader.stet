@@ -90,12 +90,14 @@ const spaces = ascii_set(" \t\r\n")
 const name_ends = ascii_set(" \t\r\n<>/=\"'&!?;")
 const markup_starts = ascii_set("<&")
 
-// Converts a file's bytes to text. It reads UTF-8, and ISO-8859-1 if the file declares that.
+// Converts a file's bytes to text whose lines end in LF. It reads UTF-8, and ISO-8859-1 if the file
+// declares that.
 pub fn decode(take bytes: List<u8>) -> Text {
   if bytes.starts_with([0xff, 0xfe]) or bytes.starts_with([0xfe, 0xff]) {
     fail Malformed { line: 1, message: "UTF-16 isn't supported, so save the file as UTF-8" }
   }
 
+  normalize_line_endings(edit bytes)
   if bytes.find_where(byte => byte < ' ' and not spaces.has(byte)) is some(at) {
     line = bytes[..at].count(byte => byte == '\n') + 1
     fail Malformed { line, message: "it has a control character (is it still zipped?)" }
@@ -104,6 +106,23 @@ pub fn decode(take bytes: List<u8>) -> Text {
   if declares_latin1(bytes) { return Text.from_latin1(bytes) }
 
   bytes.into_text() else fail Malformed { line: 1, message: "it isn't UTF-8" }
+}
+
+// XML reads CR LF and a lone CR as one LF. This works in place, since a file may be gigabytes long.
+fn normalize_line_endings(edit bytes: List<u8>) {
+  first = bytes.find('\r') else return
+  var kept = first, follows_cr = false
+  for at in first..bytes.size {
+    byte = bytes[at]
+    if not (follows_cr and byte == '\n') {
+      bytes[kept] = if byte == '\r' { '\n' } else { byte }
+      kept += 1
+    }
+
+    follows_cr = byte == '\r'
+  }
+
+  bytes.truncate(kept)
 }
 
 // The quotes are matched too, since ISO-8859-15 and others begin with the same name.
