@@ -1,26 +1,32 @@
 # Notes
 
 ## Open questions
-- Should `--kilo` round a value that has a fraction of a Wh? The ticket asks for three decimal
-  places, but 512.25 Wh is 0.51225 kWh, and rule 2 says that no digit is ever rounded or dropped.
-  Today rule 2 wins, so such a value has more places, and doesn't line up. To write 0.512 instead,
-  rule 2 needs an exception, and the rows would no longer add up to their totals.
+- Should a MeterReading's `up` of `UsagePoint/9/MeterReading` that leads nowhere be an error, beside
+  a working link to `UsagePoint/1`? The same fault in a block's `up` is one. Today `UsagePoint/1`
+  gets the meter, with no message.
+- Should two different MeterReadings with one `self` be ambiguous even if no link names that
+  address, as when their UsagePoint only links to their shared `up`? Today they're one meter in the
+  table, and are totaled together with no message.
 
 ## Rules that must always hold
 1. Each reading gets the unit and multiplier that its own links lead to, whatever order the entries
    come in.
 2. Scaling is exact. No digit is ever rounded or dropped.
-3. A broken or ambiguous link is reported, and never guessed at.
+3. A broken or ambiguous link is reported, and never guessed at. Of an entry's links to missing
+   data, only one is warned of.
 4. A clock change never loses or doubles usage, for daily readings as for hourly ones, and I can
    tell the two autumn hours apart. It has two limits:
    - A daily reading whose usual time the clocks skip, and a weekly one across the spring change,
-     are reported conflicts.
+     are reported conflicts. So may be a part day after that change, and daily readings with no
+     `timePeriod` across it.
    - Two autumn hours with one stamp can't be told from a repeat if they're equal and in separate
      blocks, and `--prefer-later` may replace both.
 5. Overlapping downloads never make me count the same usage twice. No two rows of one meter share
    any time.
-6. No reading goes missing without my being told. It has one limit: readings that are written as
-   text outside an entry's content, escaped twice or in base64 aren't reported.
+6. No reading goes missing without my being told. It has two limits:
+   - Readings that are written as text outside an entry's content, escaped twice or in base64 aren't
+     reported.
+   - Misspelled tags and `<content src>` are skipped silently.
 7. A reading is never replaced by, or taken for a repeat of, one with another title or service.
 8. With `--totals`, each row of the interval table is in exactly one total, that of its own series
    and local date or month, or is reported as left out. Sums never round.
@@ -111,5 +117,5 @@
   neither may be a shortened one.
 - A reading that runs past the year 9999 has periods there too, under the same yearly rules.
 - `--kilo` shows Wh, VAh, VArh, W, VA and VAr in thousands, with three decimal places, or as many
-  more as it takes to keep every digit. Each value has its own number of places, so one long value
-  doesn't lengthen the rest of its column.
+  more as it takes to keep every digit. It never rounds. Each value has its own number of places, so
+  one long value doesn't lengthen the rest of its column.
