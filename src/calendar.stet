@@ -102,6 +102,8 @@ pub fn Calendar.count_seconds(self, from: Int, to: Int, edit counts: Map<FirstDa
   var done = from
   while done < to {
     invariant from <= done <= max(from, to)
+
+    // Each period has gained its share of the time that's done.
     invariant every period: FirstDay {
       has_gained(counts, old counts, period, @seconds_in(period, from, done))
     }

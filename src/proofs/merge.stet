@@ -43,10 +43,10 @@ proof fn candidates_are_readings(row: Row, found: [Row], prefer_later: Bool) {
   require deserves_row(row, found, prefer_later)
   claim is_taken_from(row, found)
 
-  // Naming the reading that it was made from saves a long search.
   own = readings_of(meter_of(row), found)
   prove with_real_lengths(own).has(row)
   if with_real_lengths(own).find_where(each => each == row) is some(at) {
+    // Naming the reading that it was made from saves a long search.
     prove identical(row, short_days.with_real_length(own[at], own))
     prove found.has(own[at])
   }
