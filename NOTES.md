@@ -1,19 +1,11 @@
 # Notes
 
-## Open questions
-- Should a MeterReading's `up` of `UsagePoint/9/MeterReading` that leads nowhere be an error, beside
-  a working link to `UsagePoint/1`? The same fault in a block's `up` is one. Today `UsagePoint/1`
-  gets the meter, with no message.
-- Should two different MeterReadings with one `self` be ambiguous even if no link names that
-  address, as when their UsagePoint only links to their shared `up`? Today they're one meter in the
-  table, and are totaled together with no message.
-
 ## Rules that must always hold
 1. Each reading gets the unit and multiplier that its own links lead to, whatever order the entries
    come in.
 2. Scaling is exact. No digit is ever rounded or dropped.
-3. A broken or ambiguous link is reported, and never guessed at. Of an entry's links to missing
-   data, only one is warned of.
+3. A broken or ambiguous link is reported, and never guessed at. README.md gives this rule's
+   limits.
 4. A clock change never loses or doubles usage, for daily readings as for hourly ones, and I can
    tell the two autumn hours apart. It has two limits:
    - A daily reading whose usual time the clocks skip, and a weekly one across the spring change,
