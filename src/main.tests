@@ -2099,3 +2099,157 @@ test "line endings never change the table, the messages or the exit code, howeve
     expect run_command("-", input: mixed) == run_command("-", input: text)
   })
 }
+
+test "a row with a negative value has every cell in quotes, and no other row does" with scenarios {
+  readings = [samples.reading(1_730_613_600, -2505), samples.reading(1_730_610_000, 4300)]
+  text = home_feed(readings, power: -1).replace("<flowDirection>1", "<flowDirection>4")
+  with_tool(() => {
+    expect run_command("-", input: text) == CommandResult {
+      stdout: """
+        {home_table.lines()[0]}
+        stdin,8,UsagePoint/1,Home,electricity,MeterReading/1,2024-11-03T05:00:00Z,2024-11-03T01:00:00-04:00,3600,430,Wh,net,deltaData
+        "stdin","7","UsagePoint/1","Home","electricity","MeterReading/1","2024-11-03T06:00:00Z","2024-11-03T01:00:00-05:00","3600","-250.5","Wh","net","deltaData"
+
+        """,
+    }
+  })
+}
+
+test "a total only has every cell in quotes if its series' text could run as a formula"
+    with scenarios {
+  with_tool(() => {
+    for at, (title, value) in [("Home", -5), ("=Shop", 7), ("Barn, east", -9)] {
+      text = home_feed([samples.reading(june_1, value)])
+        .replace("Home", title)
+        .replace("<flowDirection>1", "<flowDirection>4")
+      write_file("{at + 1}.xml", text.replace("/1", "/{at + 1}"))
+    }
+
+    expect run_command("--totals day 1.xml 2.xml 3.xml") == CommandResult {
+      stdout: """
+        {totals_heading}
+        UsagePoint/1,Home,electricity,MeterReading/1,2024-06-01,-5,Wh,net,1,86400,82800,0
+        "UsagePoint/2","'=Shop","electricity","MeterReading/2","2024-06-01","7","Wh","net","1","86400","82800","0"
+        UsagePoint/3,"Barn, east",electricity,MeterReading/3,2024-06-01,-9,Wh,net,1,86400,82800,0
+
+        """,
+    }
+  })
+}
+
+test "a POSIX rule in --zone puts the clocks forward" with scenarios {
+  chicago = new_york.replace("-18000", "-21600").replace("360E2000", "3C0E2000")
+  readings = [samples.reading(1_710_054_000, 5), samples.reading(1_710_057_600, 6)]
+  with_tool(() => {
+    write_file("a.xml", home_feed(readings).replace(new_york, chicago))
+    result = run_command("--zone CST6CDT,M3.2.0,M11.1.0 a.xml")
+    expect columns(result, ["start_local", "value"])
+      == ["2024-03-10T01:00:00-06:00 5", "2024-03-10T03:00:00-05:00 6"]
+    expect result.stderr
+      == "a.xml:3: warning: dstStartRule \"3C0E2000\" isn't supported, so --zone is used\n"
+    expect result.exit_code == 0
+  })
+}
+
+test "downloads are matched by their addresses once xml:base is applied" with scenarios {
+  base = "https://utility.example/espi/"
+  relative = power_feed("Home", 0, [1, 2]).replace("<feed ", "<feed xml:base='{base}' ")
+  absolute =
+    power_feed("Home", 1, [2]).replace("href='", "href='{base}").replace(`href="`, `href="` + base)
+  with_tool(() => {
+    write_file("a.xml", relative)
+    write_file("b.xml", absolute)
+    result = run_command("a.xml b.xml")
+    meter = "{base}UsagePoint/1 {base}MeterReading/1"
+    expect columns(result, ["file", "line", "usage_point", "meter_reading", "value"])
+      == ["a.xml 7 {meter} 1", "b.xml 7 {meter} 2"]
+    expect result.stderr == "a.xml: warning: 1 reading given again later, and written only once\n"
+    expect result.exit_code == 0
+  })
+}
+
+test "readings with no timePeriod are written if they fill their block, and reported if not"
+    with scenarios {
+  blocks = [(new_year, 1800, [11, 12]), (new_year + 3600, 2700, [13, 14])].map(
+    ((start, duration, values)) => {
+      untimed =
+        values.map(value => samples.field("IntervalReading", samples.field("value", "{value}")))
+      samples.block("M", [samples.period("interval", start, duration)] + untimed)
+    }
+  )
+  fields = samples.field("intervalLength", "900") + samples.field("uom", "72")
+  entries: List<Text> = [
+    samples.usage_point("P"),
+    samples.meter_reading("M", "P", ["T"]),
+    samples.entry(["self T"], samples.field("ReadingType", fields)),
+  ]
+  with_tool(() => {
+    result = run_command("-", input: samples.feed_of(entries + blocks))
+    expect columns(result, ["start_utc", "duration_seconds", "value"])
+      == ["2024-01-01T05:00:00Z 900 11", "2024-01-01T05:15:00Z 900 12"]
+    expect result.stderr
+      == "stdin:6: error: a timePeriod is missing, and the block's interval and intervalLength don't settle it (2 readings left out)\n"
+    expect result.exit_code == 1
+  })
+}
+
+test "a download that's cut after a whole reading gives no table" with scenarios {
+  text = power_feed("Home", 0, [1])
+  with_tool(() => {
+    write_file("a.xml", text)
+    write_file("b.xml", text.cut_text("</e:IntervalBlock>").0)
+    expect run_command("a.xml b.xml") == CommandResult {
+      exit_code: 2,
+      stderr: "b.xml:7: error: the file ends inside an element (is it cut short?)\n",
+    }
+  })
+}
+
+test "a block whose ReadingType is in doubt is left out, and the others are written"
+    with scenarios {
+  blocks = [1, 2].map(id => {
+    content = samples.field("IntervalBlock", samples.reading(new_year + 3600 * (id - 1), id + 1))
+    samples.entry(["up M/IntervalBlock", "related ReadingType/{id}"], content)
+  })
+
+  text = samples.feed_of(
+    blocks + [
+      samples.block("N", [samples.reading(new_year, 4)]),
+      samples.reading_type("ReadingType/2", 72, 0),
+      samples.reading_type("ReadingType/1", 72, 3),
+      samples.meter_reading("N", "P", ["ReadingType/1", "ReadingType/2"]),
+      samples.meter_reading("M", "P", ["ReadingType/1"]),
+      samples.usage_point("P"),
+    ]
+  )
+  with_tool(() => {
+    result = run_command("-", input: text)
+    expect columns(result, ["meter_reading", "value", "unit"]) == ["M 2000 Wh"]
+    expect result.stderr.lines() == [
+      "stdin:3: error: this IntervalBlock links to a ReadingType that isn't its MeterReading's (1 reading left out)",
+      "stdin:7: error: this MeterReading is linked to more than one ReadingType, on lines 5 and 6 (1 reading left out)",
+    ]
+    expect result.exit_code == 1
+  })
+}
+
+test "a reading that conflicts with its own account and with another is told of the other"
+    with scenarios {
+  readings = [
+    samples.reading(new_year, 30, 10_800),
+    samples.reading(new_year + 3600, 10),
+    samples.reading(new_year + 10_800, 8),
+  ]
+  with_tool(() => {
+    write_file("a.xml", home_feed(readings))
+    write_file("b.xml", power_feed("Shop", 2, [9]))
+    result = run_command("a.xml b.xml")
+    expect columns(result, ["file", "line", "value"]) == ["a.xml 9 8"] and result.exit_code == 1
+    expect result.stderr == """
+      a.xml:7: error: {named("2024-01-01T05:00:00Z")}: this reading conflicts with the one at b.xml:7, and their titles or services differ (1 reading left out)
+      a.xml:8: error: {named("2024-01-01T06:00:00Z")}: this reading conflicts with the one at a.xml:7 (1 reading left out)
+      b.xml:7: error: {named("2024-01-01T07:00:00Z")}: this reading conflicts with the one at a.xml:7, and their titles or services differ (1 reading left out)
+
+      """
+  })
+}
