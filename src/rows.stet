@@ -4,13 +4,17 @@ import zone { OffsetSeconds }
 import ./amount { Amount }
 import ./chains {
   Chain, chain_of_block, chain_of_meter, clocks_under, follows_links, has_named_meter, has_rows_for,
-  is_period_of, only_child, only_parent,
+  only_child, only_parent,
 }
 import ./clocks { Clocks }
 import ./daylight { Instant, Offset }
-import ./espi { IntervalReading, LocalTimeParameters, Measure, Period, ReadingType, UsagePoint }
-import ./feed { Block, Catalog, Entry, Feed, Header }
-import ./links { Index, Links, Target, belongs_to, owner_in }
+import ./espi { LocalTimeParameters, Measure, Period, ReadingType, UsagePoint }
+import ./feed { Block, Catalog, Feed, Header }
+import ./links { Index, Links, belongs_to, owner_in }
+import ./lookup {
+  DeadEnd, child_in, content_of, dangling_message, more_than_one, only_match, parent_in,
+  unlinked_message,
+}
 import ./periods { with_periods }
 import ./report { Report }
 
@@ -33,9 +37,6 @@ pub data Row {
   offset: OffsetSeconds?,  // How far local time is ahead of UTC at the start, if that's known.
   value: Amount,
 }
-
-// Why a link can't be followed to something usable, and the line that needs mending.
-pub data DeadEnd { line: Int, message: Text }
 
 // The time settings that a UsagePoint's links lead to, and their line.
 pub type Settings = linked(LocalTimeParameters, Int) | unusable(DeadEnd)
@@ -466,79 +467,6 @@ fn fall_back(file: Str, cause: DeadEnd, fallback: Clocks, edit report: Report) -
   fallback
 }
 
-fn parent_in<T: Key>(catalog: Catalog<T>, child: Header, kind: Str) -> Size {
-  claim match only_parent(catalog, child.links) {
-    some(entry) => succeeds and catalog.entries.get(result) == entry
-    none => fails
-  }
-
-  proof only_match(catalog.entries, entry => belongs_to(child.links, entry.header.links))
-  if catalog.index.dangling_link_up(child.links, catalog.kind) is some(href) {
-    fail DeadEnd { line: child.line, message: dangling_message(kind, href) }
-  }
-
-  position_of(catalog, catalog.index.parent_of(child.links), child, kind)
-}
-
-fn child_in<T: Key>(catalog: Catalog<T>, parent: Header, kind: Str) -> Size {
-  claim match only_child(catalog, parent.links) {
-    some(entry) => succeeds and catalog.entries.get(result) == entry
-    none => fails
-  }
-
-  claim if succeeds {
-    every at, entry in catalog.entries {
-      belongs_to(entry.header.links, parent.links) == (at == result)
-    }
-  }
-
-  proof only_match(catalog.entries, entry => belongs_to(entry.header.links, parent.links))
-  if catalog.index.dangling_link(parent.links, catalog.kind) is some(href) {
-    fail DeadEnd { line: parent.line, message: dangling_message(kind, href) }
-  }
-
-  position_of(catalog, catalog.index.child_of(parent.links), parent, kind)
-}
-
-// A filter keeps one item just when one position passes its test.
-proof fn only_match<T: Exact>(items: [T], passes: fn(T) -> Bool) {
-  claim every at in 0..items.size {
-    if passes(items[at]) {
-      (items.filter(passes).size == 1)
-        == every other in 0..items.size { other == at or not passes(items[other]) }
-    }
-  }
-
-  claim every at in 0..items.size {
-    if passes(items[at]) and items.filter(passes).size == 1 {
-      identical(items.filter(passes)[0], items[at])
-    }
-  }
-}
-
-// `from` is the entry whose link is being followed, and `kind` is what it holds.
-fn position_of<T: Key>(catalog: Catalog<T>, target: Target, from: Header, kind: Str) -> Size {
-  message = match target {
-    :one(at) => return at
-    :missing => unlinked_message(kind, catalog.kind)
-    :several(first, second) => "this {kind} is linked to {more_than_one(catalog, first, second)}"
-  }
-
-  fail DeadEnd { line: from.line, message }
-}
-
-fn more_than_one<T: Key>(catalog: Catalog<T>, first: Size, second: Size) -> Text {
-  lines = [first, second].map(at => catalog.entries[at].header.line).sorted()
-  "more than one {catalog.kind}, on lines {lines[0]} and {lines[1]}"
-}
-
-fn content_of<T: Copy>(entry: Entry<T>) -> T {
-  match entry.content {
-    :valid(content) => content
-    :invalid(invalid) => fail DeadEnd { line: entry.header.line, message: invalid.reason }
-  }
-}
-
 // A link down to readings that aren't there costs no row, but may mean that a download is partial.
 fn warn_of_missing_data(feed: Feed, edit report: Report) {
   claim report.follows(old report, 0)
@@ -572,12 +500,4 @@ fn missing_child(children: Index, child_kind: Str, parent: Header, kind: Str) ->
   } else {
     none
   }
-}
-
-fn dangling_message(kind: Str, href: Str) -> Text {
-  "this {kind} links to {href}, which isn't in the feed"
-}
-
-fn unlinked_message(kind: Str, other_kind: Str) -> Text {
-  "this {kind} isn't linked to any {other_kind}"
 }
