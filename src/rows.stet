@@ -10,11 +10,11 @@ import ./clocks { Clocks }
 import ./daylight { Instant, Offset }
 import ./espi { LocalTimeParameters, Measure, Period, ReadingType, UsagePoint }
 import ./feed { Block, Catalog, Feed, Header }
-import ./links { Index, Links, belongs_to, owner_in }
+import ./links { Links, belongs_to, owner_in }
 import ./lookup {
   DeadEnd, child_in, content_of, dangling_message, more_than_one, only_match, parent_in,
-  unlinked_message,
 }
+import ./missing_data { warn_of_missing_data }
 import ./periods { with_periods }
 import ./report { Report }
 
@@ -465,39 +465,4 @@ fn fall_back(file: Str, cause: DeadEnd, fallback: Clocks, edit report: Report) -
   }
 
   fallback
-}
-
-// A link down to readings that aren't there costs no row, but may mean that a download is partial.
-fn warn_of_missing_data(feed: Feed, edit report: Report) {
-  claim report.follows(old report, 0)
-
-  var blocks = Index.new()
-  for block in feed.blocks { blocks.add(block.header.links) }
-
-  for point in feed.usage_points.entries {
-    message = missing_child(feed.meter_readings.index, "MeterReading", point.header, "UsagePoint")
-      else continue
-    report.add(feed.file, point.header.line, :warning, message)
-  }
-
-  for meter in feed.meter_readings.entries {
-    message = missing_child(blocks, "IntervalBlock", meter.header, "MeterReading") else continue
-    report.add(feed.file, meter.header.line, :warning, message)
-  }
-
-  if feed.blocks.all(block => block.readings.is_empty()) {
-    report.add(feed.file, none, :warning, "this feed has no interval readings that can be used")
-  }
-}
-
-fn missing_child(children: Index, child_kind: Str, parent: Header, kind: Str) -> Text? {
-  if children.dangling_link(parent.links, child_kind) is some(href) {
-    return dangling_message(kind, href)
-  }
-
-  if children.child_of(parent.links) is :missing {
-    unlinked_message(kind, child_kind)
-  } else {
-    none
-  }
 }
