@@ -13,7 +13,7 @@ import ./output
 import ./report { Report }
 import ./rows { Row, has_local_times }
 import ./series
-import ./time_settings { TimeSettings }
+import ./settings_comparison { SettingsComparison }
 import ./xml_reader
 
 const exit_incomplete = 1  // The table was printed, but something is missing from it.
@@ -46,7 +46,7 @@ fn read_rows(
   download: Size,
   has_others: Bool,
   fallback: Clocks,
-  edit settings: TimeSettings,
+  edit comparison: SettingsComparison,
   edit report: Report,
 ) -> List<Row> {
   claim if succeeds {
@@ -68,7 +68,7 @@ fn read_rows(
 
   text = xml_reader.decode(io.reader_or_stdin(file.path()).read_all())
   parsed = feed.read(name_of(file), text, edit report)
-  if has_others { settings.add(parsed) }
+  if has_others { comparison.add(parsed) }
   rows.of_feed(parsed, download, has_others, fallback, edit report)
 }
 
@@ -125,7 +125,7 @@ fn main() -> u8 {
 
   has_others = options.files.size > 1
   var report = Report.new(), found = List<Row>(), has_bad_file = false
-  var settings = TimeSettings.new()
+  var comparison = SettingsComparison.new()
   for download, file in options.files {
     invariant read_rows.calls.size == download
     invariant has_bad_file == (read_rows failed _)
@@ -137,7 +137,7 @@ fn main() -> u8 {
       download,
       has_others,
       fallback,
-      edit settings,
+      edit comparison,
       edit report,
     ) catch failure {
       tell(match failure {
@@ -155,7 +155,7 @@ fn main() -> u8 {
   // A table without one of the downloads would be too easy to mistake for the whole.
   if has_bad_file { return exit_bad_input }
 
-  settings.warn_of_differences(edit report)
+  comparison.warn_of_differences(edit report)
   merged = merge(found, options.prefer_later, edit report)
   present(merged, options.totals, options.kilo, edit report)
 }

@@ -8,11 +8,13 @@ import ./rows
 // Usable settings, and where they are.
 data Given { file: Text, line: Int, parameters: LocalTimeParameters }
 
-pub type TimeSettings { by_usage_point: Map<Text, List<Given>> }
+pub type SettingsComparison { by_usage_point: Map<Text, List<Given>> }
 
-pub fn TimeSettings.new() -> TimeSettings { TimeSettings { by_usage_point: Map() } }
+pub fn SettingsComparison.new() -> SettingsComparison {
+  SettingsComparison { by_usage_point: Map() }
+}
 
-pub fn TimeSettings.add(edit self, feed: Feed) {
+pub fn SettingsComparison.add(edit self, feed: Feed) {
   for point in feed.usage_points.entries {
     :linked(parameters, line) = rows.follow_settings(feed, point.header) else continue
     if parameters.daylight is :unknown(_, _) { continue }
@@ -21,7 +23,7 @@ pub fn TimeSettings.add(edit self, feed: Feed) {
   }
 }
 
-pub fn TimeSettings.warn_of_differences(self, edit report: Report) {
+pub fn SettingsComparison.warn_of_differences(self, edit report: Report) {
   // These are only warnings, so the exit code doesn't change.
   claim report.passes_over(old report, 0)
 
