@@ -1,14 +1,11 @@
 // Follows each block's links to its meter, place and unit, and makes a row for each reading.
-import time
 import zone { OffsetSeconds }
 import ./amount { Amount }
 import ./chains {
-  Chain, chain_of_block, chain_of_meter, clocks_under, follows_links, has_named_meter, has_rows_for,
-  only_child, only_parent,
+  Chain, chain_of_block, chain_of_meter, follows_links, has_named_meter, has_rows_for, only_parent,
 }
 import ./clocks { Clocks }
-import ./daylight { Instant, Offset }
-import ./espi { LocalTimeParameters, Measure, Period, ReadingType, UsagePoint }
+import ./espi { Measure, Period, ReadingType, UsagePoint }
 import ./feed { Block, Catalog, Feed, Header }
 import ./links { Links, belongs_to, owner_in }
 import ./lookup {
@@ -17,6 +14,7 @@ import ./lookup {
 import ./missing_data { warn_of_missing_data }
 import ./periods { with_periods }
 import ./report { Report }
+import ./time_settings { LinkedSettings, are_settings_of, choose_clocks, follow_settings }
 
 // What all the rows of one block share.
 pub data Source {
@@ -38,16 +36,13 @@ pub data Row {
   value: Amount,
 }
 
-// The time settings that a UsagePoint's links lead to, and their line.
-pub type Settings = linked(LocalTimeParameters, Int) | unusable(DeadEnd)
-
 // What a MeterReading's links lead to.
 data Meter {
   name: Text,
   addresses: List<Text>,
   point_name: Text,
   place: UsagePoint,
-  settings: Settings,
+  settings: LinkedSettings,
   reading_type: ReadingType,
   type_at: Size,
   unnamed: List<DeadEnd>,  // One for each of the two entries that the feed gives no name.
@@ -186,7 +181,7 @@ fn blocks_by_meter(feed: Feed, edit report: Report) -> Map<Size, List<Size>> {
 fn add_rows(
   edit rows: List<Row>,
   feed: Feed,
-  settings: [Settings],
+  settings: [LinkedSettings],
   download: Size,
   has_others: Bool,
   header: Header,
@@ -242,31 +237,6 @@ fn leave_out(feed: Feed, block: Block, cause: DeadEnd, edit report: Report) {
   report.leave_out(block.readings.size, feed.file, cause.line, cause.message)
 }
 
-spec fn Settings.is_end_of(self, feed: Feed, point: Header) -> Bool {
-  entry = only_child(feed.time_parameters, point.links) else return self is :unusable(_)
-  match self {
-    :linked(parameters, _) => entry.content == :valid(parameters)
-    :unusable(_) => entry.content is :invalid(_)
-  }
-}
-
-// Each usage point's are at its own position.
-spec fn are_settings_of(settings: [Settings], feed: Feed) -> Bool {
-  settings.size == feed.usage_points.entries.size
-    and every at, point in feed.usage_points.entries { settings[at].is_end_of(feed, point.header) }
-}
-
-pub fn follow_settings(feed: Feed, point: Header) -> Settings {
-  claim result.is_end_of(feed, point)
-
-  at = child_in(feed.time_parameters, point, "UsagePoint") catch dead_end {
-    return :unusable(dead_end)
-  }
-
-  entry = feed.time_parameters.entries[at]
-  Settings.linked(content_of(entry), entry.header.line) catch dead_end { :unusable(dead_end) }
-}
-
 spec fn Meter.is_end_of(self, feed: Feed, chain: Chain) -> Bool {
   @name == chain.meter.name
     and @addresses == chain.meter.links.own
@@ -281,7 +251,7 @@ spec fn Meter.is_end_of(self, feed: Feed, chain: Chain) -> Bool {
     }
 }
 
-fn follow_meter(feed: Feed, settings: [Settings], meter: Header) -> Meter {
+fn follow_meter(feed: Feed, settings: [LinkedSettings], meter: Header) -> Meter {
   proved require are_settings_of(settings, feed)
   claim match chain_of_meter(feed, meter) {
     some(chain) => succeeds and result.is_end_of(feed, chain)
@@ -408,61 +378,4 @@ fn names_other_type(types: Catalog<ReadingType>, block: Links, expected: Size) -
   target = types.index.child_of(block)
   (target != :missing and target != :one(expected))
     or types.index.dangling_link(block, types.kind) is not none
-}
-
-// The feed's own settings come first. The analyst hears of any doubt, whichever is used.
-fn choose_clocks(
-  file: Str,
-  settings: Settings,
-  starts: [Instant],
-  fallback: Clocks,
-  edit report: Report,
-) -> Clocks {
-  claim identical(result, match settings {
-    :linked(parameters, _) => clocks_under(parameters, fallback)
-    :unusable(_) => fallback
-  })
-
-  claim result is not :unknown or report.has_error_note()
-  claim report.follows(old report, 0)
-
-  (parameters, line) = match settings {
-    :linked(found, found_at) => (found, found_at)
-    :unusable(dead_end) => return fall_back(file, dead_end, fallback, edit report)
-  }
-
-  is_supplied = fallback is not :unknown
-  own: Clocks = match parameters.daylight {
-    :unused => :steady(parameters.standard)
-    :yearly(summer) => :seasonal(parameters.standard, summer)
-    :unknown(invalid, summer) => {
-      years = Set.of(starts.map(start => time.date(Moment.from_seconds(start)).year))
-      if is_supplied and years.any(year => not fallback.fit(parameters.standard, summer, year)) {
-        report.add(file, line, :warning, misfit_message(parameters.standard, summer))
-      }
-
-      return fall_back(file, DeadEnd { line, message: invalid.reason }, fallback, edit report)
-    }
-  }
-
-  if is_supplied and starts.any(start => own.offset_at(start) != fallback.offset_at(start)) {
-    report.add(file, line, :warning, "these settings are used, though --zone disagrees")
-  }
-
-  own
-}
-
-fn misfit_message(standard: Offset, summer: Offset?) -> Text {
-  shift = if summer is some(offset) { " with dstOffset {offset - standard}" } else { "" }
-  "tzOffset {standard}{shift} doesn't fit --zone"
-}
-
-fn fall_back(file: Str, cause: DeadEnd, fallback: Clocks, edit report: Report) -> Clocks {
-  if fallback is :unknown {
-    report.add(file, cause.line, :error, "{cause.message}, so local times need --zone")
-  } else {
-    report.add(file, cause.line, :warning, "{cause.message}, so --zone is used")
-  }
-
-  fallback
 }

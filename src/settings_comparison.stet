@@ -3,7 +3,7 @@
 import ./espi { LocalTimeParameters }
 import ./feed { Feed }
 import ./report { Report }
-import ./rows
+import ./time_settings { follow_settings }
 
 // Usable settings, and where they are.
 data Given { file: Text, line: Int, parameters: LocalTimeParameters }
@@ -16,7 +16,7 @@ pub fn SettingsComparison.new() -> SettingsComparison {
 
 pub fn SettingsComparison.add(edit self, feed: Feed) {
   for point in feed.usage_points.entries {
-    :linked(parameters, line) = rows.follow_settings(feed, point.header) else continue
+    :linked(parameters, line) = follow_settings(feed, point.header) else continue
     if parameters.daylight is :unknown(_, _) { continue }
     given = Given { file: feed.file, line, parameters }
     @by_usage_point.get_or_insert(point.header.name, []).push(given)
