@@ -1,5 +1,5 @@
-// Says where a reading's links lead, for the claims in rows.stet. It looks at every entry, uses no
-// index and no position, and is never run.
+// Says where a reading's links lead, for the claims about the code that follows them. It looks at
+// every entry, uses no index and no position, and is never run.
 import ./clocks { Clocks }
 import ./espi { LocalTimeParameters, Period, ReadingType, UsagePoint }
 import ./feed { Block, Catalog, Entry, Feed, Header }

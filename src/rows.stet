@@ -1,16 +1,12 @@
 // Follows each block's links to its meter, place and unit, and makes a row for each reading.
 import zone { OffsetSeconds }
 import ./amount { Amount }
-import ./chains {
-  Chain, chain_of_block, chain_of_meter, follows_links, has_named_meter, has_rows_for, only_parent,
-}
+import ./chains { chain_of_block, follows_links, has_named_meter, has_rows_for, only_parent }
 import ./clocks { Clocks }
-import ./espi { Measure, Period, ReadingType, UsagePoint }
-import ./feed { Block, Catalog, Feed, Header }
-import ./links { Links, belongs_to, owner_in }
-import ./lookup {
-  DeadEnd, child_in, content_of, dangling_message, more_than_one, only_match, parent_in,
-}
+import ./espi { Measure, Period, UsagePoint }
+import ./feed { Block, Feed, Header }
+import ./lookup { DeadEnd, parent_in }
+import ./meters { Meter, follow_meter }
 import ./missing_data { warn_of_missing_data }
 import ./periods { with_periods }
 import ./report { Report }
@@ -34,18 +30,6 @@ pub data Row {
   period: Period,
   offset: OffsetSeconds?,  // How far local time is ahead of UTC at the start, if that's known.
   value: Amount,
-}
-
-// What a MeterReading's links lead to.
-data Meter {
-  name: Text,
-  addresses: List<Text>,
-  point_name: Text,
-  place: UsagePoint,
-  settings: LinkedSettings,
-  reading_type: ReadingType,
-  type_at: Size,
-  unnamed: List<DeadEnd>,  // One for each of the two entries that the feed gives no name.
 }
 
 // `fallback` sets the clocks wherever the feed doesn't. `has_others` is whether several files are
@@ -237,62 +221,6 @@ fn leave_out(feed: Feed, block: Block, cause: DeadEnd, edit report: Report) {
   report.leave_out(block.readings.size, feed.file, cause.line, cause.message)
 }
 
-spec fn Meter.is_end_of(self, feed: Feed, chain: Chain) -> Bool {
-  @name == chain.meter.name
-    and @addresses == chain.meter.links.own
-    and @point_name == chain.point.name
-    and @unnamed.is_empty() == not (chain.meter.is_named_by_place or chain.point.is_named_by_place)
-    and @place == chain.place
-    and @settings.is_end_of(feed, chain.point)
-    and @reading_type == chain.reading_type
-    and @type_at < feed.reading_types.entries.size
-    and every at, entry in feed.reading_types.entries {
-      belongs_to(entry.header.links, chain.meter.links) == (at == @type_at)
-    }
-}
-
-fn follow_meter(feed: Feed, settings: [LinkedSettings], meter: Header) -> Meter {
-  proved require are_settings_of(settings, feed)
-  claim match chain_of_meter(feed, meter) {
-    some(chain) => succeeds and result.is_end_of(feed, chain)
-    none => fails
-  }
-
-  point_at = parent_in(feed.usage_points, meter, "MeterReading")
-  point = feed.usage_points.entries[point_at]
-  for href in meter.links.own { refuse_if_ambiguous(feed, point.header, href) }
-  type_at = child_in(feed.reading_types, meter, "MeterReading")
-  Meter {
-    name: meter.name,
-    addresses: meter.links.own,
-    point_name: point.header.name,
-    place: content_of(point),
-    settings: settings[point_at],
-    reading_type: content_of(feed.reading_types.entries[type_at]),
-    type_at,
-    unnamed: if_unnamed(point.header, "UsagePoint") + if_unnamed(meter, "MeterReading"),
-  }
-}
-
-// A usage point's link to a collection may lead to many meter readings, but not its link to one.
-fn refuse_if_ambiguous(feed: Feed, point: Header, href: Text) {
-  claim fails == chains.leads_to_several_meters(feed, href)
-
-  meters = feed.meter_readings
-  proof only_match(meters.entries, meter => meter.header.links.own.has(href))
-  if meters.index.at_address(href) is :several(first, second)
-      and feed.usage_points.index.has_related_link(href) {
-    message = "this UsagePoint links to {href}, which is {more_than_one(meters, first, second)}"
-    fail DeadEnd { line: point.line, message }
-  }
-}
-
-fn if_unnamed(entry: Header, kind: Str) -> List<DeadEnd> {
-  if not entry.is_named_by_place { return [] }
-  problem = "this {kind} has no self link or id, so it can't be matched with other files"
-  [DeadEnd { line: entry.line, message: "{problem}, but its file can be converted alone" }]
-}
-
 fn of_block(
   feed: Feed,
   download: Size,
@@ -301,10 +229,7 @@ fn of_block(
   fallback: Clocks,
   edit report: Report,
 ) -> List<Row> {
-  proved require feed.blocks.get(at) is some(own)
-    and only_parent(feed.meter_readings, own.header.links) is some(entry)
-    and chain_of_meter(feed, entry.header) is some(chain)
-    and meter.is_end_of(feed, chain)
+  proved require feed.blocks.get(at) is some(own) and meter.is_meter_of(feed, own)
   claim fails == (chain_of_block(feed, feed.blocks[at]) is none)
   claim if succeeds {
     every row in result { follows_links(row, feed, download, fallback) }
@@ -318,14 +243,7 @@ fn of_block(
   )
 
   block = feed.blocks[at]
-  if broken_collection(feed, block.header.links, meter.addresses) is some(href) {
-    fail DeadEnd { line: block.header.line, message: dangling_message("IntervalBlock", href) }
-  }
-
-  if names_other_type(feed.reading_types, block.header.links, meter.type_at) {
-    message = "this IntervalBlock links to a ReadingType that isn't its MeterReading's"
-    fail DeadEnd { line: block.header.line, message }
-  }
+  meter.check_links_of(feed, block)
 
   timed = with_periods(block, meter.reading_type.interval_length)
   if timed.size < block.readings.size {
@@ -353,29 +271,4 @@ fn of_block(
     offset: local.offset_at(period.start),
     value: reading.value.scaled(meter.reading_type.power),
   })
-}
-
-// A meter reading needn't link to the collection under its own address. But a block's link up to
-// any other that leads nowhere may be the one that was meant.
-fn broken_collection(feed: Feed, block: Links, addresses: [Text]) -> Text? {
-  claim (result is not none)
-    == any href in block.up { chains.is_broken_collection(feed, href, addresses) }
-
-  block.up.first_where(href => {
-    owner_in("MeterReading", "IntervalBlock", href) is some(owner)
-      and not addresses.has(owner)
-      and feed.meter_readings.index.parent_of(Links { up: [href] }) is :missing
-  })
-}
-
-// A block needn't link to a ReadingType, but one that does mustn't contradict its meter reading.
-fn names_other_type(types: Catalog<ReadingType>, block: Links, expected: Size) -> Bool {
-  claim result
-    == (chains.has_broken_link(types, block) or any at, entry in types.entries {
-      at != expected and belongs_to(entry.header.links, block)
-    })
-
-  target = types.index.child_of(block)
-  (target != :missing and target != :one(expected))
-    or types.index.dangling_link(block, types.kind) is not none
 }
