@@ -4,24 +4,24 @@ import ./clocks { Clocks }
 import ./espi { LocalTimeParameters, Period, ReadingType, UsagePoint }
 import ./feed { Block, Catalog, Entry, Feed, Header }
 import ./links { Links, belongs_to, has_form_of, owner_in }
-import ./rows { Row }
+import ./rows { Download, Row }
 
 // What a MeterReading's links lead to.
 pub spec data Chain { meter: Header, point: Header, place: UsagePoint, reading_type: ReadingType }
 
 // The row is made from a reading of its own block, and from what that block's links lead to.
-pub spec fn follows_links(row: Row, feed: Feed, download: Size, fallback: Clocks) -> Bool {
+pub spec fn follows_links(row: Row, feed: Feed, download: Download) -> Bool {
   source = row.source
   block = feed.blocks.get(source.block) else return false
   chain = chain_of_block(feed, block) else return false
   source.file == feed.file
-    and source.download == download
+    and source.download == download.position
     and source.usage_point == chain.point.name
     and source.place == chain.place
     and source.meter_reading == chain.meter.name
     and source.measure == chain.reading_type.measure
-    and identical(source.clocks, clocks_of(feed, chain.point, fallback))
-    and row.offset == clocks_of(feed, chain.point, fallback).offset_at(row.period.start)
+    and identical(source.clocks, clocks_of(feed, chain.point, download.fallback))
+    and row.offset == clocks_of(feed, chain.point, download.fallback).offset_at(row.period.start)
     and any at, reading in block.readings {
       row.line == reading.line
         and row.value.is_scaling_of(reading.value, chain.reading_type.power)

@@ -11,7 +11,7 @@ import ./feed
 import ./merge { counts_no_time_twice, is_sorted, is_taken_from, merge }
 import ./output
 import ./report { Report }
-import ./rows { Row, has_local_times }
+import ./rows { Download, Row, has_local_times }
 import ./series
 import ./settings_comparison { SettingsComparison }
 import ./xml_reader
@@ -43,9 +43,7 @@ fn name_of(file: cli.FileOrDash) -> Text {
 
 fn read_rows(
   file: cli.FileOrDash,
-  download: Size,
-  has_others: Bool,
-  fallback: Clocks,
+  download: Download,
   edit comparison: SettingsComparison,
   edit report: Report,
 ) -> List<Row> {
@@ -54,13 +52,13 @@ fn read_rows(
   }
 
   claim if succeeds {
-    any rows.of_feed(_, _, _, _, _) returned made { made == result }
+    any rows.of_feed(_, _, _) returned made { made == result }
   }
 
   claim if succeeds { has_local_times(result) or report.has_error_note() }
 
   // Merging goes by names, so a meter that had none could be counted once for each file.
-  claim if succeeds and has_others {
+  claim if succeeds and download.has_others {
     any feed.read(_, _, _) returned parsed {
       every row in result { has_named_meter(parsed, row.source.block) }
     }
@@ -68,8 +66,8 @@ fn read_rows(
 
   text = xml_reader.decode(io.reader_or_stdin(file.path()).read_all())
   parsed = feed.read(name_of(file), text, edit report)
-  if has_others { comparison.add(parsed) }
-  rows.of_feed(parsed, download, has_others, fallback, edit report)
+  if download.has_others { comparison.add(parsed) }
+  rows.of_feed(parsed, download, edit report)
 }
 
 // Messages quote the feed, so anything in them that could steer a terminal is escaped.
@@ -103,7 +101,7 @@ fn main() -> u8 {
   claim before present(merged, _, _, _) { counts_no_time_twice(merged) }
   claim before present(merged, _, _, _) {
     every row in merged {
-      any rows.of_feed(_, _, _, _, _) returned made { is_taken_from(row, made) }
+      any rows.of_feed(_, _, _) returned made { is_taken_from(row, made) }
     }
   }
 
@@ -123,23 +121,16 @@ fn main() -> u8 {
     )
   }
 
-  has_others = options.files.size > 1
   var report = Report.new(), found = List<Row>(), has_bad_file = false
   var comparison = SettingsComparison.new()
-  for download, file in options.files {
-    invariant read_rows.calls.size == download
+  for position, file in options.files {
+    invariant read_rows.calls.size == position
     invariant has_bad_file == (read_rows failed _)
     invariant has_bad_file or found.size + report.total() == feed.readings_seen()
     invariant has_bad_file or has_local_times(found) or report.has_error_note()
 
-    made = read_rows(
-      file,
-      download,
-      has_others,
-      fallback,
-      edit comparison,
-      edit report,
-    ) catch failure {
+    download = Download { position, has_others: options.files.size > 1, fallback }
+    made = read_rows(file, download, edit comparison, edit report) catch failure {
       tell(match failure {
         xml_reader.Malformed(e) => "{name_of(file)}:{e.line}: error: {e.message}"
         io.Error(e) => "greenbutton: {e.unquoted()}"

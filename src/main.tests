@@ -826,9 +826,9 @@ test "each meter and place stays itself, however its entry is named, repeated an
 }
 
 // Two hours of one meter's usage.
-data Download { point: Layout, meter: Layout, first_hour: FewHours }
+data TwoHours { point: Layout, meter: Layout, first_hour: FewHours }
 
-fn Download.feed(self) -> Text {
+fn TwoHours.feed(self) -> Text {
   readings = [@first_hour, @first_hour + 1].map(hour => samples.reading(3600 * hour, hour))
   entries: List<Text> = [
     @point.entry("P", ["related meters"], samples.field("UsagePoint", "")),
@@ -844,7 +844,7 @@ fn Download.feed(self) -> Text {
 }
 
 test "no hour of a meter is written twice or lost untold, however each download names it" (
-  downloads: [Download; 3],
+  downloads: [TwoHours; 3],
   prefer_later: Bool,
 ) with scenarios {
   with_tool(() => {
@@ -1193,7 +1193,8 @@ test "damaged input doesn't hang or crash the program" (position: u16, new_byte:
   _ = tasks.isolated(limits: tasks.Limits { cpu: :total(1s), memory: 1 << 28 }, () => {
     var report = Report.new()
     parsed = feed.read("f", xml_reader.decode(input), edit report) catch _ { return 0 }
-    rows.of_feed(parsed, 0, has_others: false, :unknown, edit report).size
+    download = Download { position: 0, has_others: false, fallback: :unknown }
+    rows.of_feed(parsed, download, edit report).size
   })
 }
 

@@ -1,4 +1,4 @@
-// Follows each block's links to its meter, place and unit, and makes a row for each reading.
+// Makes a row for each reading of a feed, or counts the reading as left out and says why.
 import zone { OffsetSeconds }
 import ./amount { Amount }
 import ./chains { chain_of_block, follows_links, has_named_meter, has_rows_for, only_parent }
@@ -10,7 +10,14 @@ import ./meters { Meter, follow_meter }
 import ./missing_data { warn_of_missing_data }
 import ./periods { with_periods }
 import ./report { Report }
-import ./time_settings { LinkedSettings, are_settings_of, choose_clocks, follow_settings }
+import ./time_settings { choose_clocks, follow_settings }
+
+// What the command line says about one file.
+pub data Download {
+  position: Size,
+  has_others: Bool,  // Whether several files are named.
+  fallback: Clocks,  // It sets the clocks wherever the feed doesn't.
+}
 
 // What all the rows of one block share.
 pub data Source {
@@ -32,23 +39,15 @@ pub data Row {
   value: Amount,
 }
 
-// `fallback` sets the clocks wherever the feed doesn't. `has_others` is whether several files are
-// named.
-pub fn of_feed(
-  feed: Feed,
-  download: Size,
-  has_others: Bool,
-  fallback: Clocks,
-  edit report: Report,
-) -> List<Row> {
+pub fn of_feed(feed: Feed, download: Download, edit report: Report) -> List<Row> {
   // No link is guessed at, and each reading gets what its own links lead to.
-  claim every row in result { follows_links(row, feed, download, fallback) }
+  claim every row in result { follows_links(row, feed, download) }
 
   // A meter with no name gets no rows unless its file is alone.
-  claim can_be_merged(result, feed, has_others)
+  claim can_be_merged(result, feed, download)
 
   // Apart from that, a block has its rows if its links can be followed. If not, there's an error.
-  claim every at in 0..feed.blocks.size { is_dealt_with(at, feed, has_others, result, report) }
+  claim every at in 0..feed.blocks.size { is_dealt_with(at, feed, download, result, report) }
 
   // A row can't lack a local time without an error.
   claim has_local_times(result) or report.has_error_note()
@@ -64,7 +63,7 @@ pub fn of_feed(
   for done, group in groups {
     invariant has_local_times(rows) or report.has_error_note()
     invariant every at in 0..feed.blocks.size {
-      is_dealt_with(at, feed, has_others, rows, report)
+      is_dealt_with(at, feed, download, rows, report)
         or any later in done..groups.size { groups[later].value.has(at) }
     }
 
@@ -75,18 +74,13 @@ pub fn of_feed(
         - groups[done..].sum(entry => readings_at(entry.value, feed)),
     )
 
-    meter = feed.meter_readings.entries[group.key].header
-    add_rows(
-      edit rows,
-      feed,
-      settings,
-      download,
-      has_others,
-      meter,
-      group.value,
-      fallback,
-      edit report,
-    )
+    header = feed.meter_readings.entries[group.key].header
+    meter = follow_meter(feed, settings, header) catch dead_end {
+      leave_out_all(feed, group.value, dead_end, edit report)
+      continue
+    }
+
+    add_rows(edit rows, feed, download, meter, group.value, edit report)
   }
 
   warn_of_missing_data(feed, edit report)
@@ -97,14 +91,21 @@ pub spec fn has_local_times(rows: [Row]) -> Bool {
   every row in rows { row.offset is not none }
 }
 
-spec fn can_be_merged(rows: [Row], feed: Feed, has_others: Bool) -> Bool {
-  not has_others or every row in rows { has_named_meter(feed, row.source.block) }
+spec fn can_be_merged(rows: [Row], feed: Feed, download: Download) -> Bool {
+  not download.has_others or every row in rows { has_named_meter(feed, row.source.block) }
 }
 
-spec fn is_dealt_with(at: Size, feed: Feed, has_others: Bool, rows: [Row], report: Report) -> Bool {
+spec fn is_dealt_with(
+  at: Size,
+  feed: Feed,
+  download: Download,
+  rows: [Row],
+  report: Report,
+) -> Bool {
   has_rows_for(rows, feed, at)
     or (feed.blocks.get(at) is some(block)
-      and (chain_of_block(feed, block) is none or (has_others and not has_named_meter(feed, at)))
+      and (chain_of_block(feed, block) is none
+        or (download.has_others and not has_named_meter(feed, at)))
       and report.has_error_note())
 }
 
@@ -165,40 +166,35 @@ fn blocks_by_meter(feed: Feed, edit report: Report) -> Map<Size, List<Size>> {
 fn add_rows(
   edit rows: List<Row>,
   feed: Feed,
-  settings: [LinkedSettings],
-  download: Size,
-  has_others: Bool,
-  header: Header,
+  download: Download,
+  meter: Meter,
   positions: [Size],
-  fallback: Clocks,
   edit report: Report,
 ) {
-  proved require are_settings_of(settings, feed)
-  proved require every at in positions { is_block_of(at, header, feed) }
-  proved require every row in rows { follows_links(row, feed, download, fallback) }
-  claim every row in rows { follows_links(row, feed, download, fallback) }
-  claim can_be_merged(rows, feed, has_others) or not can_be_merged(old rows, feed, has_others)
-  claim (old rows).is_prefix_of(rows)
-  claim has_local_times(rows) or report.has_error_note() or not has_local_times(old rows)
-  claim every at in positions { is_dealt_with(at, feed, has_others, rows, report) }
-  claim report.follows(old report, readings_at(positions, feed) - (rows.size - old rows.size))
-
-  meter = follow_meter(feed, settings, header) catch dead_end {
-    return leave_out_all(feed, positions, dead_end, edit report)
+  proved require every at in positions {
+    feed.blocks.get(at) is some(block) and meter.is_meter_of(feed, block)
   }
 
+  proved require every row in rows { follows_links(row, feed, download) }
+  claim every row in rows { follows_links(row, feed, download) }
+  claim can_be_merged(rows, feed, download) or not can_be_merged(old rows, feed, download)
+  claim (old rows).is_prefix_of(rows)
+  claim has_local_times(rows) or report.has_error_note() or not has_local_times(old rows)
+  claim every at in positions { is_dealt_with(at, feed, download, rows, report) }
+  claim report.follows(old report, readings_at(positions, feed) - (rows.size - old rows.size))
+
   // Downloads are matched by name, so an overlap under an entry with none would go unnoticed.
-  if has_others and meter.unnamed.first() is some(first) {
+  if download.has_others and meter.unnamed.first() is some(first) {
     for cause in meter.unnamed { report.add(feed.file, cause.line, :error, cause.message) }
     return leave_out_all(feed, positions, first, edit report)
   }
 
   for done, at in positions {
     invariant every earlier in positions[..done] {
-      is_dealt_with(earlier, feed, has_others, rows, report)
+      is_dealt_with(earlier, feed, download, rows, report)
     }
 
-    rows.append(of_block(feed, download, at, meter, fallback, edit report) catch dead_end {
+    rows.append(of_block(feed, download, meter, at, edit report) catch dead_end {
       leave_out(feed, feed.blocks[at], dead_end, edit report)
       continue
     })
@@ -223,16 +219,15 @@ fn leave_out(feed: Feed, block: Block, cause: DeadEnd, edit report: Report) {
 
 fn of_block(
   feed: Feed,
-  download: Size,
-  at: Size,
+  download: Download,
   meter: Meter,
-  fallback: Clocks,
+  at: Size,
   edit report: Report,
 ) -> List<Row> {
   proved require feed.blocks.get(at) is some(own) and meter.is_meter_of(feed, own)
   claim fails == (chain_of_block(feed, feed.blocks[at]) is none)
   claim if succeeds {
-    every row in result { follows_links(row, feed, download, fallback) }
+    every row in result { follows_links(row, feed, download) }
   }
 
   claim if succeeds { has_rows_for(result, feed, at) }
@@ -252,10 +247,10 @@ fn of_block(
   }
 
   starts = timed.map(((_, period)) => period.start)
-  local = choose_clocks(feed.file, meter.settings, starts, fallback, edit report)
+  local = choose_clocks(feed.file, meter.settings, starts, download.fallback, edit report)
   source = Frozen.of(Source {
     file: feed.file,
-    download,
+    download: download.position,
     block: at,
     usage_point: meter.point_name,
     place: meter.place,

@@ -4,22 +4,23 @@ import ./samples {
   block, entry, feed_of, field, meter_reading, reading, reading_type, time_parameters, usage_point,
 }
 
+// Returns the rows and the notes of a feed that's read alone, with no --zone.
+fn read_entries(entries: [Text]) -> (List<Row>, List<Text>) {
+  var report = Report.new()
+  feed = feeds.read("f", feed_of(entries), edit report)
+  rows = of_feed(feed, Download { position: 0, has_others: false, fallback: :unknown }, edit report)
+  (rows, report.lines())
+}
+
 // Returns a line for each row, sorted, and then the notes.
 fn convert(entries: [Text]) -> List<Text> {
-  var report = Report.new()
-  rows = of_feed(
-    feeds.read("f", feed_of(entries), edit report),
-    0,
-    has_others: false,
-    :unknown,
-    edit report,
-  )
+  (rows, notes) = read_entries(entries)
   lines = rows.map(row => {
     source = row.source
     "{source.usage_point} {source.meter_reading} {row.value.written()} {source.measure.unit}"
   })
 
-  lines.sorted() + report.lines()
+  lines.sorted() + notes
 }
 
 // A usage point on line 2, its meter reading on line 3, and a block of two readings on line 4.
@@ -229,17 +230,12 @@ test "links down to data that isn't there get a warning" {
 
 // Returns the offset of a reading in July for each usage point, and the notes.
 fn july_offsets(entries: [Text], points: [Text]) -> (List<Int?>, List<Text>) {
-  var report = Report.new()
   meters = points.map(point => {
     meter_reading("{point}/M", point, ["T"]) + block("{point}/M", [reading(1_720_000_000, 1)])
   })
 
-  text = feed_of(entries + meters + [reading_type("T", 72, 0)])
-  (
-    of_feed(feeds.read("f", text, edit report), 0, has_others: false, :unknown, edit report)
-      .map(row => row.offset),
-    report.lines(),
-  )
+  (rows, notes) = read_entries(entries + meters + [reading_type("T", 72, 0)])
+  (rows.map(row => row.offset), notes)
 }
 
 fn bare_point(name: Str, related: [Text]) -> Text {
@@ -270,15 +266,13 @@ const untimed = "<e:IntervalReading><e:value>1</e:value></e:IntervalReading>"
 
 // Converts a block that starts at 1000 and whose readings should last 900 seconds.
 fn starts_in_block(duration: Int, readings: [Text]) -> (List<Int>, List<Text>) {
-  var report = Report.new()
-  text = feed_of([
+  (rows, notes) = read_entries([
     usage_point("P"),
     meter_reading("M", "P", ["T"]),
     block("M", [samples.period("interval", 1000, duration)] + readings),
     entry(["self T"], field("ReadingType", field("uom", "72") + field("intervalLength", "900"))),
   ])
-  rows = of_feed(feeds.read("f", text, edit report), 0, has_others: false, :unknown, edit report)
-  (rows.map(row => Int(row.period.start)), report.lines())
+  (rows.map(row => Int(row.period.start)), notes)
 }
 
 test "readings with no timePeriod follow one another, if they fill their block" {
