@@ -6,28 +6,17 @@ import time
 import tzdata
 import zone { LocalTime, Zone }
 import server/scenarios { CommandResult, run_command, start_command, write_file }
-import ./samples { daily, gas_feed, new_york, no_rules }
-
-const home: [u8] = embed "../examples/home.xml"
-
-const home_table = """
-  file,line,usage_point,title,service,meter_reading,start_utc,start_local,duration_seconds,value,unit,flow,accumulation
-  home.xml,40,UsagePoint/1,12 Elm St,electricity,MeterReading/1,2024-11-03T04:00:00Z,2024-11-03T00:00:00-04:00,3600,512.25,Wh,forward,deltaData
-  home.xml,44,UsagePoint/1,12 Elm St,electricity,MeterReading/1,2024-11-03T05:00:00Z,2024-11-03T01:00:00-04:00,3600,430,Wh,forward,deltaData
-  home.xml,48,UsagePoint/1,12 Elm St,electricity,MeterReading/1,2024-11-03T06:00:00Z,2024-11-03T01:00:00-05:00,3600,398.001,Wh,forward,deltaData
-  home.xml,52,UsagePoint/1,12 Elm St,electricity,MeterReading/1,2024-11-03T07:00:00Z,2024-11-03T02:00:00-05:00,3600,401.5,Wh,forward,deltaData
-
-  """
+import ./end_to_end/printed {
+  column, columns, home_table, named, readings_told, shortened_at, totals_heading, totals_table,
+}
+import ./samples {
+  FewFiles, FewHours, FewValues, SampleMeter, daily, gas_feed, home, home_feed, hourly_feed, june_1,
+  june_feed, march_9, march_10, march_11, march_12, meters_feed, new_year, new_york, no_rules,
+  power_feed,
+}
 
 fn with_tool(scene: fn()) {
   scenarios.run(main, autostart: false, files: [("home.xml", home)], scene)
-}
-
-// Returns the cells under one heading.
-fn column(result: CommandResult, heading: Str) -> List<Text> {
-  table_rows = csv.rows(result.stdout, ',')
-  at = table_rows[0].find_where(each => each == heading) else panic("no such column")
-  table_rows[1..].map(row => row[at])
 }
 
 test "a feed becomes a table" with scenarios {
@@ -37,16 +26,6 @@ test "a feed becomes a table" with scenarios {
       == CommandResult { stdout: home_table.replace("home.xml", "stdin") }
     expect run_command("--help").stdout.contains("usage")
   })
-}
-
-// Hourly readings of 1 Wh, in New York.
-fn hourly_feed(start: Int, hours: Size) -> Text {
-  samples.feed_of([
-    samples.usage_point("P"),
-    samples.meter_reading("M", "P", ["T"]),
-    samples.reading_type("T", 72, 0),
-    samples.block("M", List.filled_by(hours, hour => samples.reading(start + 3600 * hour, 1))),
-  ])
 }
 
 test "a year has one day of 23 hours and one of 25, and no local time twice" with scenarios {
@@ -171,12 +150,6 @@ test "--prefer-later doesn't choose between different lengths or units" with sce
   })
 }
 
-// Midnight in New York, in 2024. The clocks went forward on the 10th.
-const march_9 = 1_709_960_400
-const march_10 = 1_710_046_800
-const march_11 = 1_710_129_600
-const march_12 = 1_710_216_000
-
 // The table of a `gas_feed`. Each row is given as its place, and then its times and value.
 fn gas_table(table_rows: [(Text, Text)]) -> Text {
   lines = table_rows.map(
@@ -186,15 +159,6 @@ fn gas_table(table_rows: [(Text, Text)]) -> Text {
     )) => "{place},UsagePoint/1,Home,gas,MeterReading/1,{cells},therm,forward,deltaData\n"
   )
   "{home_table.lines()[0]}\n{lines.join("")}"
-}
-
-// How a message names a reading.
-fn named(start: Str, point: Str = "UsagePoint/1", meter: Str = "MeterReading/1") -> Text {
-  "usage_point \"{point}\", meter_reading \"{meter}\", start_utc {start}"
-}
-
-fn shortened_at(place: Str, name: Str = named("2024-03-10T05:00:00Z")) -> Text {
-  "{place}: warning: {name}: the clocks go forward, so this daily reading is shortened to 82800 seconds\n"
 }
 
 test "a daily reading ends where the next begins when the clocks go forward" with scenarios {
@@ -508,27 +472,6 @@ test "different meters and usage points are never merged" with scenarios {
   })
 }
 
-const new_year = 1_704_085_200  // Midnight in New York, in 2024.
-
-// Like a `gas_feed`, but for electricity. Its hourly values start so many hours into `new_year`.
-fn power_feed(title: Str, first_hour: Int, values: [Int]) -> Text {
-  readings = List.filled_by(
-    values.size,
-    at => samples.reading(new_year + 3600 * (first_hour + at), values[at]),
-  )
-  gas_feed(new_york, readings)
-    .replace("<title>Home", "<title>{title}")
-    .replace("<kind>1", "<kind>0")
-    .replace("Multiplier>-2", "Multiplier>0")
-    .replace("<uom>169", "<uom>72")
-}
-
-// Returns each row's cells under some headings.
-fn columns(result: CommandResult, headings: [Text]) -> List<Text> {
-  shown = headings.map(heading => column(result, heading))
-  List.filled_by(shown[0].size, at => shown.map(cells => cells[at]).join(" "))
-}
-
 const accounts_conflict = """
   a.xml:9: error: {named("2024-01-01T07:00:00Z")}: this reading conflicts with the one at b.xml:7, and their titles or services differ (1 reading left out)
   b.xml:7: error: {named("2024-01-01T07:00:00Z")}: this reading conflicts with the one at a.xml:9, and their titles or services differ (1 reading left out)
@@ -612,67 +555,68 @@ table Account | title: Str | kind: Str {
   house_gas   | "Home"     | "<kind>1</kind>"
 }
 
-type FewFiles = Int where 0 <= it <= 2
 type StartHour = Int where 0 <= it <= 5
 
 // A reading of a meter whose addresses are the same in every file.
-data Span { file: FewFiles, start: StartHour, hours: FewHours, value: FewValues }
+data DrawnReading { file: FewFiles, start: StartHour, hours: FewHours, value: FewValues }
 
-type Spans = List<Span> where it.size <= 8
+type DrawnReadings = List<DrawnReading> where it.size <= 8
 
-fn Span.has_period_of(self, other: Span) -> Bool { @start == other.start and @hours == other.hours }
+fn DrawnReading.has_period_of(self, other: DrawnReading) -> Bool {
+  @start == other.start and @hours == other.hours
+}
 
-fn Span.shares_time(self, other: Span) -> Bool {
+fn DrawnReading.shares_time(self, other: DrawnReading) -> Bool {
   @has_period_of(other) or (@start < other.start + other.hours and other.start < @start + @hours)
 }
 
 test "readings of different accounts never stand for each other, and each that meets one is told so" (
   accounts: [Account; 3],
-  spans: Spans,
+  readings: DrawnReadings,
   prefer_later: Bool,
 ) with scenarios {
   with_tool(() => {
     for file, account in accounts {
-      readings = spans
-        .filter(span => span.file == file)
-        .map(span => samples.reading(3600 * span.start, span.value, 3600 * span.hours))
-      text = gas_feed(new_york, readings).replace("Home", account.title)
+      own = readings
+        .filter(reading => reading.file == file)
+        .map(reading => samples.reading(3600 * reading.start, reading.value, 3600 * reading.hours))
+      text = gas_feed(new_york, own).replace("Home", account.title)
       write_file("{file}.xml", text.replace("<kind>1</kind>", account.kind))
     }
 
     result = run_command("0.xml 1.xml 2.xml {if prefer_later { "--prefer-later" } else { "" }}")
-    is_replaced = spans.map(
-      span => prefer_later and spans.any(later => {
-        later.file > span.file
-          and later.has_period_of(span)
-          and accounts[later.file] == accounts[span.file]
+    is_replaced = readings.map(
+      reading => prefer_later and readings.any(later => {
+        later.file > reading.file
+          and later.has_period_of(reading)
+          and accounts[later.file] == accounts[reading.file]
       })
     )
-    standing = List.filled_by(spans.size, at => at).filter(at => not is_replaced[at])
+    standing = List.filled_by(readings.size, at => at).filter(at => not is_replaced[at])
 
     var written = List<Text>(), disputed = 0
     for at in standing {
-      span = spans[at]
-      place = "{span.file}.xml:{7 + spans[..at].count(other => other.file == span.file)}"
+      reading = readings[at]
+      place = "{reading.file}.xml:{7 + readings[..at].count(other => other.file == reading.file)}"
       rivals = standing
-        .filter(other => other != at and spans[other].shares_time(span))
-        .map(other => spans[other])
-      meets_other_account = rivals.any(rival => accounts[rival.file] != accounts[span.file])
+        .filter(other => other != at and readings[other].shares_time(reading))
+        .map(other => readings[other])
+      meets_other_account = rivals.any(rival => accounts[rival.file] != accounts[reading.file])
       expect meets_other_account == result.stderr.lines().any(line => {
         line.starts_with("{place}: error") and line.contains("titles or services differ")
       })
 
       if meets_other_account
-          or rivals.any(rival => Span { ..rival, file: span.file } != span)
-          or Set.of(rivals.map(rival => rival.file) + [span.file]).size <= rivals.size {
+          or rivals.any(rival => DrawnReading { ..rival, file: reading.file } != reading)
+          or Set.of(rivals.map(rival => rival.file) + [reading.file]).size <= rivals.size {
         disputed += 1
-      } else if rivals.all(rival => rival.file < span.file) {
-        written.push("{place.replace(":", " ")} {accounts[span.file].title}")
+      } else if rivals.all(rival => rival.file < reading.file) {
+        written.push("{place.replace(":", " ")} {accounts[reading.file].title}")
       }
     }
 
     expect columns(result, ["file", "line", "title"]).sorted() == written.sorted()
-    expect readings_told(result, "replaced from") == spans.size - standing.size
+    expect readings_told(result, "replaced from") == readings.size - standing.size
     expect readings_told(result, "left out") == disputed
     expect result.exit_code == u8(Int(disputed > 0))
   })
@@ -1043,20 +987,18 @@ test "entries that share a line each get their own error for readings written as
   })
 }
 
-// Only the first two have links that can be followed.
-table Series | unit: Str | zeros: Str {
-  power      | "Wh"      | "000"
-  gas        | "therm"   | ""
-  unlinked   | ""        | ""
-  ambiguous  | ""        | ""
+// The meter that a block is filed under. Only the first two have links that can be followed.
+table Owner | unit: Str | zeros: Str {
+  power     | "Wh"      | "000"
+  gas       | "therm"   | ""
+  unlinked  | ""        | ""
+  ambiguous | ""        | ""
 }
 
 type Flaw = sound | no_value | no_period | nested | foreign
-type FewHours = Int where 0 <= it <= 2
-type FewValues = Int where 1 <= it <= 2
 
 // A reading that has a block of its own.
-data Drawn { series: Series, hour: FewHours, value: FewValues, flaw: Flaw, is_in_b: Bool }
+data Drawn { owner: Owner, hour: FewHours, value: FewValues, flaw: Flaw, is_in_b: Bool }
 
 type Drawing = List<Drawn> where it.size <= 12
 
@@ -1070,7 +1012,7 @@ fn Drawn.entry(self) -> Text {
     :foreign => sound.replace("<e:IntervalReading>", "<e:IntervalReading xmlns:e='urn:other'>")
   }
 
-  samples.block(@series.name, [reading])
+  samples.block(@owner.name, [reading])
 }
 
 fn shuffled_feed(drawn: [Drawn], seed: u32) -> Text {
@@ -1087,26 +1029,18 @@ fn shuffled_feed(drawn: [Drawn], seed: u32) -> Text {
   samples.feed_of(entries)
 }
 
-// Adds up the numbers in the messages that have words such as "2 readings left out".
-fn readings_told(result: CommandResult, fate: Str) -> Int {
-  result.stderr.lines().filter(line => line.contains(fate)).sum(line => {
-    words = line.cut_text(fate).0.words().list()
-    words[words.size - 2].trim_prefix("(").to_int() else panic("a count")
-  })
-}
-
 test "what's printed accounts for every reading, however the feeds are damaged and ordered" (
   drawn: Drawing,
   seed: u32,
   prefer_later: Bool,
 ) with scenarios {
-  usable = drawn.filter(each => each.flaw == :sound and each.series is :power | :gas)
+  usable = drawn.filter(each => each.flaw == :sound and each.owner is :power | :gas)
   var expected = List<Text>(), repeats = 0, replaced = 0
   var left_out = drawn.size - usable.size + drawn.count(each => each.flaw == :nested)
   var disputed = 0
-  for series in [Series.gas, :power] {
+  for owner in [Owner.gas, :power] {
     for hour in 0..=2 {
-      var rivals = usable.filter(each => each.series == series and each.hour == hour)
+      var rivals = usable.filter(each => each.owner == owner and each.hour == hour)
       if prefer_later and rivals.any(each => each.is_in_b) {
         replaced += rivals.count(each => not each.is_in_b)
         rivals.retain(each => each.is_in_b)
@@ -1115,7 +1049,7 @@ test "what's printed accounts for every reading, however the feeds are damaged a
       first = rivals.first() else continue
       if rivals.all(each => each.value == first.value) {
         expected.push(
-          "{series.name} 1970-01-01T0{hour}:00:00Z {first.value}{series.zeros} {series.unit}"
+          "{owner.name} 1970-01-01T0{hour}:00:00Z {first.value}{owner.zeros} {owner.unit}"
         )
         repeats += rivals.size - 1
       } else {
@@ -1204,24 +1138,6 @@ test "a reader that goes away ends the tool with 141" with scenarios {
     process.close_output()
     expect process.wait_for_exit(1m) == 141
   })
-}
-
-const totals_heading = "usage_point,title,service,meter_reading,period,value,unit,flow,readings,period_seconds,missing_seconds,outside_seconds"
-
-// Like a `power_feed`, but with any readings.
-fn home_feed(readings: [Text], power: Int = 0) -> Text {
-  gas_feed(new_york, readings)
-    .replace("<kind>1", "<kind>0")
-    .replace("Multiplier>-2", "Multiplier>{power}")
-    .replace("<uom>169", "<uom>72")
-}
-
-// Each row is given from its period on.
-fn totals_table(
-  table_rows: [Text],
-  series_cells: Str = "UsagePoint/1,Home,electricity,MeterReading/1",
-) -> Text {
-  "{totals_heading}\n{table_rows.map(cells => "{series_cells},{cells}\n").join("")}"
 }
 
 test "daily totals have the long autumn day, and tell a day of no readings from one of 0"
@@ -1365,8 +1281,6 @@ test "dial readings, rates and unstated kinds are left out, and the other totals
   })
 }
 
-const june_1 = 1_717_214_400  // Midnight in New York, in 2024.
-
 test "a renamed account has two series, and neither covers the other's time" with scenarios {
   cafe = "<div xmlns='http://www.w3.org/1999/xhtml'> Corner <b>Cafe</b> 2 </div>"
   with_tool(() => {
@@ -1481,7 +1395,8 @@ type Lead = Int where 0 <= it <= 100
 
 data Counted { start: Int, duration: Int, value: Int }
 
-// The ticket's rules, by looking at the clocks at each tick. Returns the cells from `period` on.
+// A slow model of one series' totals, which looks at the clocks at each tick. Returns each total's
+// cells from `period` on.
 fn plain_totals(readings: [Counted], rules: Zone, pattern: Str) -> List<Text> {
   var starts = List<Text>(), covers = List<(Int, Int)>(), touched = Set<Text>()
   for at, reading in readings {
@@ -1582,15 +1497,6 @@ test "a daily reading only covers the extra hour if the next is daily too, at th
   })
 }
 
-// A `home_feed` with a reading for each hour from `first_hour` on June 1.
-fn june_feed(values: [Int], power: Int = 0, first_hour: Int = 0) -> Text {
-  readings = List.filled_by(
-    values.size,
-    at => samples.reading(june_1 + 3600 * (first_hour + at), values[at]),
-  )
-  home_feed(readings, power)
-}
-
 test "--kilo shows Wh as kWh, with three places" with scenarios {
   with_tool(() => {
     write_file("a.xml", june_feed([430, 5000, 1_234_567, 0, 7]))
@@ -1645,34 +1551,11 @@ test "--kilo takes no value" with scenarios {
   })
 }
 
-// A ReadingType's codes, and the values that are read under it from `june_1` on.
-data Meter { uom: Int, accumulation: Int = 4, flow: Int = 1, power: Int = 0, values: List<Int> }
-
-// The meters are called M0, M1 and so on, and all belong to one usage point.
-fn meters_feed(meters: [Meter], start: Int = june_1, duration: Int = 3600) -> Text {
-  var entries: List<Text> = [samples.usage_point("P")]
-  for number, meter in meters {
-    fields = samples.field("accumulationBehaviour", "{meter.accumulation}")
-      + samples.field("flowDirection", "{meter.flow}")
-      + samples.field("powerOfTenMultiplier", "{meter.power}")
-      + samples.field("uom", "{meter.uom}")
-    readings = List.filled_by(
-      meter.values.size,
-      at => samples.reading(start + duration * at, meter.values[at], duration),
-    )
-    entries.push(samples.entry(["self T{number}"], samples.field("ReadingType", fields)))
-    entries.push(samples.meter_reading("M{number}", "P", ["T{number}"]))
-    entries.push(samples.block("M{number}", readings))
-  }
-
-  samples.feed_of(entries)
-}
-
 test "--kilo comes after the feed's multiplier, and leaves therms alone" with scenarios {
   text = meters_feed([
-    Meter { uom: 72, power: 3, values: [5, 120] },
-    Meter { uom: 72, flow: 19, power: -3, values: [430_000, 1_500_000] },
-    Meter { uom: 169, power: -2, values: [150, 200] },
+    SampleMeter { uom: 72, power: 3, values: [5, 120] },
+    SampleMeter { uom: 72, flow: 19, power: -3, values: [430_000, 1_500_000] },
+    SampleMeter { uom: 169, power: -2, values: [150, 200] },
   ])
   with_tool(() => {
     result = run_command("--kilo -", input: text)
@@ -1690,15 +1573,15 @@ test "--kilo comes after the feed's multiplier, and leaves therms alone" with sc
 
 test "--kilo goes by the unit alone, whatever the accumulation" with scenarios {
   text = meters_feed([
-    Meter { uom: 71, values: [1200] },
-    Meter { uom: 73, values: [310] },
-    Meter { uom: 38, accumulation: 12, values: [0] },
-    Meter { uom: 61, accumulation: 12, values: [4500] },
-    Meter { uom: 63, accumulation: 12, power: 1, values: [25] },
-    Meter { uom: 29, accumulation: 12, values: [240] },
-    Meter { uom: 106, values: [2000] },
-    Meter { uom: 999, values: [3000] },
-    Meter { uom: 72, accumulation: 1, values: [48_211_000] },
+    SampleMeter { uom: 71, values: [1200] },
+    SampleMeter { uom: 73, values: [310] },
+    SampleMeter { uom: 38, accumulation: 12, values: [0] },
+    SampleMeter { uom: 61, accumulation: 12, values: [4500] },
+    SampleMeter { uom: 63, accumulation: 12, power: 1, values: [25] },
+    SampleMeter { uom: 29, accumulation: 12, values: [240] },
+    SampleMeter { uom: 106, values: [2000] },
+    SampleMeter { uom: 999, values: [3000] },
+    SampleMeter { uom: 72, accumulation: 1, values: [48_211_000] },
   ])
   with_tool(() => {
     result = run_command("--kilo -", input: text)
@@ -1719,9 +1602,9 @@ test "--kilo goes by the unit alone, whatever the accumulation" with scenarios {
 
 test "--kilo totals leave out the same rows, and the error names the feed's unit" with scenarios {
   meters = [
-    Meter { uom: 72, values: [21_500, 19_040, 22_000] },
-    Meter { uom: 38, values: [3200] },
-    Meter { uom: 169, power: -1, values: [12, 8, 15] },
+    SampleMeter { uom: 72, values: [21_500, 19_040, 22_000] },
+    SampleMeter { uom: 38, values: [3200] },
+    SampleMeter { uom: 169, power: -1, values: [12, 8, 15] },
   ]
   with_tool(() => {
     text = meters_feed(meters, june_1 - 2 * 86_400, 86_400)
@@ -1753,7 +1636,7 @@ test "--kilo divides a replaced reading once, whatever its file's multiplier" wi
   })
 }
 
-// The ticket's rule, by moving the point in a value as it's written without --kilo.
+// A model of --kilo's division, which moves the point in a value as it's written without --kilo.
 fn plain_thousandth(value: Str) -> Text {
   if value.is_empty() { return "" }
   sign = if value.starts_with("-") { "-" } else { "" }
@@ -1779,7 +1662,7 @@ fn expect_only_kilo_differs(command: Str) {
 }
 
 test "--kilo changes six units and no other, even for a gas service" with scenarios {
-  meters = List.filled_by(200, uom => Meter { uom, values: [1500] })
+  meters = List.filled_by(200, uom => SampleMeter { uom, values: [1500] })
   point = samples.field("UsagePoint", samples.field("ServiceCategory", samples.field("kind", "1")))
   with_tool(() => {
     write_file("a.xml", meters_feed(meters).replace(samples.field("UsagePoint", ""), point))
@@ -1811,9 +1694,14 @@ data DrawnMeter { unit: DrawnUnit, is_dial: Bool, power: DrawnPower, values: Dra
 
 type DrawnMeters = List<DrawnMeter> where it.size <= 3
 
-fn DrawnMeter.meter(self) -> Meter {
+fn DrawnMeter.meter(self) -> SampleMeter {
   accumulation = if @is_dial { 1 } else { 4 }
-  Meter { uom: @unit.uom, accumulation, power: @power, values: @values.map(value => Int(value)) }
+  SampleMeter {
+    uom: @unit.uom,
+    accumulation,
+    power: @power,
+    values: @values.map(value => Int(value)),
+  }
 }
 
 // Each reading lasts two days, so there are days with none. The downloads may overlap.
