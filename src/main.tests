@@ -15,7 +15,8 @@ import ./samples {
   power_feed,
 }
 
-fn with_tool(scene: fn()) {
+// Sets up a simulated machine that has home.xml, where `run_command` runs the real main.
+pub fn with_tool(scene: fn()) {
   scenarios.run(main, autostart: false, files: [("home.xml", home)], scene)
 }
 
@@ -25,62 +26,6 @@ test "a feed becomes a table" with scenarios {
     expect run_command("-", input: home)
       == CommandResult { stdout: home_table.replace("home.xml", "stdin") }
     expect run_command("--help").stdout.contains("usage")
-  })
-}
-
-test "a year has one day of 23 hours and one of 25, and no local time twice" with scenarios {
-  with_tool(() => {
-    starts = column(run_command("-", input: hourly_feed(1_704_085_200, 366 * 24)), "start_local")
-    expect starts.size == 366 * 24 and Set.of(starts).size == starts.size
-
-    var hours = Map<Text, Int>()
-    for start in starts { hours.increment(start[..10]) }
-    expect hours.size == 366
-    hours.retain((_, count) => count != 24)
-    expect hours == Map.of_pairs([("2024-03-10", 23), ("2024-11-03", 25)])
-  })
-}
-
-test "without usable rules, the rows stay but their local times are empty" with scenarios {
-  with_tool(() => {
-    result = run_command("-", input: home.replace("360E2000", "3C0E2000"))
-    expect column(result, "start_local") == ["", "", "", ""]
-    expect column(result, "value") == ["512.25", "430", "398.001", "401.5"]
-    expect result.exit_code == 1
-    expect result.stderr
-      == "stdin:16: error: dstStartRule \"3C0E2000\" isn't supported, so local times need --zone\n"
-  })
-}
-
-test "--zone stands in for rules that are missing or unsupported" with scenarios {
-  (from, to, cause) = each(
-    ("360E2000", "3C0E2000", `16: warning: dstStartRule "3C0E2000" isn't supported`),
-    ("<tzOffset>-18000</tzOffset>", "", "16: warning: tzOffset is missing"),
-    (
-      `"self" href="LocalTimeParameters/1"`,
-      `"self" href="LocalTimeParameters/2"`,
-      "5: warning: this UsagePoint links to LocalTimeParameters/1, which isn't in the feed",
-    ),
-  )
-  rules = each("America/New_York", "EST5EDT,M3.2.0,M11.1.0")
-  with_tool(() => {
-    write_file("home.xml", home.replace(from, to))
-    expect run_command("home.xml --zone {rules}")
-      == CommandResult { stdout: home_table, stderr: "home.xml:{cause}, so --zone is used\n" }
-  })
-}
-
-test "--zone doesn't override a feed's rules, and a disagreement is reported" with scenarios {
-  with_tool(() => {
-    expect run_command("home.xml --zone America/New_York") == CommandResult { stdout: home_table }
-    expect run_command("home.xml --zone Europe/Paris") == CommandResult {
-      stdout: home_table,
-      stderr: "home.xml:16: warning: these settings are used, though --zone disagrees\n",
-    }
-
-    expect run_command("- --zone Europe/Paris", input: home.replace("360E2000", "")).stderr
-      .contains("stdin:16: warning: tzOffset -18000 with dstOffset 3600 doesn't fit --zone\n")
-    expect run_command("home.xml --zone Mars/Olympus").exit_code == 2
   })
 }
 
@@ -810,94 +755,6 @@ test "no hour of a meter is written twice or lost untold, however each download 
     expect readings_told(result, "left out") == refused
     expect result.stderr.count("can be converted alone") == unnamed_entries
     expect result.exit_code == u8(Int(refused > 0))
-  })
-}
-
-test "downloads with different time settings get a warning, and each row keeps its own"
-    with scenarios {
-  with_tool(() => {
-    write_file("a.xml", power_feed("Home", 0, [5, 0, 7]))
-    write_file("b.xml", power_feed("Home", 3, [1]).replace("-18000", "-28800"))
-    result = run_command("a.xml b.xml")
-    expect columns(result, ["start_local", "value"]) == [
-      "2024-01-01T00:00:00-05:00 5",
-      "2024-01-01T01:00:00-05:00 0",
-      "2024-01-01T02:00:00-05:00 7",
-      "2024-01-01T00:00:00-08:00 1",
-    ]
-    expect result.stderr
-      == "b.xml:3: warning: the time settings of UsagePoint/1 differ from those at a.xml:3, so its local times may jump\n"
-    expect result.exit_code == 0
-  })
-}
-
-// An edit of New York's settings. Those that mean the same have one `meaning`, which is 0 if they
-// can't be used. The offset is July's, under --zone UTC.
-table Setting | from: Str                                     | to: Str    | meaning: Int                         | offset: Str {
-  unchanged   | "-18000"                                      | "-18000"   | 1                                    | "-04:00"
-  respelled   | "360E2000"                                    | "328e2000" | 1                                    | "-04:00"
-  pacific     | "-18000"                                      | "-28800"   | 2                                    | "-07:00"
-  half_hour   | ">3600<"                                      | ">1800<"   | 3                                    | "-04:30"
-  other_start | "360E2000"                                    | "440E2000" | 4                                    | "-04:00"
-  other_end   | "B40E2000"                                    | "AE0E2000" | 5                                    | "-04:00"
-  no_shift    | ">3600<"                                      | ">0<"      | 6                                    | "-05:00"
-  no_dates    | "360E2000</dstStartRule><dstEndRule>B40E2000" | "FFFFFFFF</dstStartRule><dstEndRule>FFFFFFFF" | 6 | "-05:00"
-  unsupported | "360E2000"                                    | "3C0E2000" | 0                                    | "+00:00"
-  no_offset   | "<tzOffset>-18000</tzOffset>"                 | ""         | 0                                    | "+00:00"
-}
-
-// A UsagePoint entry. A file may have several with one address, each with a meter of its own.
-data Point { file: FewFiles, address: FewValues, setting: Setting, has_reading: Bool }
-
-type Points = List<Point> where it.size <= 6
-
-fn Point.entries(self, at: Int) -> Text {
-  links = ["self P{@address}", "related P{@address}-{at}/MeterReading", "related L{at}"]
-  settings = samples.field("LocalTimeParameters", new_york.replace(@setting.from, @setting.to))
-  meter = samples.meter_reading("M{at}", "P{@address}-{at}", ["T"])
-    + samples.block("M{at}", [samples.reading(1_720_000_000, at)])
-  samples.entry(links, samples.field("UsagePoint", ""))
-    + samples.entry(["self L{at}"], settings)
-    + if @has_reading { meter } else { "" }
-}
-
-test "a usage point gets one warning just when two files give it different usable settings" (
-  points: Points,
-) with scenarios {
-  with_tool(() => {
-    for file in 0..=2 {
-      var entries: List<Text> = [samples.reading_type("T", 72, 0)]
-      for at, point in points {
-        if point.file == file { entries.push(point.entries(at)) }
-      }
-
-      write_file("{file}.xml", samples.feed_of(entries))
-    }
-
-    result = run_command("0.xml 1.xml 2.xml --zone UTC")
-    expect result.exit_code == 0
-    for address in 1..=2 {
-      usable = points.filter(point => point.address == address and point.setting.meaning != 0)
-      told = result.stderr.lines().filter(line => line.contains("settings of P{address} differ"))
-      var has_dispute = false, names_dispute = false
-      for a in usable {
-        for b in usable {
-          if a.file == b.file or a.setting.meaning == b.setting.meaning { continue }
-          has_dispute = true
-          if told.any(line => line.starts_with("{a.file}.xml") and line.contains("{b.file}.xml")) {
-            names_dispute = true
-          }
-        }
-      }
-
-      expect told.size == Int(has_dispute) and names_dispute == has_dispute
-    }
-
-    starts = column(result, "start_local")
-    expect starts.size == points.count(point => point.has_reading)
-    for row, value in column(result, "value") {
-      expect starts[row].ends_with(points[value.to_int() else panic("a position")].setting.offset)
-    }
   })
 }
 
@@ -1789,80 +1646,6 @@ test "any number or rule with an element inside is treated as x would be there" 
   })
 }
 
-test "a --zone that doesn't fit a feed's offsets gets a warning, and is still used" with scenarios {
-  is_used = "a.xml:3: warning: dstStartRule is missing, so --zone is used\n"
-  with_tool(() => {
-    winter = home_feed([samples.reading(new_year, 5)])
-    write_file("a.xml", winter.replace(new_york, "<tzOffset>-18000</tzOffset>"))
-    chicago = run_command("--zone America/Chicago a.xml")
-    expect column(chicago, "start_local") == ["2023-12-31T23:00:00-06:00"]
-    expect chicago.stderr == "a.xml:3: warning: tzOffset -18000 doesn't fit --zone\n{is_used}"
-    expect chicago.exit_code == 0
-    expect run_command("--zone America/New_York a.xml").stderr == is_used
-
-    summer = home_feed([samples.reading(1_719_806_400, 5)])
-    write_file("a.xml", summer.replace("<dstStartRule>360E2000</dstStartRule>", ""))
-    expect run_command("--zone {each("EST", "America/Chicago")} --totals day a.xml")
-      == CommandResult {
-        stdout: totals_table(["2024-06-30,5,Wh,forward,1,86400,82800,0"]),
-        stderr: "a.xml:3: warning: tzOffset -18000 with dstOffset 3600 doesn't fit --zone\n{is_used}",
-      }
-
-    expect run_command("--zone America/New_York a.xml").stderr == is_used
-  })
-}
-
-// Offsets in January of 2022 and 2023, and in each July. Mexico gave up summer time between them.
-table Region | zone_name: Str           | january: Int | july_2022: Int | july_2023: Int {
-  chicago    | "America/Chicago"        | -21_600      | -18_000        | -18_000
-  by_rule    | "EST5EDT,M3.2.0,M11.1.0" | -18_000      | -14_400        | -14_400
-  steady     | "EST"                    | -18_000      | -18_000        | -18_000
-  sydney     | "Australia/Sydney"       | 39_600       | 36_000         | 36_000
-  lord_howe  | "Australia/Lord_Howe"    | 39_600       | 37_800         | 37_800
-  mexico     | "America/Mexico_City"    | -21_600      | -18_000        | -21_600
-}
-
-const start_of_2023 = 1_672_531_200  // In UTC.
-
-test "without usable rules, there's a warning just when --zone doesn't fit in some reading's year"
-    with scenarios {
-  region = each(Region.all)
-  standard = each(region.january, region.july_2022, region.january - 3600)
-  (written, shift) = each(
-    ("<dstOffset>3600</dstOffset>", some(3600)),
-    ("<dstOffset>-3600</dstOffset>", some(-3600)),
-    ("<dstOffset>1800</dstOffset>", some(1800)),
-    ("<dstOffset>360000</dstOffset>", none),
-    ("<dstOffset>x</dstOffset>", none),
-    ("", none),
-  )
-  with_tool(() => {
-    for starts in [
-      List.filled(1, start_of_2023 - 1),
-      [start_of_2023],
-      [start_of_2023 - 1, start_of_2023],
-    ] {
-      is_fit = starts.all(start => {
-        july = if start < start_of_2023 { region.july_2022 } else { region.july_2023 }
-        found = [region.january, july].sorted()
-        if shift is some(seconds) {
-          found == [standard, standard + seconds].sorted()
-        } else {
-          found[0] == standard
-        }
-      })
-
-      for rules in ["", "<dstStartRule>3C0E2000</dstStartRule><dstEndRule>B40E2000</dstEndRule>"] {
-        settings = "<tzOffset>{standard}</tzOffset>{written}{rules}"
-        text = gas_feed(settings, starts.map(start => samples.reading(start, 1, duration: 1)))
-        result = run_command("- --zone {region.zone_name}", input: text)
-        expect result.stderr.count("doesn't fit --zone") == Int(not is_fit)
-        expect result.exit_code == 0
-      }
-    }
-  })
-}
-
 test "each disputed hour has its own error, in feeds that are all on one line" with scenarios {
   with_tool(() => {
     write_file("a.xml", power_feed("Home", 0, [1, 2, 3, 4]).replace("\n", ""))
@@ -2023,20 +1806,6 @@ test "a total only has every cell in quotes if its series' text could run as a f
 
         """,
     }
-  })
-}
-
-test "a POSIX rule in --zone puts the clocks forward" with scenarios {
-  chicago = new_york.replace("-18000", "-21600").replace("360E2000", "3C0E2000")
-  readings = [samples.reading(1_710_054_000, 5), samples.reading(1_710_057_600, 6)]
-  with_tool(() => {
-    write_file("a.xml", home_feed(readings).replace(new_york, chicago))
-    result = run_command("--zone CST6CDT,M3.2.0,M11.1.0 a.xml")
-    expect columns(result, ["start_local", "value"])
-      == ["2024-03-10T01:00:00-06:00 5", "2024-03-10T03:00:00-05:00 6"]
-    expect result.stderr
-      == "a.xml:3: warning: dstStartRule \"3C0E2000\" isn't supported, so --zone is used\n"
-    expect result.exit_code == 0
   })
 }
 
