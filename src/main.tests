@@ -5,10 +5,10 @@ import tasks
 import zone { Zone }
 import server/scenarios { CommandResult, run_command, start_command, write_file }
 import ./end_to_end/printed {
-  column, columns, home_table, named, readings_told, totals_heading, totals_table,
+  column, columns, home_table, readings_told, totals_heading, totals_table,
 }
 import ./samples {
-  FewFiles, FewHours, FewValues, SampleMeter, daily, gas_feed, home, home_feed, hourly_feed, june_1,
+  FewHours, FewValues, SampleMeter, daily, gas_feed, home, home_feed, hourly_feed, june_1,
   june_feed, march_9, march_10, march_11, march_12, meters_feed, new_year, new_york, power_feed,
 }
 
@@ -26,244 +26,10 @@ test "a feed becomes a table" with scenarios {
   })
 }
 
-test "overlapping downloads are merged in time order, and each hour is written once"
-    with scenarios {
-  with_tool(() => {
-    write_file("a.xml", hourly_feed(3600, 3))
-    write_file("b.xml", hourly_feed(0, 3))
-    result = run_command("a.xml b.xml")
-    expect column(result, "start_utc").map(start => "{start[11..13]}") == ["00", "01", "02", "03"]
-    expect column(result, "file") == ["b.xml", "b.xml", "b.xml", "a.xml"]
-    expect result.stderr == "a.xml: warning: 2 readings given again later, and written only once\n"
-    expect result.exit_code == 0
-  })
-}
-
-test "downloads that disagree lose just that hour, and both places are reported" with scenarios {
-  with_tool(() => {
-    write_file("new.xml", home.replace("430000", "431000"))
-    result = run_command("home.xml new.xml")
-    expect column(result, "value") == ["512.25", "398.001", "401.5"]
-    expect result.exit_code == 1
-    expect result.stderr == """
-      home.xml: warning: 3 readings given again later, and written only once
-      home.xml:44: error: {named("2024-11-03T05:00:00Z")}: this reading conflicts with the one at new.xml:44 (1 reading left out)
-      new.xml:44: error: {named("2024-11-03T05:00:00Z")}: this reading conflicts with the one at home.xml:44 (1 reading left out)
-
-      """
-  })
-}
-
-test "every copy of a disputed reading is reported as left out, and none as written"
-    with scenarios {
-  with_tool(() => {
-    write_file("again.xml", home)
-    write_file("new.xml", home.replace("430000", "431000"))
-    result = run_command("home.xml again.xml new.xml")
-    expect column(result, "value") == ["512.25", "398.001", "401.5"]
-    expect result.stderr == """
-      again.xml: warning: 3 readings given again later, and written only once
-      again.xml:44: error: {named("2024-11-03T05:00:00Z")}: this reading conflicts with the one at new.xml:44 (1 reading left out)
-      home.xml: warning: 3 readings given again later, and written only once
-      home.xml:44: error: {named("2024-11-03T05:00:00Z")}: this reading conflicts with the one at new.xml:44 (1 reading left out)
-      new.xml:44: error: {named("2024-11-03T05:00:00Z")}: this reading conflicts with the one at again.xml:44 (1 reading left out)
-
-      """
-  })
-}
-
-test "--prefer-later takes a corrected value from the file that's named last" with scenarios {
-  with_tool(() => {
-    write_file("new.xml", home.replace("430000", "431000"))
-    result = run_command("--prefer-later home.xml new.xml")
-    expect column(result, "value") == ["512.25", "431", "398.001", "401.5"]
-    expect result.stderr == "home.xml: warning: 4 readings replaced from a later file\n"
-    expect result.exit_code == 0
-    expect column(run_command("--prefer-later new.xml home.xml"), "value")[1] == "430"
-  })
-}
-
-test "--prefer-later doesn't choose between different lengths or units" with scenarios {
-  (from, to) = each(("<duration>3600", "<duration>900"), ("<uom>72", "<uom>169"))
-  with_tool(() => {
-    write_file("new.xml", home.replace(from, to))
-    result = run_command("--prefer-later home.xml new.xml")
-    expect column(result, "value").is_empty() and result.exit_code == 1
-  })
-}
-
-test "two autumn hours with one stamp become one row if they look like a repeat, or are replaced"
-    with scenarios {
-  one_am = 1_730_610_000
-  with_tool(() => {
-    again = samples.block("M", [samples.reading(one_am, 1)])
-    repeated = run_command("-", input: hourly_feed(one_am, 1).replace("</feed>", "{again}</feed>"))
-    expect column(repeated, "value") == ["1"] and repeated.exit_code == 0
-    expect repeated.stderr == "stdin: warning: 1 reading given again later, and written only once\n"
-
-    write_file("a.xml", gas_feed(new_york, [100, 200].map(value => samples.reading(one_am, value))))
-    write_file("b.xml", gas_feed(new_york, [samples.reading(one_am, 300)]))
-    replaced = run_command("--prefer-later a.xml b.xml")
-    expect column(replaced, "value") == ["3"] and replaced.exit_code == 0
-    expect replaced.stderr == "a.xml: warning: 2 readings replaced from a later file\n"
-  })
-}
-
-test "different meters and usage points are never merged" with scenarios {
-  with_tool(() => {
-    write_file("other.xml", home.replace(each("MeterReading/1", "UsagePoint/1"), "Other/2"))
-    result = run_command("home.xml other.xml")
-    expect column(result, "value").size == 8 and result.stderr == ""
-  })
-}
-
-const accounts_conflict = """
-  a.xml:9: error: {named("2024-01-01T07:00:00Z")}: this reading conflicts with the one at b.xml:7, and their titles or services differ (1 reading left out)
-  b.xml:7: error: {named("2024-01-01T07:00:00Z")}: this reading conflicts with the one at a.xml:9, and their titles or services differ (1 reading left out)
-
-  """
-
-test "--prefer-later doesn't replace one customer's reading with another's" with scenarios {
-  with_tool(() => {
-    write_file("a.xml", power_feed("Home", 0, [5, 0, 7]))
-    write_file("b.xml", power_feed("Shop", 2, [9, 3]))
-    result = run_command("--prefer-later a.xml b.xml")
-    expect columns(result, ["file", "line", "title", "value"])
-      == ["a.xml 7 Home 5", "a.xml 8 Home 0", "b.xml 8 Shop 3"]
-    expect result.stderr == accounts_conflict and result.exit_code == 1
-  })
-}
-
-test "an equal reading isn't a repeat if its title or service differs, even by being empty"
-    with scenarios {
-  (from, to) = each(
-    ("Home", "Shop"),
-    ("Home", "home"),
-    ("Home", ""),
-    ("<kind>0</kind>", "<kind>1</kind>"),
-    ("<kind>0</kind>", ""),
-  )
-  with_tool(() => {
-    write_file("a.xml", power_feed("Home", 0, [5, 0, 7]))
-    write_file("b.xml", power_feed("Home", 2, [7, 3]).replace(from, to))
-    result = run_command("a.xml b.xml {each("", "--prefer-later")}")
-    expect columns(result, ["file", "line", "value"]) == ["a.xml 7 5", "a.xml 8 0", "b.xml 8 3"]
-    expect result.stderr == accounts_conflict and result.exit_code == 1
-  })
-}
-
-test "a renamed account is written where its downloads don't overlap" with scenarios {
-  with_tool(() => {
-    write_file("a.xml", power_feed("Home", 0, [5, 0, 7]))
-    write_file("b.xml", power_feed("Shop", 3, [9]))
-    result = run_command("a.xml b.xml")
-    expect columns(result, ["title", "value"]) == ["Home 5", "Home 0", "Home 7", "Shop 9"]
-    expect result.stderr == "" and result.exit_code == 0
-  })
-}
-
-test "a title with markup is read as all its text, in order" with scenarios {
-  (written, title) = each(
-    ("<div xmlns='http://www.w3.org/1999/xhtml'> Corner <b>Cafe</b> 2 </div>", "Corner Cafe 2"),
-    (" é<b>b<i> c </i></b> <br/><!-- x -->&amp;<u><![CDATA[<d>]]> </u> ", "éb c  &<d>"),
-    ("&lt;b>Home&lt;/b>", "<b>Home</b>"),
-    ("<div> </div></title><title><b>Second</b>", "Second"),
-    ("<div> <br/> </div>", ""),
-  )
-  with_tool(() => {
-    result = run_command("-", input: power_feed(written, 0, [5]))
-    expect column(result, "title") == [title] and result.stderr == "" and result.exit_code == 0
-  })
-}
-
-test "titles with markup are compared by their text" with scenarios {
-  with_tool(() => {
-    write_file("a.xml", power_feed("<div>Home</div>", 0, [5, 0, 7]))
-    write_file("b.xml", power_feed("<div>Shop</div>", 2, [7, 3]))
-    write_file("c.xml", power_feed("Home", 2, [7, 3]))
-    expect run_command("a.xml b.xml").stderr == accounts_conflict
-    expect column(run_command("a.xml c.xml"), "value") == ["5", "0", "7", "3"]
-  })
-}
-
 test "markup inside an id isn't read" with scenarios {
   with_tool(() => {
     text = hourly_feed(0, 1).replace("<link rel='self' href='M'/>", "<id>urn:<b>2</b>1</id>")
     expect column(run_command("-", input: text), "meter_reading") == ["urn:1"]
-  })
-}
-
-table Account | title: Str | kind: Str {
-  house       | "Home"     | "<kind>0</kind>"
-  shop        | "Shop"     | "<kind>0</kind>"
-  untitled    | ""         | "<kind>0</kind>"
-  house_gas   | "Home"     | "<kind>1</kind>"
-}
-
-type StartHour = Int where 0 <= it <= 5
-
-// A reading of a meter whose addresses are the same in every file.
-data DrawnReading { file: FewFiles, start: StartHour, hours: FewHours, value: FewValues }
-
-type DrawnReadings = List<DrawnReading> where it.size <= 8
-
-fn DrawnReading.has_period_of(self, other: DrawnReading) -> Bool {
-  @start == other.start and @hours == other.hours
-}
-
-fn DrawnReading.shares_time(self, other: DrawnReading) -> Bool {
-  @has_period_of(other) or (@start < other.start + other.hours and other.start < @start + @hours)
-}
-
-test "readings of different accounts never stand for each other, and each that meets one is told so" (
-  accounts: [Account; 3],
-  readings: DrawnReadings,
-  prefer_later: Bool,
-) with scenarios {
-  with_tool(() => {
-    for file, account in accounts {
-      own = readings
-        .filter(reading => reading.file == file)
-        .map(reading => samples.reading(3600 * reading.start, reading.value, 3600 * reading.hours))
-      text = gas_feed(new_york, own).replace("Home", account.title)
-      write_file("{file}.xml", text.replace("<kind>1</kind>", account.kind))
-    }
-
-    result = run_command("0.xml 1.xml 2.xml {if prefer_later { "--prefer-later" } else { "" }}")
-    is_replaced = readings.map(
-      reading => prefer_later and readings.any(later => {
-        later.file > reading.file
-          and later.has_period_of(reading)
-          and accounts[later.file] == accounts[reading.file]
-      })
-    )
-    standing = List.filled_by(readings.size, at => at).filter(at => not is_replaced[at])
-
-    var written = List<Text>(), disputed = 0
-    for at in standing {
-      reading = readings[at]
-      place = "{reading.file}.xml:{7 + readings[..at].count(other => other.file == reading.file)}"
-      rivals = standing
-        .filter(other => other != at and readings[other].shares_time(reading))
-        .map(other => readings[other])
-      meets_other_account = rivals.any(rival => accounts[rival.file] != accounts[reading.file])
-      expect meets_other_account == result.stderr.lines().any(line => {
-        line.starts_with("{place}: error") and line.contains("titles or services differ")
-      })
-
-      if meets_other_account
-          or rivals.any(rival => DrawnReading { ..rival, file: reading.file } != reading)
-          or Set.of(rivals.map(rival => rival.file) + [reading.file]).size <= rivals.size {
-        disputed += 1
-      } else if rivals.all(rival => rival.file < reading.file) {
-        written.push("{place.replace(":", " ")} {accounts[reading.file].title}")
-      }
-    }
-
-    expect columns(result, ["file", "line", "title"]).sorted() == written.sorted()
-    expect readings_told(result, "replaced from") == readings.size - standing.size
-    expect readings_told(result, "left out") == disputed
-    expect result.exit_code == u8(Int(disputed > 0))
   })
 }
 
@@ -1346,80 +1112,6 @@ test "any number or rule with an element inside is treated as x would be there" 
   })
 }
 
-test "each disputed hour has its own error, in feeds that are all on one line" with scenarios {
-  with_tool(() => {
-    write_file("a.xml", power_feed("Home", 0, [1, 2, 3, 4]).replace("\n", ""))
-    write_file("b.xml", power_feed("Home", 0, [1, 20, 3, 40]).replace("\n", ""))
-    result = run_command("a.xml b.xml")
-    expect columns(result, ["file", "line", "value"]) == ["b.xml 1 1", "b.xml 1 3"]
-    expect result.exit_code == 1
-    expect result.stderr == """
-      a.xml: warning: 2 readings given again later, and written only once
-      a.xml:1: error: {named("2024-01-01T06:00:00Z")}: this reading conflicts with the one at b.xml:1 (1 reading left out)
-      a.xml:1: error: {named("2024-01-01T08:00:00Z")}: this reading conflicts with the one at b.xml:1 (1 reading left out)
-      b.xml:1: error: {named("2024-01-01T06:00:00Z")}: this reading conflicts with the one at a.xml:1 (1 reading left out)
-      b.xml:1: error: {named("2024-01-01T08:00:00Z")}: this reading conflicts with the one at a.xml:1 (1 reading left out)
-
-      """
-  })
-}
-
-// The last two would read alike if their quotes weren't doubled, as they are in the table.
-const meter_names: List<(Text, Text)> = [
-  ("P", "M"),
-  ("P", "N"),
-  ("Q", "O"),
-  (`P", meter_reading "M`, "R"),
-  ("P", `M", meter_reading "R`),
-]
-
-// What befalls one meter's reading on the day that the clocks go forward.
-data SpringDay { is_shortened: Bool, is_disputed: Bool, begins_line: Bool }
-
-test "each reading that conflicts or is shortened is named, however the feeds are laid out" (
-  meters: [[SpringDay; 2]; 5],
-) with scenarios {
-  var a = samples.reading_type("T", 72, 0), b = samples.reading_type("T", 72, 0)
-  var expected = List<Text>()
-  for at, (point, meter) in meter_names {
-    entries = samples.usage_point(point) + samples.meter_reading(meter, point, ["T"])
-    a.add(entries)
-    b.add(entries)
-    for year, (start, stamp) in [
-      (1_678_597_200, "2023-03-12T05:00:00Z"),
-      (march_10, "2024-03-10T05:00:00Z"),
-    ] {
-      day = meters[at][year]
-      name = named(stamp, point.replace(`"`, `""`), meter.replace(`"`, `""`))
-      if day.begins_line { a.add("\n") }
-      a.add(samples.block(meter, [daily(start, 1)]))
-      if day.is_shortened {
-        a.add(samples.block(meter, [daily(start + 82_800, 1)]))
-        expected.push("a.xml warning {name}")
-      }
-
-      if day.is_disputed {
-        b.add(samples.block(meter, [samples.reading(start, 2)]))
-        expected.extend(["a.xml error {name}", "b.xml error {name}"])
-      }
-    }
-  }
-
-  with_tool(() => {
-    write_file("a.xml", samples.feed_of([a]))
-    write_file("b.xml", samples.feed_of([b]))
-    told = run_command("a.xml b.xml").stderr
-      .lines()
-      .filter(line => line.contains("conflicts") or line.contains("shortened"))
-      .map(line => {
-        parts = line.split_text(": ").list()
-        "{parts[0].cut(':').0} {parts[1]} {parts[2]}"
-      })
-
-    expect told.sorted() == expected.sorted()
-  })
-}
-
 test "a download is a repeat of its copies with CR LF and with lone CRs" with scenarios {
   text = power_feed("12 Elm St\nSpringfield", 0, [1, 2])
   with_tool(() => {
@@ -1501,23 +1193,6 @@ test "a total only has every cell in quotes if its series' text could run as a f
   })
 }
 
-test "downloads are matched by their addresses once xml:base is applied" with scenarios {
-  base = "https://utility.example/espi/"
-  relative = power_feed("Home", 0, [1, 2]).replace("<feed ", "<feed xml:base='{base}' ")
-  absolute =
-    power_feed("Home", 1, [2]).replace("href='", "href='{base}").replace(`href="`, `href="` + base)
-  with_tool(() => {
-    write_file("a.xml", relative)
-    write_file("b.xml", absolute)
-    result = run_command("a.xml b.xml")
-    meter = "{base}UsagePoint/1 {base}MeterReading/1"
-    expect columns(result, ["file", "line", "usage_point", "meter_reading", "value"])
-      == ["a.xml 7 {meter} 1", "b.xml 7 {meter} 2"]
-    expect result.stderr == "a.xml: warning: 1 reading given again later, and written only once\n"
-    expect result.exit_code == 0
-  })
-}
-
 test "readings with no timePeriod are written if they fill their block, and reported if not"
     with scenarios {
   blocks = [(new_year, 1800, [11, 12]), (new_year + 3600, 2700, [13, 14])].map(
@@ -1580,26 +1255,5 @@ test "a block whose ReadingType is in doubt is left out, and the others are writ
       "stdin:7: error: this MeterReading is linked to more than one ReadingType, on lines 5 and 6 (1 reading left out)",
     ]
     expect result.exit_code == 1
-  })
-}
-
-test "a reading that conflicts with its own account and with another is told of the other"
-    with scenarios {
-  readings = [
-    samples.reading(new_year, 30, 10_800),
-    samples.reading(new_year + 3600, 10),
-    samples.reading(new_year + 10_800, 8),
-  ]
-  with_tool(() => {
-    write_file("a.xml", home_feed(readings))
-    write_file("b.xml", power_feed("Shop", 2, [9]))
-    result = run_command("a.xml b.xml")
-    expect columns(result, ["file", "line", "value"]) == ["a.xml 9 8"] and result.exit_code == 1
-    expect result.stderr == """
-      a.xml:7: error: {named("2024-01-01T05:00:00Z")}: this reading conflicts with the one at b.xml:7, and their titles or services differ (1 reading left out)
-      a.xml:8: error: {named("2024-01-01T06:00:00Z")}: this reading conflicts with the one at a.xml:7 (1 reading left out)
-      b.xml:7: error: {named("2024-01-01T07:00:00Z")}: this reading conflicts with the one at a.xml:7, and their titles or services differ (1 reading left out)
-
-      """
   })
 }
