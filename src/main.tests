@@ -2,7 +2,7 @@
 import tasks
 import server/scenarios { CommandResult, run_command, start_command, write_file }
 import ./end_to_end/printed { home_table }
-import ./samples { home, power_feed }
+import ./samples { home, home_feed, new_year, readings_from }
 
 // Sets up a simulated machine that has home.xml, where `run_command` runs the real main.
 pub fn with_tool(scene: fn()) {
@@ -35,7 +35,7 @@ test "if a file can't be read, there's no table" with scenarios {
 }
 
 test "a download that's cut after a whole reading gives no table" with scenarios {
-  text = power_feed("Home", 0, [1])
+  text = home_feed(readings_from(new_year, [1]))
   with_tool(() => {
     write_file("a.xml", text)
     write_file("b.xml", text.cut_text("</e:IntervalBlock>").0)

@@ -1,9 +1,7 @@
 // An account is a title and a service. Readings of different ones never stand for each other.
 import server/scenarios { run_command, write_file }
 import ../main { with_tool }
-import ../samples {
-  FewFiles, FewHours, FewValues, gas_feed, home, home_feed, new_year, new_york, power_feed,
-}
+import ../samples { FewFiles, FewHours, FewValues, home, home_feed, new_year, readings_from }
 import ./printed { column, columns, named, readings_told }
 
 const accounts_conflict = """
@@ -14,8 +12,8 @@ const accounts_conflict = """
 
 test "--prefer-later doesn't replace one customer's reading with another's" with scenarios {
   with_tool(() => {
-    write_file("a.xml", power_feed("Home", 0, [5, 0, 7]))
-    write_file("b.xml", power_feed("Shop", 2, [9, 3]))
+    write_file("a.xml", home_feed(readings_from(new_year, [5, 0, 7])))
+    write_file("b.xml", home_feed(readings_from(new_year + 2 * 3600, [9, 3]), title: "Shop"))
     result = run_command("--prefer-later a.xml b.xml")
     expect columns(result, ["file", "line", "title", "value"])
       == ["a.xml 7 Home 5", "a.xml 8 Home 0", "b.xml 8 Shop 3"]
@@ -33,8 +31,8 @@ test "an equal reading isn't a repeat if its title or service differs, even by b
     ("<kind>0</kind>", ""),
   )
   with_tool(() => {
-    write_file("a.xml", power_feed("Home", 0, [5, 0, 7]))
-    write_file("b.xml", power_feed("Home", 2, [7, 3]).replace(from, to))
+    write_file("a.xml", home_feed(readings_from(new_year, [5, 0, 7])))
+    write_file("b.xml", home_feed(readings_from(new_year + 2 * 3600, [7, 3])).replace(from, to))
     result = run_command("a.xml b.xml {each("", "--prefer-later")}")
     expect columns(result, ["file", "line", "value"]) == ["a.xml 7 5", "a.xml 8 0", "b.xml 8 3"]
     expect result.stderr == accounts_conflict and result.exit_code == 1
@@ -50,7 +48,7 @@ test "a reading that conflicts with its own account and with another is told of 
   ]
   with_tool(() => {
     write_file("a.xml", home_feed(readings))
-    write_file("b.xml", power_feed("Shop", 2, [9]))
+    write_file("b.xml", home_feed(readings_from(new_year + 2 * 3600, [9]), title: "Shop"))
     result = run_command("a.xml b.xml")
     expect columns(result, ["file", "line", "value"]) == ["a.xml 9 8"] and result.exit_code == 1
     expect result.stderr == """
@@ -64,8 +62,8 @@ test "a reading that conflicts with its own account and with another is told of 
 
 test "a renamed account is written where its downloads don't overlap" with scenarios {
   with_tool(() => {
-    write_file("a.xml", power_feed("Home", 0, [5, 0, 7]))
-    write_file("b.xml", power_feed("Shop", 3, [9]))
+    write_file("a.xml", home_feed(readings_from(new_year, [5, 0, 7])))
+    write_file("b.xml", home_feed(readings_from(new_year + 3 * 3600, [9]), title: "Shop"))
     result = run_command("a.xml b.xml")
     expect columns(result, ["title", "value"]) == ["Home 5", "Home 0", "Home 7", "Shop 9"]
     expect result.stderr == "" and result.exit_code == 0
@@ -81,26 +79,29 @@ test "a title with markup is read as all its text, in order" with scenarios {
     ("<div> <br/> </div>", ""),
   )
   with_tool(() => {
-    result = run_command("-", input: power_feed(written, 0, [5]))
+    result = run_command("-", input: home_feed(readings_from(new_year, [5]), title: written))
     expect column(result, "title") == [title] and result.stderr == "" and result.exit_code == 0
   })
 }
 
 test "titles with markup are compared by their text" with scenarios {
   with_tool(() => {
-    write_file("a.xml", power_feed("<div>Home</div>", 0, [5, 0, 7]))
-    write_file("b.xml", power_feed("<div>Shop</div>", 2, [7, 3]))
-    write_file("c.xml", power_feed("Home", 2, [7, 3]))
+    write_file("a.xml", home_feed(readings_from(new_year, [5, 0, 7]), title: "<div>Home</div>"))
+    write_file(
+      "b.xml",
+      home_feed(readings_from(new_year + 2 * 3600, [7, 3]), title: "<div>Shop</div>"),
+    )
+    write_file("c.xml", home_feed(readings_from(new_year + 2 * 3600, [7, 3])))
     expect run_command("a.xml b.xml").stderr == accounts_conflict
     expect column(run_command("a.xml c.xml"), "value") == ["5", "0", "7", "3"]
   })
 }
 
-table Account | title: Str | kind: Str {
-  house       | "Home"     | "<kind>0</kind>"
-  shop        | "Shop"     | "<kind>0</kind>"
-  untitled    | ""         | "<kind>0</kind>"
-  house_gas   | "Home"     | "<kind>1</kind>"
+table Account | title: Str | service: Int {
+  house       | "Home"     | 0
+  shop        | "Shop"     | 0
+  untitled    | ""         | 0
+  house_gas   | "Home"     | 1
 }
 
 type StartHour = Int where 0 <= it <= 5
@@ -128,8 +129,7 @@ test "readings of different accounts never stand for each other, and each that m
       own = readings
         .filter(reading => reading.file == file)
         .map(reading => samples.reading(3600 * reading.start, reading.value, 3600 * reading.hours))
-      text = gas_feed(new_york, own).replace("Home", account.title)
-      write_file("{file}.xml", text.replace("<kind>1</kind>", account.kind))
+      write_file("{file}.xml", home_feed(own, account.title, account.service))
     }
 
     result = run_command("0.xml 1.xml 2.xml {if prefer_later { "--prefer-later" } else { "" }}")

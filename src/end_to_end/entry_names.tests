@@ -2,7 +2,7 @@
 import random
 import server/scenarios { run_command, write_file }
 import ../main { with_tool }
-import ../samples { FewHours, home, hourly_feed, new_year, power_feed }
+import ../samples { FewHours, home, home_feed, hourly_feed, new_year, readings_from }
 import ./printed { column, columns, home_table, readings_told }
 
 test "markup inside an id isn't read" with scenarios {
@@ -53,7 +53,10 @@ test "named meters are written beside one that has no name" with scenarios {
     for hour, (file, values) in [("a.xml", [5, 0]), ("b.xml", [0, 7])] {
       readings = [hour, hour + 1].map(at => samples.reading(new_year + 3600 * at, 40 + at))
       other = "{unnamed}\n{samples.block("Other", readings)}\n</feed>"
-      write_file(file, power_feed("Home", hour, values).replace("</feed>", other))
+      write_file(
+        file,
+        home_feed(readings_from(new_year + hour * 3600, values)).replace("</feed>", other),
+      )
     }
 
     result = run_command("a.xml b.xml")

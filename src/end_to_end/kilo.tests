@@ -2,7 +2,7 @@
 import csv
 import server/scenarios { CommandResult, run_command, write_file }
 import ../main { with_tool }
-import ../samples { FewHours, SampleMeter, home, home_feed, june_1, june_feed, meters_feed }
+import ../samples { FewHours, SampleMeter, home, home_feed, june_1, meters_feed, readings_from }
 import ./printed { column, columns, home_table, totals_table }
 
 test "--kilo takes no value" with scenarios {
@@ -14,7 +14,7 @@ test "--kilo takes no value" with scenarios {
 
 test "--kilo shows Wh as kWh, with three places" with scenarios {
   with_tool(() => {
-    write_file("a.xml", june_feed([430, 5000, 1_234_567, 0, 7]))
+    write_file("a.xml", home_feed(readings_from(june_1, [430, 5000, 1_234_567, 0, 7])))
     meter = "UsagePoint/1,Home,electricity,MeterReading/1"
     expect run_command("--kilo a.xml") == CommandResult {
       stdout: """
@@ -35,7 +35,7 @@ test "--kilo totals are in kWh, even for a day with no readings" with scenarios 
     ((hour, value)) => samples.reading(june_1 + 3600 * hour, value)
   )
   with_tool(() => {
-    write_file("a.xml", home_feed(readings).replace("<flowDirection>1", "<flowDirection>4"))
+    write_file("a.xml", home_feed(readings, flow: 4))
     expect run_command("--kilo --totals day a.xml") == CommandResult {
       stdout: totals_table([
         "2024-06-01,1.000,kWh,net,2,86400,79200,0",
@@ -52,7 +52,7 @@ test "--kilo never rounds a fraction of a Wh, in a row or in a total" with scena
       == ["0.51225", "0.430", "0.398001", "0.4015"]
     expect column(run_command("--kilo --totals day home.xml"), "value") == ["1.741751"]
 
-    write_file("a.xml", june_feed([4, -4, -70, 9995, 5], power: -1))
+    write_file("a.xml", home_feed(readings_from(june_1, [4, -4, -70, 9995, 5]), power: -1))
     expect column(run_command("--kilo a.xml"), "value")
       == ["0.0004", "-0.0004", "-0.007", "0.9995", "0.0005"]
     expect column(run_command("--kilo --totals day a.xml"), "value") == ["0.993"]
@@ -134,8 +134,8 @@ test "--kilo totals leave out the same rows, and the error names the feed's unit
 
 test "--kilo divides a replaced reading once, whatever its file's multiplier" with scenarios {
   with_tool(() => {
-    write_file("a.xml", june_feed([1000, 2000]))
-    write_file("b.xml", june_feed([3, 4], power: 3, first_hour: 1))
+    write_file("a.xml", home_feed(readings_from(june_1, [1000, 2000])))
+    write_file("b.xml", home_feed(readings_from(june_1 + 3600, [3, 4]), power: 3))
     result = run_command("--kilo --prefer-later a.xml b.xml")
     expect columns(result, ["file", "line", "value", "unit"])
       == ["a.xml 7 1.000 kWh", "b.xml 7 3.000 kWh", "b.xml 8 4.000 kWh"]
@@ -182,7 +182,7 @@ test "--kilo changes six units and no other, even for a gas service" with scenar
 
 test "--kilo keeps every digit at the largest and the smallest multiplier" with scenarios {
   with_tool(() => {
-    write_file("a.xml", june_feed([-12, 0, 7], power: each(-32_768, 32_767)))
+    write_file("a.xml", home_feed(readings_from(june_1, [-12, 0, 7]), power: each(-32_768, 32_767)))
     expect_only_kilo_differs("a.xml")
     expect_only_kilo_differs("--totals day a.xml")
   })

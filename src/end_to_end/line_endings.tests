@@ -2,11 +2,11 @@
 import random
 import server/scenarios { run_command, write_file }
 import ../main { with_tool }
-import ../samples { home, power_feed }
+import ../samples { home, home_feed, new_year, readings_from }
 import ./printed { columns, readings_told }
 
 test "a download is a repeat of its copies with CR LF and with lone CRs" with scenarios {
-  text = power_feed("12 Elm St\nSpringfield", 0, [1, 2])
+  text = home_feed(readings_from(new_year, [1, 2]), title: "12 Elm St\nSpringfield")
   with_tool(() => {
     write_file("a.xml", text)
     write_file("b.xml", text.replace("\n", "\r\n"))

@@ -1,7 +1,9 @@
 // Local times come from each feed's own time settings.
 import server/scenarios { run_command, write_file }
 import ../main { with_tool }
-import ../samples { FewFiles, FewValues, home, hourly_feed, new_york, power_feed }
+import ../samples {
+  FewFiles, FewValues, home, home_feed, hourly_feed, new_year, new_york, readings_from,
+}
 import ./printed { column, columns }
 
 test "a year has one day of 23 hours and one of 25, and no local time twice" with scenarios {
@@ -31,8 +33,11 @@ test "without usable rules, the rows stay but their local times are empty" with 
 test "downloads with different time settings get a warning, and each row keeps its own"
     with scenarios {
   with_tool(() => {
-    write_file("a.xml", power_feed("Home", 0, [5, 0, 7]))
-    write_file("b.xml", power_feed("Home", 3, [1]).replace("-18000", "-28800"))
+    write_file("a.xml", home_feed(readings_from(new_year, [5, 0, 7])))
+    write_file(
+      "b.xml",
+      home_feed(readings_from(new_year + 3 * 3600, [1])).replace("-18000", "-28800"),
+    )
     result = run_command("a.xml b.xml")
     expect columns(result, ["start_local", "value"]) == [
       "2024-01-01T00:00:00-05:00 5",

@@ -2,7 +2,7 @@
 import random
 import server/scenarios { run_command, write_file }
 import ../main { with_tool }
-import ../samples { FewHours, FewValues, hourly_feed, new_year, power_feed }
+import ../samples { FewHours, FewValues, home_feed, hourly_feed, new_year, readings_from }
 import ./printed { column, columns, readings_told }
 
 test "readings with no timePeriod are written if they fill their block, and reported if not"
@@ -41,7 +41,10 @@ test "readings that are written as text are reported, and the proper ones are wr
   )
   with_tool(() => {
     extra = samples.entry(["up MeterReading/1/IntervalBlock"], content)
-    write_file("a.xml", power_feed("Home", 0, [5, 0, 7]).replace("</feed>", "{extra}\n</feed>"))
+    write_file(
+      "a.xml",
+      home_feed(readings_from(new_year, [5, 0, 7])).replace("</feed>", "{extra}\n</feed>"),
+    )
     result = run_command("a.xml")
     expect columns(result, ["line", "value"]) == ["7 5", "8 0", "9 7"]
     expect result.stderr == "a.xml:10: error: this entry {as_text}\n" and result.exit_code == 1

@@ -1,7 +1,9 @@
 // Readings of one meter that share time are repeats, are replaced, or conflict.
 import server/scenarios { run_command, write_file }
 import ../main { with_tool }
-import ../samples { daily, gas_feed, home, hourly_feed, march_10, new_york, power_feed }
+import ../samples {
+  daily, gas_feed, home, home_feed, hourly_feed, march_10, new_year, new_york, readings_from,
+}
 import ./printed { column, columns, named }
 
 test "overlapping downloads are merged in time order, and each hour is written once"
@@ -19,9 +21,11 @@ test "overlapping downloads are merged in time order, and each hour is written o
 
 test "downloads are matched by their addresses once xml:base is applied" with scenarios {
   base = "https://utility.example/espi/"
-  relative = power_feed("Home", 0, [1, 2]).replace("<feed ", "<feed xml:base='{base}' ")
-  absolute =
-    power_feed("Home", 1, [2]).replace("href='", "href='{base}").replace(`href="`, `href="` + base)
+  relative =
+    home_feed(readings_from(new_year, [1, 2])).replace("<feed ", "<feed xml:base='{base}' ")
+  absolute = home_feed(readings_from(new_year + 3600, [2]))
+    .replace("href='", "href='{base}")
+    .replace(`href="`, `href="` + base)
   with_tool(() => {
     write_file("a.xml", relative)
     write_file("b.xml", absolute)
@@ -114,8 +118,8 @@ test "two autumn hours with one stamp become one row if they look like a repeat,
 
 test "each disputed hour has its own error, in feeds that are all on one line" with scenarios {
   with_tool(() => {
-    write_file("a.xml", power_feed("Home", 0, [1, 2, 3, 4]).replace("\n", ""))
-    write_file("b.xml", power_feed("Home", 0, [1, 20, 3, 40]).replace("\n", ""))
+    write_file("a.xml", home_feed(readings_from(new_year, [1, 2, 3, 4])).replace("\n", ""))
+    write_file("b.xml", home_feed(readings_from(new_year, [1, 20, 3, 40])).replace("\n", ""))
     result = run_command("a.xml b.xml")
     expect columns(result, ["file", "line", "value"]) == ["b.xml 1 1", "b.xml 1 3"]
     expect result.exit_code == 1

@@ -16,7 +16,7 @@ test "a title can't run as a formula or break a row, and a negative value stays 
 
 test "a row with a negative value has every cell in quotes, and no other row does" with scenarios {
   readings = [samples.reading(1_730_613_600, -2505), samples.reading(1_730_610_000, 4300)]
-  text = home_feed(readings, power: -1).replace("<flowDirection>1", "<flowDirection>4")
+  text = home_feed(readings, power: -1, flow: 4)
   with_tool(() => {
     expect run_command("-", input: text) == CommandResult {
       stdout: """
@@ -45,9 +45,7 @@ test "a total only has every cell in quotes if its series' text could run as a f
     with scenarios {
   with_tool(() => {
     for at, (title, value) in [("Home", -5), ("=Shop", 7), ("Barn, east", -9)] {
-      text = home_feed([samples.reading(june_1, value)])
-        .replace("Home", title)
-        .replace("<flowDirection>1", "<flowDirection>4")
+      text = home_feed([samples.reading(june_1, value)], title, flow: 4)
       write_file("{at + 1}.xml", text.replace("/1", "/{at + 1}"))
     }
 

@@ -4,8 +4,8 @@ import server/scenarios { CommandResult, run_command, write_file }
 import ../clocks
 import ../main { with_tool }
 import ../samples {
-  daily, gas_feed, home, home_feed, hourly_feed, june_1, march_9, march_10, march_11, march_12,
-  new_year, new_york,
+  SampleMeter, daily, gas_feed, home, home_feed, hourly_feed, june_1, march_9, march_10, march_11,
+  march_12, meters_feed, new_year, new_york, readings_from,
 }
 import ./printed { column, columns, totals_table }
 
@@ -19,7 +19,7 @@ test "--totals takes day or month, and nothing else" with scenarios {
 
 test "daily totals have the long autumn day, and tell a day of no readings from one of 0"
     with scenarios {
-  hours = List.filled_by(25, hour => samples.reading(1_730_606_400 + 3600 * hour, 1))
+  hours = readings_from(1_730_606_400, List.filled(25, 1))
   readings = [samples.reading(1_730_602_800, 7), samples.reading(1_730_782_800, 0, 43_200)]
   with_tool(() => {
     write_file("a.xml", home_feed(hours + readings, power: -1))
@@ -40,7 +40,7 @@ test "monthly totals are exact across multipliers, and a disputed hour is missin
   with_tool(() => {
     for (file, values, power) in [("a.xml", a, 0), ("b.xml", b, 3)] {
       readings = values.map(((hour, value)) => samples.reading(1_706_756_400 + 3600 * hour, value))
-      write_file(file, home_feed(readings, power).replace("-40005", "-4.0005"))
+      write_file(file, home_feed(readings, power: power).replace("-40005", "-4.0005"))
     }
 
     expect run_command("--totals month a.xml b.xml") == CommandResult {
@@ -118,9 +118,9 @@ test "totals go by replaced and shortened readings, and never split a long one" 
 test "a renamed account has two series, and neither covers the other's time" with scenarios {
   cafe = "<div xmlns='http://www.w3.org/1999/xhtml'> Corner <b>Cafe</b> 2 </div>"
   with_tool(() => {
-    write_file("a.xml", home_feed([samples.reading(june_1, 100, 864_000)]).replace("Home", "Shop"))
+    write_file("a.xml", home_feed([samples.reading(june_1, 100, 864_000)], title: "Shop"))
     later = samples.reading(june_1 + 864_000, 300, 2_592_000)
-    write_file("b.xml", home_feed([later]).replace("Home", cafe))
+    write_file("b.xml", home_feed([later], title: cafe))
     result = run_command("--totals month a.xml b.xml")
     expect result.stdout.lines()[1..] == [
       "UsagePoint/1,Shop,electricity,MeterReading/1,2024-06,100,Wh,forward,1,2592000,1728000,0",
@@ -133,29 +133,15 @@ test "a renamed account has two series, and neither covers the other's time" wit
 
 test "dial readings, rates and unstated kinds are left out, and the other totals are printed"
     with scenarios {
-  noon = 1_717_257_600
-  var entries: List<Text> = [samples.usage_point("P")]
-  for meter, (accumulation, flow, uom, morning, evening) in [
-    ("4", 1, 72, 5, 7),
-    ("4", 19, 72, 40, 2),
-    ("1", 1, 72, 81_000, 81_012),
-    ("4", 1, 38, 900, 1500),
-    ("", 1, 72, 1, 1),
-  ] {
-    fields = samples.field("accumulationBehaviour", accumulation)
-      + samples.field("flowDirection", "{flow}")
-      + samples.field("uom", "{uom}")
-    readings = [
-      samples.reading(noon - 43_200, morning, 43_200),
-      samples.reading(noon, evening, 43_200),
-    ]
-    entries.push(samples.entry(["self T{meter}"], samples.field("ReadingType", fields)))
-    entries.push(samples.meter_reading("M{meter}", "P", ["T{meter}"]))
-    entries.push(samples.block("M{meter}", readings))
-  }
-
+  meters = [
+    SampleMeter { uom: 72, values: [5, 7] },
+    SampleMeter { uom: 72, flow: 19, values: [40, 2] },
+    SampleMeter { uom: 72, accumulation: 1, values: [81_000, 81_012] },
+    SampleMeter { uom: 38, values: [900, 1500] },
+    SampleMeter { uom: 72, accumulation: none, values: [1, 1] },
+  ]
   with_tool(() => {
-    result = run_command("--totals day -", input: samples.feed_of(entries))
+    result = run_command("--totals day -", input: meters_feed(meters, june_1, 43_200))
     expect result.stdout.lines()[1..] == [
       "P,,,M0,2024-06-01,12,Wh,forward,2,86400,0,0",
       "P,,,M1,2024-06-01,42,Wh,reverse,2,86400,0,0",
@@ -183,7 +169,7 @@ test "other clocks leave out a whole series, and a missing local time just its r
     write_file("a.xml", home_feed([samples.reading(june_1, 1)]))
     write_file("b.xml", home_feed([samples.reading(1_717_311_600, 2)]).replace("-18000", "-28800"))
     c = home_feed([samples.reading(june_1, 4), samples.reading(june_1 + 7200, 16)])
-    d = home_feed([samples.reading(june_1 + 3600, 8)]).replace(new_york, "")
+    d = home_feed([samples.reading(june_1 + 3600, 8)], time_settings: "")
     write_file("c.xml", c.replace("UsagePoint/1", "UsagePoint/2"))
     write_file("d.xml", d.replace("UsagePoint/1", "UsagePoint/2"))
     result = run_command("--totals day a.xml b.xml c.xml d.xml")
@@ -337,7 +323,7 @@ test "totals agree with a plain count, around any change of the clocks" (
     for title in ["Home", "Shop"] {
       own = accounts.get(title)?.reversed() else []
       readings = own.map(one => samples.reading(one.start, one.value * 100, one.duration))
-      write_file("{title}.xml", gas_feed("", readings).replace("Home", title))
+      write_file("{title}.xml", gas_feed("", readings, title))
     }
 
     for (span, pattern) in [("day", "%F"), ("month", "%Y-%m")] {

@@ -26,7 +26,7 @@ test "a POSIX rule in --zone puts the clocks forward" with scenarios {
   chicago = new_york.replace("-18000", "-21600").replace("360E2000", "3C0E2000")
   readings = [samples.reading(1_710_054_000, 5), samples.reading(1_710_057_600, 6)]
   with_tool(() => {
-    write_file("a.xml", home_feed(readings).replace(new_york, chicago))
+    write_file("a.xml", home_feed(readings, time_settings: chicago))
     result = run_command("--zone CST6CDT,M3.2.0,M11.1.0 a.xml")
     expect columns(result, ["start_local", "value"])
       == ["2024-03-10T01:00:00-06:00 5", "2024-03-10T03:00:00-05:00 6"]
