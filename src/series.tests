@@ -1,44 +1,5 @@
-import ./amount { Amount }
 import ./codes
-import ./daylight { Offset }
-import ./espi { Period }
-import ./rows { Source }
-
-data Given {
-  point: Text = "P",
-  title: Text = "Home",
-  service: Text = "gas",
-  meter: Text = "M",
-  unit: Text = "Wh",
-  flow: Text = "forward",
-  accumulation: Text = "deltaData",
-  offset: Offset? = 0,
-}
-
-// The rows are an hour apart, and each one's line is its position in the list.
-fn rows_of(given: [Given]) -> List<Row> {
-  List.filled_by(given.size, line => {
-    each = given[line]
-    source = Source {
-      file: "f",
-      download: 0,
-      block: line,
-      usage_point: each.point,
-      place: UsagePoint { title: each.title, service: each.service },
-      meter_reading: each.meter,
-      measure: Measure { unit: each.unit, flow: each.flow, accumulation: each.accumulation },
-      clocks: if each.offset is some(offset) { :steady(offset) } else { :unknown },
-    }
-
-    Row {
-      source: Frozen.of(source),
-      line,
-      period: Period { start: line * 3600, duration: 3600 },
-      offset: each.offset,
-      value: Amount.parse("1") else panic("a number"),
-    }
-  })
-}
+import ./sample_rows { SampleRow, rows_of }
 
 // Returns each series' lines, and the messages.
 fn outcome(merged: [Row]) -> (List<List<Int>>, List<Text>) {
@@ -53,36 +14,36 @@ fn error_at(line: Int, cause: Str, count: Str, meter: Str = "M") -> Text {
 
 test "a series has one usage point, title, service, meter reading, unit and flow" {
   other = each(
-    Given { point: "A" },
-    Given { title: "" },
-    Given { service: "heat" },
-    Given { meter: "A" },
-    Given { unit: "J" },
-    Given { flow: "" },
+    SampleRow { point: "A" },
+    SampleRow { title: "" },
+    SampleRow { service: "heat" },
+    SampleRow { meter: "A" },
+    SampleRow { unit: "J" },
+    SampleRow { flow: "" },
   )
-  expect outcome(rows_of([Given {}, other, Given {}])) == ([[0, 2], [1]], [])
+  expect outcome(rows_of([SampleRow {}, other, SampleRow {}])) == ([[0, 2], [1]], [])
 }
 
 test "only deltaData in a unit of quantity is added" {
   units = List.filled_by(200, code => "{codes.unit_name(code) else "uom:{code}"}")
-  expect units.filter(unit => outcome(rows_of([Given { unit }])).0.size == 1).sorted().join(" ")
+  expect units.filter(unit => outcome(rows_of([SampleRow { unit }])).0.size == 1).sorted().join(" ")
     == "Ah Btu J L USgal VAh VArh Wh ft3 impgal m3 therm"
 
   kinds = List.filled_by(20, code => "{codes.accumulation_name(code) else ""}")
-  expect kinds.filter(accumulation => outcome(rows_of([Given { accumulation }])).0.size == 1)
+  expect kinds.filter(accumulation => outcome(rows_of([SampleRow { accumulation }])).0.size == 1)
     == ["deltaData"]
 }
 
 test "a meter gets one message for each reason, at its first such row" {
   merged = rows_of([
-    Given { accumulation: "bulkQuantity" },
-    Given { offset: none },
-    Given {},
-    Given { accumulation: "bulkQuantity", title: "Shop", unit: "J", offset: none },
-    Given { accumulation: "" },
-    Given { unit: "W" },
-    Given { unit: "W", accumulation: "instantaneous" },
-    Given { offset: none, flow: "reverse" },
+    SampleRow { accumulation: "bulkQuantity" },
+    SampleRow { offset: none },
+    SampleRow {},
+    SampleRow { accumulation: "bulkQuantity", title: "Shop", unit: "J", offset: none },
+    SampleRow { accumulation: "" },
+    SampleRow { unit: "W" },
+    SampleRow { unit: "W", accumulation: "instantaneous" },
+    SampleRow { offset: none, flow: "reverse" },
   ])
   expect outcome(merged)
     == (
@@ -98,7 +59,7 @@ test "a meter gets one message for each reason, at its first such row" {
 }
 
 test "meters that share a line each get their own message" {
-  merged = rows_of([Given { unit: "W" }, Given { unit: "W", meter: "N" }])
+  merged = rows_of([SampleRow { unit: "W" }, SampleRow { unit: "W", meter: "N" }])
   expect outcome(merged.map(row => Row { ..row, line: 1 })).1 == [
     error_at(1, "their unit is W", "1 reading"),
     error_at(1, "their unit is W", "1 reading", "N"),
@@ -107,12 +68,12 @@ test "meters that share a line each get their own message" {
 
 test "a whole series is left out if its first row's clocks don't fit another row" {
   merged = rows_of([
-    Given { title: "Cafe", offset: 3600 },
-    Given {},
-    Given { title: "Shop" },
-    Given {},
-    Given { title: "Shop", offset: 1 },
-    Given { offset: 3600 },
+    SampleRow { title: "Cafe", offset: 3600 },
+    SampleRow {},
+    SampleRow { title: "Shop" },
+    SampleRow {},
+    SampleRow { title: "Shop", offset: 1 },
+    SampleRow { offset: 3600 },
   ])
   cause = "the time settings of the earliest would change another's local time"
   expect outcome(merged) == ([[0]], [error_at(1, cause, "5 readings")])
