@@ -1,13 +1,13 @@
 // Says where a reading's links lead, for the claims about the code that follows them. It looks at
 // every entry, uses no index and no position, and is never run.
 import ./clocks { Clocks }
-import ./espi { LocalTimeParameters, Period, ReadingType, UsagePoint }
+import ./espi { Account, LocalTimeParameters, Period, ReadingType }
 import ./feed { Block, Catalog, Entry, Feed, Header }
 import ./links { Links, belongs_to, has_form_of, owner_in }
 import ./rows { Download, Row }
 
 // What a MeterReading's links lead to.
-pub spec data Chain { meter: Header, point: Header, place: UsagePoint, reading_type: ReadingType }
+pub spec data Chain { meter: Header, point: Header, account: Account, reading_type: ReadingType }
 
 // The row is made from a reading of its own block, and from what that block's links lead to.
 pub spec fn follows_links(row: Row, feed: Feed, download: Download) -> Bool {
@@ -17,7 +17,7 @@ pub spec fn follows_links(row: Row, feed: Feed, download: Download) -> Bool {
   source.file == feed.file
     and source.download == download.position
     and source.usage_point == chain.point.name
-    and source.place == chain.place
+    and source.account == chain.account
     and source.meter_reading == chain.meter.name
     and source.measure == chain.reading_type.measure
     and identical(source.clocks, clocks_of(feed, chain.point, download.fallback))
@@ -80,9 +80,9 @@ pub spec fn chain_of_meter(feed: Feed, meter: Header) -> Chain? {
   point = try only_parent(feed.usage_points, meter.links)
   if any href in meter.links.own { leads_to_several_meters(feed, href) } { return none }
   typed = try only_child(feed.reading_types, meter.links)
-  :valid(place) = point.content else return none
+  :valid(account) = point.content else return none
   :valid(reading_type) = typed.content else return none
-  Chain { meter, point: point.header, place, reading_type }
+  Chain { meter, point: point.header, account, reading_type }
 }
 
 // It names the blocks of a meter reading that has none of these addresses, and leads nowhere.

@@ -15,7 +15,10 @@ pub data Period { start: Instant, duration: u32 }
 // What a value measures. The last two are empty if the feed doesn't say.
 pub data Measure { unit: Text, flow: Text, accumulation: Text }
 
-pub data UsagePoint { title: Text, service: Text }
+// What a UsagePoint holds. Two customers' downloads may use the same addresses, and this is all
+// that tells them apart.
+pub data Account { title: Text, service: Text }
+
 pub data ReadingType { measure: Measure, power: Power, interval_length: Int? }
 pub data IntervalReading { line: Int, period: Period?, value: Amount }
 pub data LocalTimeParameters { standard: Offset, daylight: Daylight }
@@ -40,9 +43,9 @@ spec fn states(parent: Element, name: Str, value: Int) -> Bool {
     and parsed_int(field.text()) == value
 }
 
-pub fn read_usage_point(element: Element, title: Str) -> UsagePoint {
-  category = child(element, "ServiceCategory") else return UsagePoint { title, service: "" }
-  UsagePoint { title, service: label(category, "kind", codes.service_name) }
+pub fn read_usage_point(element: Element, title: Str) -> Account {
+  category = child(element, "ServiceCategory") else return Account { title, service: "" }
+  Account { title, service: label(category, "kind", codes.service_name) }
 }
 
 pub fn read_reading_type(element: Element) -> ReadingType {

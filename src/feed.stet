@@ -1,7 +1,7 @@
 // Sorts the entries of an Atom feed by what they hold. No link is followed until all have been
 // read.
 import url
-import ./espi { IntervalReading, Invalid, LocalTimeParameters, Period, ReadingType, UsagePoint }
+import ./espi { Account, IntervalReading, Invalid, LocalTimeParameters, Period, ReadingType }
 import ./links { Index, Links }
 import ./report { Report }
 import ./xml_reader { Element, Malformed }
@@ -45,7 +45,7 @@ pub data Block {
 
 pub data Feed {
   file: Text,
-  usage_points: Catalog<UsagePoint>,
+  usage_points: Catalog<Account>,
   meter_readings: Catalog<MeterReading>,
   reading_types: Catalog<ReadingType>,
   time_parameters: Catalog<LocalTimeParameters>,

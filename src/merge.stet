@@ -1,7 +1,7 @@
 // Puts the rows of all the downloads into one table, and reports those that are left out.
 part proofs/merge
 
-import ./espi { Measure, Period, UsagePoint }
+import ./espi { Account, Measure, Period }
 import ./output
 import ./overlaps { Conflict, clash, is_in_order, is_undisputed, same_usage }
 import ./report { Report }
@@ -13,7 +13,7 @@ spec fn is_replaced(row: Row, readings: [Row]) -> Bool {
   any later in readings {
     later.period == row.period
       and later.source.measure == row.source.measure
-      and later.source.place == row.source.place
+      and later.source.account == row.source.account
       and later.source.download > row.source.download
   }
 }
@@ -86,7 +86,7 @@ pub spec fn is_taken_from(row: Row, found: [Row]) -> Bool {
 spec fn stands_for(rows: [Row], reading: Row, may_differ: Bool) -> Bool {
   any row in rows {
     meter_of(row) == meter_of(reading)
-      and row.source.place == reading.source.place
+      and row.source.account == reading.source.account
       and row.period.start == reading.period.start
       and row.source.measure == reading.source.measure
       and (may_differ or row.value == reading.value)
@@ -248,7 +248,7 @@ fn merge_meter(take readings: List<Row>, prefer_later: Bool, edit report: Report
 
 fn conflict_message(conflict: Conflict) -> Text {
   other = conflict.other
-  is_same_account = other.source.place == conflict.row.source.place
+  is_same_account = other.source.account == conflict.row.source.account
   reason = if is_same_account { "" } else { ", and their titles or services differ" }
   problem = "this reading conflicts with the one at {other.source.file}:{other.line}{reason}"
   "{output.name_of(conflict.row)}: {problem}"
@@ -256,9 +256,9 @@ fn conflict_message(conflict: Conflict) -> Text {
 
 // Only a reading with the very same slot replaces another, so no time is left uncovered, and no
 // account loses its usage to another.
-type Slot = (Period, Measure, UsagePoint)
+type Slot = (Period, Measure, Account)
 
-fn slot_of(row: Row) -> Slot { (row.period, row.source.measure, row.source.place) }
+fn slot_of(row: Row) -> Slot { (row.period, row.source.measure, row.source.account) }
 
 fn without_replaced(take readings: List<Row>, edit report: Report) -> List<Row> {
   claim identical(result, unreplaced(old readings))
@@ -266,7 +266,7 @@ fn without_replaced(take readings: List<Row>, edit report: Report) -> List<Row> 
     any kept in result {
       kept.period == row.period
         and kept.source.measure == row.source.measure
-        and kept.source.place == row.source.place
+        and kept.source.account == row.source.account
     }
   }
 

@@ -1,7 +1,7 @@
 // Follows a MeterReading's links to its usage point and its ReadingType, and checks that no other
 // link puts those, or one of its blocks, in doubt.
 import ./chains { Chain, chain_of_block, chain_of_meter, leads_to_several_meters, only_parent }
-import ./espi { ReadingType, UsagePoint }
+import ./espi { Account, ReadingType }
 import ./feed { Block, Catalog, Feed, Header }
 import ./links { Links, belongs_to, owner_in }
 import ./lookup { DeadEnd, child_in, content_of, dangling_message, more_than_one, parent_in }
@@ -12,7 +12,7 @@ pub data Meter {
   name: Text,
   addresses: List<Text>,
   point_name: Text,
-  place: UsagePoint,
+  account: Account,
   settings: LinkedSettings,
   reading_type: ReadingType,
   type_at: Size,
@@ -24,7 +24,7 @@ pub spec fn Meter.is_end_of(self, feed: Feed, chain: Chain) -> Bool {
     and @addresses == chain.meter.links.own
     and @point_name == chain.point.name
     and @unnamed.is_empty() == not (chain.meter.is_named_by_place or chain.point.is_named_by_place)
-    and @place == chain.place
+    and @account == chain.account
     and @settings.is_end_of(feed, chain.point)
     and @reading_type == chain.reading_type
     and @type_at < feed.reading_types.entries.size
@@ -54,7 +54,7 @@ pub fn follow_meter(feed: Feed, settings: [LinkedSettings], meter: Header) -> Me
     name: meter.name,
     addresses: meter.links.own,
     point_name: point.header.name,
-    place: content_of(point),
+    account: content_of(point),
     settings: settings[point_at],
     reading_type: content_of(feed.reading_types.entries[type_at]),
     type_at,

@@ -5,7 +5,7 @@ import zone { OffsetSeconds }
 import ./amount { Amount }
 import ./calendar { Span }
 import ./daylight { Instant }
-import ./espi { Measure, UsagePoint }
+import ./espi { Account, Measure }
 import ./rows { Row, Source }
 import ./series { Series }
 import ./stamps { instant_in, offset_in, wall_time_in }
@@ -99,8 +99,8 @@ fn cell(row: Row, column: Column, kilo: Bool) -> Text {
     :file => source.file
     :line => "{row.line}"
     :usage_point => source.usage_point
-    :title => source.place.title
-    :service => source.place.service
+    :title => source.account.title
+    :service => source.account.service
     :meter_reading => source.meter_reading
     :start_utc => utc_time(row.period.start)
     :start_local => if row.offset is some(offset) {
@@ -145,7 +145,7 @@ pub fn write_totals<E>(gathered: [Series], span: Span, kilo: Bool, add: fn([u8])
 // The writer that guards against formulas also quotes the whole row of a negative total. So it's
 // only used for a series whose own text needs it.
 fn writer_for(source: Source) -> csv.Writer {
-  UsagePoint { title, service } = source.place
+  Account { title, service } = source.account
   Measure { unit, flow, .. } = source.measure
   texts = [source.usage_point, title, service, source.meter_reading, unit, flow]
   var guarded = csv.Writer.for_people(',', line_ending: :lf)
@@ -173,8 +173,8 @@ fn total_cell(source: Source, span: Span, total: Total, column: TotalColumn, kil
 
   match column {
     :usage_point => source.usage_point
-    :title => source.place.title
-    :service => source.place.service
+    :title => source.account.title
+    :service => source.account.service
     :meter_reading => source.meter_reading
     :period => span.label(total.period)
     :value => if total.value is some(value) {

@@ -21,12 +21,12 @@ pub spec fn same_usage(a: Row, b: Row) -> Bool {
   a.period == b.period
     and a.value == b.value
     and a.source.measure == b.source.measure
-    and a.source.place == b.source.place
+    and a.source.account == b.source.account
 }
 
 // They share time, but not their title and service.
 spec fn mixes_accounts(a: Row, b: Row) -> Bool {
-  clash(a.period, b.period) and a.source.place != b.source.place
+  clash(a.period, b.period) and a.source.account != b.source.account
 }
 
 spec fn are_copies(a: Row, b: Row) -> Bool {
@@ -227,7 +227,7 @@ fn is_repeat(a: Row, b: Row) -> Bool {
   a.period == b.period
     and a.value == b.value
     and a.source.measure == b.source.measure
-    and a.source.place == b.source.place
+    and a.source.account == b.source.account
     and (a.source.download, a.source.block) != (b.source.download, b.source.block)
 }
 
@@ -277,26 +277,32 @@ fn find_other_accounts(rows: [Row]) -> List<Size?> {
     invariant found.size == at and (last_to_end < at or last_to_end == 0)
     invariant every i in 0..at { is_other_account_of(rows, i, found[i]) }
     invariant at <= run_end <= rows.size
-    invariant every i in at..run_end { rows[i].source.place == rows[at].source.place }
+    invariant every i in at..run_end { rows[i].source.account == rows[at].source.account }
     invariant run_end == at
       or run_end == rows.size
-      or rows[run_end].source.place != rows[at].source.place
+      or rows[run_end].source.account != rows[at].source.account
     invariant every i in 0..at { ends_by(rows, i, last_to_end) }
     invariant if runner_up is some(other) {
-      other < at and rows[other].source.place != rows[last_to_end].source.place
+      other < at and rows[other].source.account != rows[last_to_end].source.account
     }
 
     invariant every i in 0..at {
-      rows[i].source.place == rows[last_to_end].source.place
+      rows[i].source.account == rows[last_to_end].source.account
         or (runner_up is some(other) and ends_by(rows, i, other))
     }
 
-    place = row.source.place
+    account = row.source.account
     if run_end == at {
-      run_end = at + (rows[at..].find_where(next => next.source.place != place) else rows.size - at)
+      run_end =
+        at + (rows[at..].find_where(next => next.source.account != account) else rows.size - at)
     }
 
-    earlier = if rows[last_to_end].source.place != place { some(last_to_end) } else { runner_up }
+    earlier = if rows[last_to_end].source.account != account {
+      some(last_to_end)
+    } else {
+      runner_up
+    }
+
     found.push(
       if run_end < rows.size and runs_into(row.period, rows[run_end].period) {
         some(run_end)
@@ -311,7 +317,7 @@ fn find_other_accounts(rows: [Row]) -> List<Size?> {
     if end >= end_of(rows[last_to_end].period) {
       runner_up = earlier
       last_to_end = at
-    } else if place != rows[last_to_end].source.place
+    } else if account != rows[last_to_end].source.account
         and not (runner_up is some(other) and end < end_of(rows[other].period)) {
       runner_up = at
     }

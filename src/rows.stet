@@ -3,7 +3,7 @@ import zone { OffsetSeconds }
 import ./amount { Amount }
 import ./chains { chain_of_block, follows_links, has_named_meter, has_rows_for, only_parent }
 import ./clocks { Clocks }
-import ./espi { Measure, Period, UsagePoint }
+import ./espi { Account, Measure, Period }
 import ./feed { Block, Feed, Header }
 import ./lookup { DeadEnd, parent_in }
 import ./meters { Meter, follow_meter }
@@ -25,7 +25,7 @@ pub data Source {
   download: Size,  // The file's position on the command line.
   block: Size,     // The block's position in the file.
   usage_point: Text,
-  place: UsagePoint,
+  account: Account,
   meter_reading: Text,
   measure: Measure,
   clocks: Clocks,
@@ -253,7 +253,7 @@ fn of_block(
     download: download.position,
     block: at,
     usage_point: meter.point_name,
-    place: meter.place,
+    account: meter.account,
     meter_reading: meter.name,
     measure: meter.reading_type.measure,
     clocks: local,

@@ -1,7 +1,7 @@
 // Builds rows for the tests of the steps that come after a feed is read.
 import ./amount { Amount }
 import ./daylight { Offset }
-import ./espi { Measure, Period, UsagePoint }
+import ./espi { Account, Measure, Period }
 import ./rows { Row, Source }
 
 pub data SampleRow {
@@ -28,7 +28,7 @@ pub fn rows_of(samples: [SampleRow]) -> List<Row> {
       download: sample.download,
       block: 0,
       usage_point: sample.point,
-      place: UsagePoint { title: sample.title, service: sample.service },
+      account: Account { title: sample.title, service: sample.service },
       meter_reading: sample.meter,
       measure: Measure { unit: sample.unit, flow: sample.flow, accumulation: sample.accumulation },
       clocks: if sample.offset is some(offset) { :steady(offset) } else { :unknown },

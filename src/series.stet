@@ -1,6 +1,6 @@
 // Sorts the interval table's rows into series that can be added up, and reports the rest.
 import ./clocks { Clocks }
-import ./espi { Measure, UsagePoint }
+import ./espi { Account, Measure }
 import ./merge { counts_no_time_twice, is_sorted }
 import ./report { Report }
 import ./rows { Row, Source }
@@ -14,11 +14,11 @@ pub type Series { pub readonly rows: List<Row> }
 pub fn Series.clocks(self) -> Clocks { @rows[0].source.clocks }
 
 // A usage point with its title and service, a meter reading, and a unit with its flow.
-type SeriesKey = (Text, UsagePoint, Text, Measure)
+type SeriesKey = (Text, Account, Text, Measure)
 
 fn key_of(row: Row) -> SeriesKey {
   source = row.source
-  (source.usage_point, source.place, source.meter_reading, source.measure)
+  (source.usage_point, source.account, source.meter_reading, source.measure)
 }
 
 type Reason = accumulation(Text) | unit(Text) | both(Text, Text) | no_local_time | other_clocks
@@ -47,7 +47,7 @@ spec fn can_be_added(row: Row) -> Bool {
 
 spec fn is_one_series(a: Source, b: Source) -> Bool {
   a.usage_point == b.usage_point
-    and a.place == b.place
+    and a.account == b.account
     and a.meter_reading == b.meter_reading
     and a.measure == b.measure
 }
@@ -177,8 +177,8 @@ fn is_quantity(unit: Str) -> Bool {
 // The file and line of the first row that was left out, for each meter and reason.
 type LeftOut { firsts: Map<(Text, Text, Reason), (Text, Int)> = Map() }
 
-// The report adds up the notes that have one place and message. So the message names the meter, as
-// several may be on one line.
+// The report adds up the notes that have one account and message. So the message names the meter,
+// as several may be on one line.
 fn LeftOut.add(edit self, row: Row, reason: Reason, rows: Size, edit report: Report) {
   claim report.follows(old report, rows)
 

@@ -97,11 +97,11 @@ test "titles with markup are compared by their text" with scenarios {
   })
 }
 
-table Account | title: Str | service: Int {
-  house       | "Home"     | 0
-  shop        | "Shop"     | 0
-  untitled    | ""         | 0
-  house_gas   | "Home"     | 1
+table DrawnAccount | title: Str | service: Int {
+  house            | "Home"     | 0
+  shop             | "Shop"     | 0
+  untitled         | ""         | 0
+  house_gas        | "Home"     | 1
 }
 
 type StartHour = Int where 0 <= it <= 5
@@ -120,7 +120,7 @@ fn DrawnReading.shares_time(self, other: DrawnReading) -> Bool {
 }
 
 test "readings of different accounts never stand for each other, and each that meets one is told so" (
-  accounts: [Account; 3],
+  accounts: [DrawnAccount; 3],
   readings: DrawnReadings,
   prefer_later: Bool,
 ) with scenarios {
