@@ -33,7 +33,7 @@ pub spec fn follows_links(row: Row, feed: Feed, download: Download) -> Bool {
 pub spec fn has_named_meter(feed: Feed, at: Size) -> Bool {
   block = feed.blocks.get(at) else return false
   chain = chain_of_block(feed, block) else return false
-  not chain.meter.is_named_by_place and not chain.point.is_named_by_place
+  not chain.meter.is_unnamed and not chain.point.is_unnamed
 }
 
 // Each reading that states its period has a row, if the block's links can be followed.

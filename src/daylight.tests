@@ -29,28 +29,28 @@ test "a rule that doesn't name a time in every year is refused" {
   expect Rule.unpack(0x360e_2e10) is none  // Second 3600.
 }
 
-table Place | zone_name: Str        | standard: Offset | shift: Int | start: u32  | end: u32 {
-  new_york  | "America/New_York"    | -18_000          | 3600       | 0x360e_2000 | 0xb40e_2000
-  st_johns  | "America/St_Johns"    | -12_600          | 3600       | 0x360e_2000 | 0xb40e_2000
-  berlin    | "Europe/Berlin"       | 3600             | 3600       | 0x3e0e_2000 | 0xae0e_3000
-  jerusalem | "Asia/Jerusalem"      | 7200             | 3600       | 0x337a_2000 | 0xae0e_2000
-  sydney    | "Australia/Sydney"    | 36_000           | 3600       | 0xa40e_2000 | 0x440e_3000
-  lord_howe | "Australia/Lord_Howe" | 37_800           | 1800       | 0xa40e_2000 | 0x440e_2000
+table Region | zone_name: Str        | standard: Offset | shift: Int | start: u32  | end: u32 {
+  new_york   | "America/New_York"    | -18_000          | 3600       | 0x360e_2000 | 0xb40e_2000
+  st_johns   | "America/St_Johns"    | -12_600          | 3600       | 0x360e_2000 | 0xb40e_2000
+  berlin     | "Europe/Berlin"       | 3600             | 3600       | 0x3e0e_2000 | 0xae0e_3000
+  jerusalem  | "Asia/Jerusalem"      | 7200             | 3600       | 0x337a_2000 | 0xae0e_2000
+  sydney     | "Australia/Sydney"    | 36_000           | 3600       | 0xa40e_2000 | 0x440e_3000
+  lord_howe  | "Australia/Lord_Howe" | 37_800           | 1800       | 0xa40e_2000 | 0x440e_2000
 }
 
 test "the clocks change in the same second as in the tz database, from 2014 to 2025" {
-  place = each(Place.all)
-  reference = tzdata.load(place.zone_name) else panic("a known zone")
+  region = each(Region.all)
+  reference = tzdata.load(region.zone_name) else panic("a known zone")
   summer = Summer {
-    offset: place.standard + place.shift,
-    start: rule(place.start),
-    end: rule(place.end),
+    offset: region.standard + region.shift,
+    start: rule(region.start),
+    end: rule(region.end),
   }
 
   for half_hour in 1_388_534_400..1_767_225_600 by 1800 {
     for instant in [half_hour - 1, half_hour] {
       expected = reference.offset_at(Moment.from_seconds(instant)).seconds
-      expect summer.offset_at(place.standard, instant) == expected
+      expect summer.offset_at(region.standard, instant) == expected
     }
   }
 }

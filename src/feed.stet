@@ -8,12 +8,13 @@ import ./xml_reader { Element, Malformed }
 
 pub type Content<T> = valid(T) | invalid(Invalid)
 
-// An entry, apart from what it holds. Its name is its own address, or else its id or its place.
-pub data Header { line: Int, name: Text, links: Links, is_named_by_place: Bool = false }
+// An entry, apart from what it holds. Its name is its own address, or else its id. With neither
+// it's unnamed, and its location stands in.
+pub data Header { line: Int, name: Text, links: Links, is_unnamed: Bool = false }
 
 // The name that the feed itself gives it.
 fn Header.given_name(self) -> Text? {
-  if @is_named_by_place { none } else { @name }
+  if @is_unnamed { none } else { @name }
 }
 
 pub data Entry<T> { header: Header, content: Content<T> }
@@ -53,9 +54,9 @@ pub data Feed {
 }
 
 // Where an entry starts. A line alone won't do, since a whole feed may be on one.
-data Place { line: Int, nth: Int }
+data Location { line: Int, nth: Int }
 
-fn Place.name_in(self, file: Str) -> Text {
+fn Location.name_in(self, file: Str) -> Text {
   if @nth == 1 { "{file}:{@line}" } else { "{file}:{@line}#{@nth}" }
 }
 
@@ -88,17 +89,17 @@ pub fn read(file: Str, text: Str, edit report: Report) -> Feed {
     time_parameters: Catalog { kind: "LocalTimeParameters" },
   }
 
-  var place = Place { line: 0, nth: 0 }
+  var location = Location { line: 0, nth: 0 }
   while reader.next_child() is some(child) {
     invariant report.follows(old report, readings_seen() - feed.reading_count())
 
     if is_atom(child, "entry") {
-      place = Place {
+      location = Location {
         line: child.line,
-        nth: if child.line == place.line { place.nth + 1 } else { 1 },
+        nth: if child.line == location.line { location.nth + 1 } else { 1 },
       }
 
-      feed.add_entry(child, place, base_of(child, base), edit report)
+      feed.add_entry(child, location, base_of(child, base), edit report)
     } else {
       feed.report_strays(child, edit report)
     }
@@ -118,7 +119,7 @@ spec fn Feed.accounts_for(
   report.follows(earlier, readings - (@reading_count() - before.reading_count()))
 }
 
-fn Feed.add_entry(edit self, entry: Element, place: Place, base: Str, edit report: Report) {
+fn Feed.add_entry(edit self, entry: Element, location: Location, base: Str, edit report: Report) {
   proved require entry.name != "IntervalReading"
   claim if succeeds {
     @accounts_for(readings_in(entry), old self, report, old report)
@@ -126,10 +127,10 @@ fn Feed.add_entry(edit self, entry: Element, place: Place, base: Str, edit repor
 
   links = read_links(entry, base)
   given = links.own.first() else id_of(entry)
-  name = given else place.name_in(@file)
-  header = Header { line: entry.line, name, links, is_named_by_place: given is none }
+  name = given else location.name_in(@file)
+  header = Header { line: entry.line, name, links, is_unnamed: given is none }
   title = title_of(entry)
-  @report_readings_in_text(entry, place, edit report)
+  @report_readings_in_text(entry, location, edit report)
 
   for at, child in entry.children {
     invariant @accounts_for(
@@ -225,13 +226,13 @@ fn Feed.report_strays(self, skipped: Element, edit report: Report) {
 }
 
 // Markup that's escaped or in CDATA isn't read, so there's no count of what's lost with it.
-fn Feed.report_readings_in_text(self, entry: Element, place: Place, edit report: Report) {
+fn Feed.report_readings_in_text(self, entry: Element, location: Location, edit report: Report) {
   claim report.follows(old report, 0)
 
   if entry.children.any(
     child => is_atom(child, "content") and child.has_tag_as_text("IntervalReading")
   ) {
-    which = if place.nth == 1 { "this entry" } else { "entry {place.nth} on this line" }
+    which = if location.nth == 1 { "this entry" } else { "entry {location.nth} on this line" }
     message = "{which} has IntervalReading tags written as text, which aren't read"
     report.add(@file, entry.line, :error, message)
   }

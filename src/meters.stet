@@ -23,7 +23,7 @@ pub spec fn Meter.is_end_of(self, feed: Feed, chain: Chain) -> Bool {
   @name == chain.meter.name
     and @addresses == chain.meter.links.own
     and @point_name == chain.point.name
-    and @unnamed.is_empty() == not (chain.meter.is_named_by_place or chain.point.is_named_by_place)
+    and @unnamed.is_empty() == not (chain.meter.is_unnamed or chain.point.is_unnamed)
     and @account == chain.account
     and @settings.is_end_of(feed, chain.point)
     and @reading_type == chain.reading_type
@@ -100,7 +100,7 @@ fn meters_sharing_link(feed: Feed, href: Text) -> (Size, Size)? {
 }
 
 fn if_unnamed(entry: Header, kind: Str) -> List<DeadEnd> {
-  if not entry.is_named_by_place { return [] }
+  if not entry.is_unnamed { return [] }
   problem = "this {kind} has no self link or id, so it can't be matched with other files"
   [DeadEnd { line: entry.line, message: "{problem}, but its file can be converted alone" }]
 }

@@ -88,7 +88,7 @@ pub fn Report.lines(self) -> List<Text> {
 }
 
 fn worded(note: Note, readings: Size) -> Text {
-  place = if note.line is some(line) { "{note.file}:{line}" } else { note.file }
+  location = if note.line is some(line) { "{note.file}:{line}" } else { note.file }
   count = readings.with_noun("reading", "readings")
   message = match note.severity {
     _ if readings == 0 => note.message
@@ -96,7 +96,7 @@ fn worded(note: Note, readings: Size) -> Text {
     :warning => "{count} {note.message}"
   }
 
-  "{place}: {note.severity.name}: {message}"
+  "{location}: {note.severity.name}: {message}"
 }
 
 test "notes are sorted, and a repeated one adds up its readings" {

@@ -145,13 +145,14 @@ test "readings of different accounts never stand for each other, and each that m
     var written = List<Text>(), disputed = 0
     for at in standing {
       reading = readings[at]
-      place = "{reading.file}.xml:{7 + readings[..at].count(other => other.file == reading.file)}"
+      location =
+        "{reading.file}.xml:{7 + readings[..at].count(other => other.file == reading.file)}"
       rivals = standing
         .filter(other => other != at and readings[other].shares_time(reading))
         .map(other => readings[other])
       meets_other_account = rivals.any(rival => accounts[rival.file] != accounts[reading.file])
       expect meets_other_account == result.stderr.lines().any(line => {
-        line.starts_with("{place}: error") and line.contains("titles or services differ")
+        line.starts_with("{location}: error") and line.contains("titles or services differ")
       })
 
       if meets_other_account
@@ -159,7 +160,7 @@ test "readings of different accounts never stand for each other, and each that m
           or Set.of(rivals.map(rival => rival.file) + [reading.file]).size <= rivals.size {
         disputed += 1
       } else if rivals.all(rival => rival.file < reading.file) {
-        written.push("{place.replace(":", " ")} {accounts[reading.file].title}")
+        written.push("{location.replace(":", " ")} {accounts[reading.file].title}")
       }
     }
 

@@ -12,8 +12,8 @@ test "markup inside an id isn't read" with scenarios {
   })
 }
 
-fn unnamed_at(place: Str, kind: Str) -> Text {
-  "{place}: error: this {kind} has no self link or id, so it can't be matched with other files, but its file can be converted alone"
+fn unnamed_at(location: Str, kind: Str) -> Text {
+  "{location}: error: this {kind} has no self link or id, so it can't be matched with other files, but its file can be converted alone"
 }
 
 test "a meter with no name is left out if there are several files, and written if it's alone"
@@ -136,7 +136,7 @@ fn Layout.entry(self, name: Str, links: [Text], content: Str) -> Text {
   "{if @begins_line { "\n" } else { "" }}{text}".repeat(if @is_repeated { 2 } else { 1 })
 }
 
-test "each meter and place stays itself, however its entry is named, repeated and laid out" (
+test "each meter and usage point stays itself, however its entry is named, repeated and laid out" (
   points: [Layout; 2],
   meters: [Layout; 4],
   seed: u32,

@@ -47,6 +47,6 @@ pub fn named(start: Str, point: Str = "UsagePoint/1", meter: Str = "MeterReading
   "usage_point \"{point}\", meter_reading \"{meter}\", start_utc {start}"
 }
 
-pub fn shortened_at(place: Str, name: Str = named("2024-03-10T05:00:00Z")) -> Text {
-  "{place}: warning: {name}: the clocks go forward, so this daily reading is shortened to 82800 seconds\n"
+pub fn shortened_at(location: Str, name: Str = named("2024-03-10T05:00:00Z")) -> Text {
+  "{location}: warning: {name}: the clocks go forward, so this daily reading is shortened to 82800 seconds\n"
 }

@@ -7,14 +7,12 @@ import ../main { with_tool }
 import ../samples { daily, gas_feed, march_9, march_10, march_11, march_12, new_york, no_rules }
 import ./printed { column, home_table, named, shortened_at }
 
-// The table of a `gas_feed`. Each row is given as its place, and then its times and value.
+// The table of a `gas_feed`. Each row is given as its file and line, and then its times and value.
 fn gas_table(table_rows: [(Text, Text)]) -> Text {
-  lines = table_rows.map(
-    ((
-      place,
-      cells,
-    )) => "{place},UsagePoint/1,Home,gas,MeterReading/1,{cells},therm,forward,deltaData\n"
-  )
+  lines = table_rows.map(((location, cells)) => {
+    "{location},UsagePoint/1,Home,gas,MeterReading/1,{cells},therm,forward,deltaData\n"
+  })
+
   "{home_table.lines()[0]}\n{lines.join("")}"
 }
 
@@ -220,15 +218,15 @@ test "a weekly reading across the spring change still has a conflict" with scena
   })
 }
 
-// A place with no time settings relies on --zone. Lord Howe's clocks move by half an hour, Troll's
+// A region with no time settings relies on --zone. Lord Howe's clocks move by half an hour, Troll's
 // by two hours, and Havana's at midnight.
-table Place | zone_name: Str        | settings: Str {
-  eastern   | "America/New_York"    | new_york
-  sydney    | "Australia/Sydney"    | "<tzOffset>36000</tzOffset><dstOffset>3600</dstOffset><dstStartRule>A40E2000</dstStartRule><dstEndRule>440E3000</dstEndRule>"
-  london    | "Europe/London"       | ""
-  lord_howe | "Australia/Lord_Howe" | ""
-  troll     | "Antarctica/Troll"    | ""
-  havana    | "America/Havana"      | ""
+table Region | zone_name: Str        | settings: Str {
+  eastern    | "America/New_York"    | new_york
+  sydney     | "Australia/Sydney"    | "<tzOffset>36000</tzOffset><dstOffset>3600</dstOffset><dstStartRule>A40E2000</dstStartRule><dstEndRule>440E3000</dstEndRule>"
+  london     | "Europe/London"       | ""
+  lord_howe  | "Australia/Lord_Howe" | ""
+  troll      | "Antarctica/Troll"    | ""
+  havana     | "America/Havana"      | ""
 }
 
 table Schedule    | stated: Int {
@@ -267,7 +265,7 @@ fn starts_around(
 }
 
 test "no clock change loses or doubles a meter's usage, however it's read and downloaded" (
-  place: Place,
+  region: Region,
   after: RecentInstant,
   minute: MinuteOfDay,
   downloaded: [Downloaded; 5],
@@ -275,7 +273,7 @@ test "no clock change loses or doubles a meter's usage, however it's read and do
   prefer_later: Bool,
 ) with scenarios {
   schedule = each(Schedule.all)
-  rules = tzdata.load(place.zone_name) else panic("a known zone")
+  rules = tzdata.load(region.zone_name) else panic("a known zone")
   change = rules.next_change(Moment.from_seconds(after)) else panic("the clocks change every year")
 
   // The rule for daily readings needs their time of day to come on every date.
@@ -294,9 +292,9 @@ test "no clock change loses or doubles a meter's usage, however it's read and do
   }
 
   with_tool(() => {
-    write_file("a.xml", gas_feed(place.settings, a))
-    write_file("b.xml", gas_feed(place.settings, b))
-    zone_option = if place.settings.is_empty() { "--zone {place.zone_name}" } else { "" }
+    write_file("a.xml", gas_feed(region.settings, a))
+    write_file("b.xml", gas_feed(region.settings, b))
+    zone_option = if region.settings.is_empty() { "--zone {region.zone_name}" } else { "" }
     result =
       run_command("a.xml b.xml {zone_option} {if prefer_later { "--prefer-later" } else { "" }}")
     expect column(result, "value") == ["1", "2", "3", "4", "5"]
