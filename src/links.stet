@@ -1,5 +1,6 @@
-// Follows Atom links between entries. Addresses are compared exactly, and nothing is inferred from
-// their shape or from the order of the entries.
+// Follows Atom links between entries. Where a link leads depends only on which addresses are equal,
+// and never on the order of the entries. An address's form, such as …/KIND/ID, only decides whether
+// a link that leads nowhere counts as broken.
 
 // An entry's addresses, by their `rel`. Atom calls the first kind "self".
 pub data Links { own: List<Text> = [], up: List<Text> = [], related: List<Text> = [] }
@@ -138,7 +139,7 @@ pub fn Index.has_related_link(self, href: Str) -> Bool {
 
 // Finds a link of `parent` that has the form …/KIND/ID, but leads to no entry. It may be the one
 // that was meant, even if another link does lead somewhere. The form is only a reason to refuse.
-pub fn Index.dangling_link(self, parent: Links, kind: Str) -> Text? {
+pub fn Index.broken_link(self, parent: Links, kind: Str) -> Text? {
   claim (result is not none) == any href in parent.related {
     has_form_of(kind, href)
       and every entry in @entries { not entry.own.has(href) and not entry.up.has(href) }
@@ -150,7 +151,7 @@ pub fn Index.dangling_link(self, parent: Links, kind: Str) -> Text? {
 }
 
 // The same, for a link from `child` up to its parent.
-pub fn Index.dangling_link_up(self, child: Links, kind: Str) -> Text? {
+pub fn Index.broken_link_up(self, child: Links, kind: Str) -> Text? {
   claim (result is not none)
     == ((any href in child.up {
       has_form_of(kind, href)

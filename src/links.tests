@@ -29,16 +29,16 @@ test "two entries at one address are ambiguous" {
 
 test "a link to a missing entry is noticed beside one that works" {
   index = index_of([Links { own: ["a/Type/1"] }])
-  expect index.dangling_link(Links { related: ["a/Type/1", "a/Type/2"] }, "Type") == "a/Type/2"
-  expect index.dangling_link(Links { related: ["a/Type/1", "b/Type", "Type/2/Other"] }, "Type")
+  expect index.broken_link(Links { related: ["a/Type/1", "a/Type/2"] }, "Type") == "a/Type/2"
+  expect index.broken_link(Links { related: ["a/Type/1", "b/Type", "Type/2/Other"] }, "Type")
     is none
 }
 
 test "a link up isn't broken if it names a parent, or a collection that a parent links to" {
   index = index_of([Links { own: ["Meter/1"], related: ["Meter/Block"] }])
-  expect index.dangling_link_up(Links { up: ["Meter/1", "Meter/Block"] }, "Meter") is none
-  expect index.dangling_link_up(Links { related: ["Meter/1", "Type/2"] }, "Meter") is none
-  expect index.dangling_link_up(Links { up: ["Meter/1", "Meter/2"] }, "Meter") == "Meter/2"
+  expect index.broken_link_up(Links { up: ["Meter/1", "Meter/Block"] }, "Meter") is none
+  expect index.broken_link_up(Links { related: ["Meter/1", "Type/2"] }, "Meter") is none
+  expect index.broken_link_up(Links { up: ["Meter/1", "Meter/2"] }, "Meter") == "Meter/2"
 }
 
 test has_form_of {

@@ -16,8 +16,8 @@ pub fn parent_in<T: Key>(catalog: Catalog<T>, child: Header, kind: Str) -> Size 
   }
 
   proof only_match(catalog.entries, entry => belongs_to(child.links, entry.header.links))
-  if catalog.index.dangling_link_up(child.links, catalog.kind) is some(href) {
-    fail DeadEnd { line: child.line, message: dangling_message(kind, href) }
+  if catalog.index.broken_link_up(child.links, catalog.kind) is some(href) {
+    fail DeadEnd { line: child.line, message: broken_link_message(kind, href) }
   }
 
   position_of(catalog, catalog.index.parent_of(child.links), child, kind)
@@ -37,8 +37,8 @@ pub fn child_in<T: Key>(catalog: Catalog<T>, parent: Header, kind: Str) -> Size 
   }
 
   proof only_match(catalog.entries, entry => belongs_to(entry.header.links, parent.links))
-  if catalog.index.dangling_link(parent.links, catalog.kind) is some(href) {
-    fail DeadEnd { line: parent.line, message: dangling_message(kind, href) }
+  if catalog.index.broken_link(parent.links, catalog.kind) is some(href) {
+    fail DeadEnd { line: parent.line, message: broken_link_message(kind, href) }
   }
 
   position_of(catalog, catalog.index.child_of(parent.links), parent, kind)
@@ -67,7 +67,7 @@ pub fn content_of<T: Copy>(entry: Entry<T>) -> T {
   }
 }
 
-pub fn dangling_message(kind: Str, href: Str) -> Text {
+pub fn broken_link_message(kind: Str, href: Str) -> Text {
   "this {kind} links to {href}, which isn't in the feed"
 }
 

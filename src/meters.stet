@@ -4,7 +4,7 @@ import ./chains { Chain, chain_of_block, chain_of_meter, leads_to_several_meters
 import ./espi { Account, ReadingType }
 import ./feed { Block, Catalog, Feed, Header }
 import ./links { Links, belongs_to, owner_in }
-import ./lookup { DeadEnd, child_in, content_of, dangling_message, more_than_one, parent_in }
+import ./lookup { DeadEnd, broken_link_message, child_in, content_of, more_than_one, parent_in }
 import ./time_settings { LinkedSettings, are_settings_of }
 
 // What a MeterReading's links lead to.
@@ -112,7 +112,7 @@ pub fn Meter.check_links_of(self, feed: Feed, block: Block) {
 
   Header { line, links, .. } = block.header
   if broken_collection(feed, links, @addresses) is some(href) {
-    fail DeadEnd { line, message: dangling_message("IntervalBlock", href) }
+    fail DeadEnd { line, message: broken_link_message("IntervalBlock", href) }
   }
 
   if names_other_type(feed.reading_types, links, @type_at) {
@@ -143,5 +143,5 @@ fn names_other_type(types: Catalog<ReadingType>, block: Links, expected: Size) -
 
   target = types.index.child_of(block)
   (target != :missing and target != :one(expected))
-    or types.index.dangling_link(block, types.kind) is not none
+    or types.index.broken_link(block, types.kind) is not none
 }

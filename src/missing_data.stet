@@ -1,7 +1,7 @@
 // A link down to readings that aren't there costs no row, but may mean that a download is partial.
 import ./feed { Feed, Header }
 import ./links { Index }
-import ./lookup { dangling_message, unlinked_message }
+import ./lookup { broken_link_message, unlinked_message }
 import ./report { Report }
 
 // Warns of each usage point and meter reading that lacks data, and of a feed that has none at all.
@@ -28,8 +28,8 @@ pub fn warn_of_missing_data(feed: Feed, edit report: Report) {
 }
 
 fn missing_child(children: Index, child_kind: Str, parent: Header, kind: Str) -> Text? {
-  if children.dangling_link(parent.links, child_kind) is some(href) {
-    return dangling_message(kind, href)
+  if children.broken_link(parent.links, child_kind) is some(href) {
+    return broken_link_message(kind, href)
   }
 
   if children.child_of(parent.links) is :missing {
