@@ -177,7 +177,7 @@ fn is_quantity(unit: Str) -> Bool {
 // The file and line of the first row that was left out, for each meter and reason.
 type LeftOut { firsts: Map<(Text, Text, Reason), (Text, Int)> = Map() }
 
-// The report adds up the notes that have one account and message. So the message names the meter,
+// The report adds up the notes that have one location and message. So the message names the meter,
 // as several may be on one line.
 fn LeftOut.add(edit self, row: Row, reason: Reason, rows: Size, edit report: Report) {
   claim report.follows(old report, rows)
