@@ -2,6 +2,7 @@
 part proofs/overlaps
 
 import ./espi { Period }
+import ./rivals { find_rivals }
 import ./rows { Row }
 
 // A row that's left out, and one that it disagrees with.
@@ -25,7 +26,7 @@ pub spec fn same_usage(a: Row, b: Row) -> Bool {
 }
 
 // They share time, but not their title and service.
-spec fn mixes_accounts(a: Row, b: Row) -> Bool {
+pub spec fn mixes_accounts(a: Row, b: Row) -> Bool {
   clash(a.period, b.period) and a.source.account != b.source.account
 }
 
@@ -54,7 +55,7 @@ spec fn is_read_before(a: Row, b: Row) -> Bool {
 }
 
 // They're in time order, and those of one period are in the order they were read.
-spec fn are_in_order(rows: [Row]) -> Bool {
+pub spec fn are_in_order(rows: [Row]) -> Bool {
   every i in 0..rows.size {
     every j in 0..i {
       is_in_order(rows[j].period, rows[i].period)
@@ -63,7 +64,7 @@ spec fn are_in_order(rows: [Row]) -> Bool {
   }
 }
 
-spec fn is_alone(at: Int, rows: [Row]) -> Bool {
+pub spec fn is_alone(at: Int, rows: [Row]) -> Bool {
   require 0 <= at < rows.size
 
   every other in 0..rows.size {
@@ -71,27 +72,10 @@ spec fn is_alone(at: Int, rows: [Row]) -> Bool {
   }
 }
 
-// Whether `found` is the position of another period that clashes with this one, or none has.
-spec fn is_clash_of(periods: [Period], at: Int, found: Size?) -> Bool {
-  match found {
-    some(other) => other < periods.size and other != at and clash(periods[at], periods[other])
-    none => every other in 0..periods.size { other == at or not clash(periods[at], periods[other]) }
+spec fn Conflict.shows_any_mix_up(self, readings: [Row]) -> Bool {
+  every reading in readings {
+    if mixes_accounts(@row, reading) { mixes_accounts(@row, @other) }
   }
-}
-
-// The same, for a row with another title or service.
-spec fn is_other_account_of(rows: [Row], at: Int, found: Size?) -> Bool {
-  match found {
-    some(other) => other < rows.size and mixes_accounts(rows[at], rows[other])
-    none => every other in rows { not mixes_accounts(rows[at], other) }
-  }
-}
-
-// The first ends no later than the second, and doesn't come after it if they end together.
-spec fn ends_by(rows: [Row], first: Int, second: Int) -> Bool {
-  require 0 <= first < rows.size, 0 <= second < rows.size
-
-  (end_of(rows[first].period), first) <= (end_of(rows[second].period), second)
 }
 
 // Takes the rows of one meter, in any order.
@@ -122,11 +106,7 @@ pub fn settle(take readings: List<Row>) -> Settled {
   claim every conflict in result.conflicts { not is_undisputed(conflict.row.period, old readings) }
 
   // A row that shares time with another title or service is told of such a one.
-  claim every conflict in result.conflicts {
-    every reading in old readings {
-      if mixes_accounts(conflict.row, reading) { mixes_accounts(conflict.row, conflict.other) }
-    }
-  }
+  claim every conflict in result.conflicts { conflict.shows_any_mix_up(old readings) }
 
   // Twins have to end up side by side, even if another block's copy was passed in between them.
   readings.sort_by(
@@ -137,21 +117,28 @@ pub fn settle(take readings: List<Row>) -> Settled {
     is_undisputed(row.period, readings) == is_undisputed(row.period, old readings)
   }
 
-  clashes = find_clashes(distinct.map(row => row.period))
-  prove every at in 0..distinct.size { (clashes[at] is none) == is_alone(at, distinct) }
+  rival_of = find_rivals(distinct)
+  prove every at in 0..distinct.size { (rival_of[at] is none) == is_alone(at, distinct) }
 
-  other_accounts = find_other_accounts(distinct)
+  // A repeat has the period and account of the row that stands for it, so it adds no mix-up.
+  prove every at, row in distinct {
+    if rival_of[at] is some(rival) {
+      Conflict { row, other: distinct[rival] }.shows_any_mix_up(old readings)
+    }
+  }
+
   var kept = List<Row>(), conflicts = List<Conflict>()
   for at, row in distinct {
     invariant kept.size + conflicts.size == at
-    invariant every done in 0..at { clashes[done] is not none or kept.has(distinct[done]) }
+    invariant every conflict in conflicts { conflict.shows_any_mix_up(old readings) }
+    invariant every done in 0..at { rival_of[done] is not none or kept.has(distinct[done]) }
     invariant every done in distinct[..at] {
       kept.any(other => same_usage(done, other))
         or conflicts.any(conflict => same_usage(done, conflict.row))
     }
 
-    if clashes[at] is some(other_at) {
-      conflicts.push(Conflict { row, other: distinct[other_accounts[at] else other_at] })
+    if rival_of[at] is some(rival) {
+      conflicts.push(Conflict { row, other: distinct[rival] })
     } else {
       kept.push(row)
     }
@@ -163,10 +150,10 @@ pub fn settle(take readings: List<Row>) -> Settled {
   for at, repeat in copies {
     invariant repeats.size + conflicts.size == disputed.size + at
     invariant disputed.is_prefix_of(conflicts)
+    invariant every conflict in conflicts { conflict.shows_any_mix_up(old readings) }
 
-    if clashes[repeat.stand_in] is some(other_at) {
-      other = distinct[other_accounts[repeat.stand_in] else other_at]
-      conflicts.push(Conflict { row: repeat.row, other })
+    if rival_of[repeat.stand_in] is some(rival) {
+      conflicts.push(Conflict { row: repeat.row, other: distinct[rival] })
     } else {
       repeats.push(repeat.row)
     }
@@ -230,104 +217,3 @@ fn is_repeat(a: Row, b: Row) -> Bool {
     and a.source.account == b.source.account
     and (a.source.download, a.source.block) != (b.source.download, b.source.block)
 }
-
-// Returns, for each period, the position of another that clashes with it.
-fn find_clashes(periods: [Period]) -> List<Size?> {
-  proved require every i in 0..periods.size {
-    every j in 0..i { is_in_order(periods[j], periods[i]) }
-  }
-
-  claim result.size == periods.size
-  claim every at in 0..periods.size { is_clash_of(periods, at, result[at]) }
-
-  var found = List<Size?>(), last_to_end: Size = 0  // Of the periods before this one.
-  for at, period in periods {
-    invariant found.size == at and (last_to_end < at or last_to_end == 0)
-    invariant every i in 0..at { end_of(periods[i]) <= end_of(periods[last_to_end]) }
-
-    found.push(
-      if at + 1 < periods.size and runs_into(period, periods[at + 1]) {
-        some(at + 1)
-      } else if at > 0 and periods[at - 1] == period {
-        some(at - 1)
-      } else if at > 0 and runs_into(periods[last_to_end], period) {
-        some(last_to_end)
-      } else {
-        none
-      }
-    )
-    if end_of(period) > end_of(periods[last_to_end]) { last_to_end = at }
-  }
-
-  found
-}
-
-// Returns, for each row, the position of one with another title or service that clashes with it.
-// The one that `find_clashes` picks may be of its own account, and hide that two are mixed up.
-fn find_other_accounts(rows: [Row]) -> List<Size?> {
-  proved require are_in_order(rows)
-  claim result.size == rows.size
-  claim every at in 0..rows.size { is_other_account_of(rows, at, result[at]) }
-
-  var found = List<Size?>()
-  var last_to_end: Size = 0    // Of the rows before this one.
-  var runner_up: Size? = none  // The same, leaving out that row's account.
-  var run_end: Size = 0        // Where the rows of this one's account are next interrupted.
-  for at, row in rows {
-    invariant found.size == at and (last_to_end < at or last_to_end == 0)
-    invariant every i in 0..at { is_other_account_of(rows, i, found[i]) }
-    invariant at <= run_end <= rows.size
-    invariant every i in at..run_end { rows[i].source.account == rows[at].source.account }
-    invariant run_end == at
-      or run_end == rows.size
-      or rows[run_end].source.account != rows[at].source.account
-    invariant every i in 0..at { ends_by(rows, i, last_to_end) }
-    invariant if runner_up is some(other) {
-      other < at and rows[other].source.account != rows[last_to_end].source.account
-    }
-
-    invariant every i in 0..at {
-      rows[i].source.account == rows[last_to_end].source.account
-        or (runner_up is some(other) and ends_by(rows, i, other))
-    }
-
-    account = row.source.account
-    if run_end == at {
-      run_end =
-        at + (rows[at..].find_where(next => next.source.account != account) else rows.size - at)
-    }
-
-    earlier = if rows[last_to_end].source.account != account {
-      some(last_to_end)
-    } else {
-      runner_up
-    }
-
-    found.push(
-      if run_end < rows.size and runs_into(row.period, rows[run_end].period) {
-        some(run_end)
-      } else if earlier is some(other) and runs_into(rows[other].period, row.period) {
-        earlier
-      } else {
-        none
-      }
-    )
-
-    end = end_of(row.period)
-    if end >= end_of(rows[last_to_end].period) {
-      runner_up = earlier
-      last_to_end = at
-    } else if account != rows[last_to_end].source.account
-        and not (runner_up is some(other) and end < end_of(rows[other].period)) {
-      runner_up = at
-    }
-  }
-
-  found
-}
-
-fn runs_into(earlier: Period, later: Period) -> Bool {
-  earlier == later or later.start < end_of(earlier)
-}
-
-fn end_of(period: Period) -> Int { period.start + period.duration }
