@@ -1,10 +1,9 @@
 // Some feeds state every daily reading as 86400 seconds, even on the day that the clocks go
 // forward. This module gives such a reading the time that really passed.
+import ./daily
 import ./daylight { Instant }
 import ./espi { Measure, Period }
 import ./rows { Row }
-
-const day = 86_400
 
 // When the daily readings start, by their measure and local time. A local time can have several
 // starts, since files may disagree about the clocks.
@@ -93,24 +92,21 @@ fn daily_starts(readings: [Row]) -> Starts {
   for at, row in readings {
     invariant lists_all(starts, readings[..at])
 
-    local = local_start_if_daily(row) else continue
+    local = daily.local_start(row) else continue
     starts.get_or_insert((row.source.measure, local), []).push_unique(row.period.start)
   }
 
   starts
 }
 
-// Returns the time until the next date's reading starts, if that's less than a day.
+// Returns the time until the next date's reading starts, if that's before this one is stated to
+// end.
 fn short_duration(row: Row, starts: Starts) -> u32? {
-  local = try local_start_if_daily(row)
-  next_starts = try starts.get((row.source.measure, local + day))
-  start = row.period.start
-  end = try next_starts.filter(next => start < next < start + day).min()
+  local = try daily.next_local_start(row)
+  next_starts = try starts.get((row.source.measure, local))
+  Period { start, duration } = row.period
+  end = try next_starts.filter(next => start < next < start + duration).min()
   u32(end - start)
-}
-
-fn local_start_if_daily(row: Row) -> Int? {
-  if row.period.duration == day { row.period.start + (try row.offset) } else { none }
 }
 
 spec fn is_daily_at(row: Row, key: (Measure, Int), start: Int) -> Bool {

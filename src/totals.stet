@@ -3,6 +3,7 @@ part proofs/totals
 
 import ./amount { Amount }
 import ./calendar { Calendar, FirstDay, Span, stays_in_window, window_end, window_start }
+import ./daily
 import ./rows { Row }
 import ./series { Series, follow_one_another }
 
@@ -14,8 +15,6 @@ pub data Total {
   missing_seconds: Int,
   outside_seconds: Int,
 }
-
-const day = 86_400
 
 // Where the time that a reading covers ends.
 spec fn cover_end(rows: [Row], at: Int) -> Int {
@@ -193,17 +192,9 @@ fn Tally.of(series: Series, calendar: Calendar) -> Tally {
 
 // A daily reading covers all the time up to the next date's, even when that's 25 hours.
 fn end_of_cover(row: Row, next: read Row?) -> Int {
-  if next is some(successor) and is_day_before(row, successor) {
+  if next is some(successor) and daily.is_followed_by(row, successor) {
     successor.period.start
   } else {
     row.period.start + row.period.duration
   }
-}
-
-fn is_day_before(row: Row, next: Row) -> Bool {
-  row.period.duration == day
-    and next.period.duration == day
-    and row.offset is some(offset)
-    and next.offset is some(next_offset)
-    and next.period.start + next_offset == row.period.start + offset + day
 }
