@@ -2,11 +2,11 @@
 part proofs/merge
 
 import ./espi { Account, Measure, Period }
-import ./output
 import ./overlaps { Conflict, clash, is_in_order, is_undisputed, same_usage }
 import ./report { Report }
 import ./rows { Row }
 import ./short_days { with_real_lengths }
+import ./time_text { utc_time }
 
 // Whether a later file has a reading of the very same period, measure, title and service.
 spec fn is_replaced(row: Row, readings: [Row]) -> Bool {
@@ -246,14 +246,6 @@ fn merge_meter(take readings: List<Row>, prefer_later: Bool, edit report: Report
   settled.kept
 }
 
-fn conflict_message(conflict: Conflict) -> Text {
-  other = conflict.other
-  is_same_account = other.source.account == conflict.row.source.account
-  reason = if is_same_account { "" } else { ", and their titles or services differ" }
-  problem = "this reading conflicts with the one at {other.source.file}:{other.line}{reason}"
-  "{output.name_of(conflict.row)}: {problem}"
-}
-
 // Only a reading with the very same slot replaces another, so no time is left uncovered, and no
 // account loses its usage to another.
 type Slot = (Period, Measure, Account)
@@ -319,8 +311,25 @@ fn latest_downloads(readings: [Row]) -> Map<Slot, Size> {
   latest
 }
 
+fn conflict_message(conflict: Conflict) -> Text {
+  other = conflict.other
+  is_same_account = other.source.account == conflict.row.source.account
+  reason = if is_same_account { "" } else { ", and their titles or services differ" }
+  problem = "this reading conflicts with the one at {other.source.file}:{other.line}{reason}"
+  "{name_of(conflict.row)}: {problem}"
+}
+
 fn warn_of_short_day(row: Row, edit report: Report) {
   problem =
     "the clocks go forward, so this daily reading is shortened to {row.period.duration} seconds"
-  report.add(row.source.file, row.line, :warning, "{output.name_of(row)}: {problem}")
+  report.add(row.source.file, row.line, :warning, "{name_of(row)}: {problem}")
 }
+
+// Names a reading in a message, by its cells. A line won't do, since a whole feed may be on one.
+fn name_of(row: Row) -> Text {
+  (point, meter) = (quoted(row.source.usage_point), quoted(row.source.meter_reading))
+  "usage_point {point}, meter_reading {meter}, start_utc {utc_time(row.period.start)}"
+}
+
+// Quotes are doubled, as in the table, so that no address can pass for two.
+fn quoted(address: Str) -> Text { `"` + address.replace(`"`, `""`) + `"` }

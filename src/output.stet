@@ -1,14 +1,12 @@
 // Lays rows, or their totals, out as CSV.
 import csv
-import time
-import zone { OffsetSeconds }
 import ./amount { Amount }
 import ./calendar { Span }
-import ./daylight { Instant }
 import ./espi { Account, Measure }
 import ./rows { Row, Source }
 import ./series { Series }
-import ./stamps { instant_in, offset_in, wall_time_in }
+import ./stamps { instant_in, offset_in }
+import ./time_text { local_time, utc_time }
 import ./totals { Total }
 import ./units { shows_unit, shows_value }
 
@@ -116,15 +114,6 @@ fn cell(row: Row, column: Column, kilo: Bool) -> Text {
   }
 }
 
-// Names a reading in a message, by its cells. A line won't do, since a whole feed may be on one.
-pub fn name_of(row: Row) -> Text {
-  (point, meter) = (quoted(row.source.usage_point), quoted(row.source.meter_reading))
-  "usage_point {point}, meter_reading {meter}, start_utc {utc_time(row.period.start)}"
-}
-
-// Quotes are doubled, as in the table, so that no address can pass for two.
-fn quoted(address: Str) -> Text { `"` + address.replace(`"`, `""`) + `"` }
-
 // Like `write`. A series can have millions of periods, so only one's totals are held at a time.
 pub fn write_totals<E>(gathered: [Series], span: Span, kilo: Bool, add: fn([u8]) fails E) {
   var writer = csv.Writer.for_programs(',', line_ending: :lf)
@@ -191,44 +180,6 @@ fn total_cell(source: Source, span: Span, total: Total, column: TotalColumn, kil
   }
 }
 
-fn utc_time(instant: Instant) -> Text {
-  claim instant_in(result) == instant and result.ends_with("Z")
-
-  "{date_and_time(instant)}Z"
-}
-
-// The offset is what tells the two autumn hours apart.
-fn local_time(instant: Instant, offset: OffsetSeconds) -> Text {
-  claim instant_in(result) == instant and offset_in(result[19..]) == offset
-
-  "{date_and_time(instant + offset)}{offset_text(offset)}"
-}
-
-fn offset_text(offset: OffsetSeconds) -> Text {
-  claim offset_in(result) == offset
-
-  size = offset.abs()
-  sign = if offset < 0 { "-" } else { "+" }
-  proof number_reads_back(size / 3600, 2)
-  proof number_reads_back(size / 60 % 60, 2)
-  proof number_reads_back(size % 60, 2)
-  hours_and_minutes = "{(size / 3600).zero_pad(2)}:{(size / 60 % 60).zero_pad(2)}"
-  seconds = if size % 60 == 0 { "" } else { ":{(size % 60).zero_pad(2)}" }
-  "{sign}{hours_and_minutes}{seconds}"
-}
-
-fn date_and_time(seconds: Int) -> Text {
-  proved require time.min_millis <= seconds * 1000 <= time.max_millis
-  claim result.size == 19 and wall_time_in(result) == seconds
-
-  moment = Moment.from_seconds(seconds)
-  clock = time.time_of_day(moment)
-  proof number_reads_back(clock.hour, 2)
-  proof number_reads_back(clock.minute, 2)
-  proof number_reads_back(clock.second, 2)
-  "{time.date(moment)}T{clock.hour.zero_pad(2)}:{clock.minute.zero_pad(2)}:{clock.second.zero_pad(2)}"
-}
-
 // However the clocks change, two rows with different starts never show the same local time.
 pub proof fn local_times_differ(a: Row, b: Row, kilo: Bool) {
   require a.offset is not none, a.period.start != b.period.start
@@ -279,10 +230,4 @@ pub proof fn other_total_cells_stay(source: Source, span: Span, total: Total) {
       with_kilo == usual
     }
   }
-}
-
-test "a local time has its offset, to the second if need be" {
-  expect local_time(0, 0) == "1970-01-01T00:00:00+00:00"
-  expect local_time(0, 20_700) == "1970-01-01T05:45:00+05:45"
-  expect local_time(0, -1830) == "1969-12-31T23:29:30-00:30:30"
 }

@@ -1,4 +1,4 @@
-// Reads a timestamp as the analyst would, for the claims in output.stet. It's never run.
+// Reads a timestamp as the analyst would, for the claims about writing one. It's never run.
 import time
 
 // The seconds since 1970 that 2024-11-03T01:00:00-05:00 or 2024-11-03T06:00:00Z stands for.
