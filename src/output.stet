@@ -39,6 +39,18 @@ type TotalColumn =
   | missing_seconds
   | outside_seconds
 
+// Titles and addresses come from the feed, so they mustn't run as formulas in a spreadsheet.
+// Guarded quoting puts a ' before any that would. But it also quotes every cell of such a row, and
+// of a row with a negative value. Plain quoting alters no cell, and only quotes what CSV requires.
+type Quoting = guarded | plain
+
+fn Quoting.writer(self) -> csv.Writer {
+  match self {
+    :guarded => csv.Writer.for_people(',', line_ending: :lf)
+    :plain => csv.Writer.for_programs(',', line_ending: :lf)
+  }
+}
+
 const chunk_bytes = 1 << 16
 
 // Passes the table to `add` a piece at a time.
@@ -56,8 +68,7 @@ pub fn write<E>(rows: [Row], kilo: Bool, add: fn([u8]) fails E) {
     }
   }
 
-  // Titles and addresses come from the feed, so they mustn't run as formulas in a spreadsheet.
-  var writer = csv.Writer.for_people(',', line_ending: :lf)
+  var writer = Quoting.guarded.writer()
   writer.write_row(Column.all.map(column => "{column.name}"))
   for at, row in rows {
     invariant csv.Writer.write_row.calls.size == at + 1
@@ -116,12 +127,12 @@ fn cell(row: Row, column: Column, kilo: Bool) -> Text {
 
 // Like `write`. A series can have millions of periods, so only one's totals are held at a time.
 pub fn write_totals<E>(gathered: [Series], span: Span, kilo: Bool, add: fn([u8]) fails E) {
-  var writer = csv.Writer.for_programs(',', line_ending: :lf)
+  var writer = Quoting.plain.writer()
   writer.write_row(TotalColumn.all.map(column => "{column.name}"))
   for series in gathered {
     add(writer.take_text())
     source = series.rows[0].source
-    writer = writer_for(source)
+    writer = quoting_of_totals(source).writer()
     for total in totals.of_series(series, span) {
       writer.write_row(TotalColumn.all.map(column => total_cell(source, span, total, column, kilo)))
       if writer.pending_bytes() >= chunk_bytes { add(writer.take_text()) }
@@ -131,17 +142,20 @@ pub fn write_totals<E>(gathered: [Series], span: Span, kilo: Bool, add: fn([u8])
   add(writer.take_text())
 }
 
-// The writer that guards against formulas also quotes the whole row of a negative total. So it's
-// only used for a series whose own text needs it.
-fn writer_for(source: Source) -> csv.Writer {
+// Totals are only guarded if their series' text needs it, so that negative ones stay unquoted. The
+// csv library has no call that says whether it would guard some text. So the text is written both
+// ways, as a trial row that's thrown away, and needs guarding just if the two differ.
+fn quoting_of_totals(source: Source) -> Quoting {
   Account { title, service } = source.account
   Measure { unit, flow, .. } = source.measure
   texts = [source.usage_point, title, service, source.meter_reading, unit, flow]
-  var guarded = csv.Writer.for_people(',', line_ending: :lf)
-  var plain = csv.Writer.for_programs(',', line_ending: :lf)
-  guarded.write_row(texts)
-  plain.write_row(texts)
-  if guarded.take_text() == plain.take_text() { plain } else { guarded }
+  if trial_row(texts, :guarded) == trial_row(texts, :plain) { :plain } else { :guarded }
+}
+
+fn trial_row(cells: [Text], quoting: Quoting) -> Text {
+  var writer = quoting.writer()
+  writer.write_row(cells)
+  writer.take_text()
 }
 
 fn total_cell(source: Source, span: Span, total: Total, column: TotalColumn, kilo: Bool) -> Text {
