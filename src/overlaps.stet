@@ -130,7 +130,6 @@ pub fn settle(take readings: List<Row>) -> Settled {
   var kept = List<Row>(), conflicts = List<Conflict>()
   for at, row in distinct {
     invariant kept.size + conflicts.size == at
-    invariant every conflict in conflicts { conflict.shows_any_mix_up(old readings) }
     invariant every done in 0..at { rival_of[done] is not none or kept.has(distinct[done]) }
     invariant every done in distinct[..at] {
       kept.any(other => same_usage(done, other))

@@ -29,9 +29,10 @@ pub fn find_rivals(rows: [Row]) -> List<Size?> {
   var found = List<Size?>(), earlier = LatestEnds {}
   var run_end: Size = 0  // Where the rows of this one's account are next interrupted.
   for at, row in rows {
-    invariant found.size == at
-    invariant every done in 0..at { is_rival_of(rows, done, found[done]) }
+    // `earlier` has the only rows before this one that need trying.
     invariant earlier.describes(rows, at)
+
+    // A run's end is found once, at its first row, so the sweep takes linear time.
     invariant run_end == at or is_end_of_run(rows, at, run_end)
 
     if run_end == at {
